@@ -1,0 +1,25 @@
+# Notes
+
+## Open questions
+SPEC.md leaves these open. Each has the answer that the program goes by.
+
+- **What is early work worth?** Doing a job early throws away that share of its interval, so it
+  wastes the same share of its labor: a 2-hour job on a 100-day cycle, done 10 days early, wastes
+  12 minutes. An hourly rate, which is 100 unless the user gives one, turns that into money.
+- **Where does a job's limit come from?** Each job states how many days early it may be done. There
+  is no default, since a guess could break a warranty or a regulation.
+- **May a job be late to save a trip?** No. The fewest overdue days, added up over a site's jobs,
+  come first, and cost only decides between plans that are equal in that.
+- **How many people are there?** Enough. Sites are planned separately, so two of them may be visited
+  at the same time. At one site, jobs are done one after another. Skills are listed, and don't
+  limit which jobs share a visit.
+
+## Rules that must always hold
+1. No job goes longer than its allowed days without being reported overdue, and no job is reported
+   overdue when it isn't.
+2. Each deadline is counted from the planned date of the previous service, whether that was early
+   or late.
+3. Every visit fits in its site's open hours on that day.
+4. No job is pulled forward beyond its limit.
+5. A visit lists every job that's planned for it, and every skill that those jobs need.
+6. No job is left to go overdue to save money.
