@@ -1,0 +1,79 @@
+// When one job falls due and when it's overdue, given the dates that are planned for it.
+import ./calendar { Day, Period }
+import ./sites { Job }
+
+// A deadline that's missed. `done` is none if the plan ends before the job is done.
+pub data Lapse { due: Day, done: Day? }
+
+// Returns the last overdue day. A lapse that's never ended counts up to the day after the plan.
+pub fn Lapse.last_day(self, period: Period) -> Int { Int(@done else return period.last + 1) }
+
+pub fn Lapse.days_overdue(self, period: Period) -> Int { @last_day(period) - @due }
+
+// Returns the deadline that follows the first `count` of the planned services.
+pub fn deadline(job: Job, dates: [Day], count: Size) -> Int {
+  require count <= dates.size
+
+  previous = if count == 0 { job.last_done } else { dates[count - 1] }
+  previous + job.interval
+}
+
+// Tests that the dates are in the period, and that none is pulled forward beyond the job's limit.
+// They're then in order too, since that limit is less than the interval.
+pub fn are_allowed(job: Job, dates: [Day], period: Period) -> Bool {
+  every index in 0..dates.size {
+    period.has(dates[index]) and deadline(job, dates, index) - dates[index] <= job.early_limit
+  }
+}
+
+// Whether the job was done in the allowed days before `day`. This says nothing of deadlines, so
+// that it can judge the code that does.
+pub spec fn is_current(job: Job, dates: [Day], day: Int) -> Bool {
+  job.last_done < day <= job.last_done + job.interval
+    or any date in dates { date < day <= date + job.interval }
+}
+
+pub spec fn is_reported(lapses: [Lapse], period: Period, day: Int) -> Bool {
+  any lapse in lapses { lapse.due < day <= lapse.last_day(period) }
+}
+
+// Returns each deadline up to the end of the period that the dates miss.
+pub fn lapses(job: Job, dates: [Day], period: Period) -> List<Lapse> {
+  require are_allowed(job, dates, period)
+
+  // The job is reported overdue on exactly the days when it has gone too long.
+  claim every day in job.last_done + 1..=period.last + 1 {
+    is_reported(result, period, day) == not is_current(job, dates, day)
+  }
+
+  proof dates_rise(job, dates, period, dates.size)
+  var missed = List<Lapse>()
+  for index, date in dates {
+    invariant every lapse in missed { is_gap(job, dates, lapse.due, lapse.last_day(period)) }
+    invariant every day in job.last_done + 1..=deadline(job, dates, index) {
+      is_current(job, dates, day) or is_reported(missed, period, day)
+    }
+
+    due = deadline(job, dates, index)
+    if due < date { missed.push(Lapse { due, done: date }) }
+  }
+
+  last_due = deadline(job, dates, dates.size)
+  if last_due <= period.last { missed.push(Lapse { due: last_due, done: none }) }
+  missed
+}
+
+// Whether no service falls in the allowed days before any day after `due`, up to `last_day`.
+spec fn is_gap(job: Job, dates: [Day], due: Int, last_day: Int) -> Bool {
+  job.last_done + job.interval <= due
+    and every date in dates { date + job.interval <= due or date >= last_day }
+}
+
+proof fn dates_rise(job: Job, dates: [Day], period: Period, count: Size) {
+  require are_allowed(job, dates, period), count <= dates.size
+  claim every later in 0..count {
+    job.last_done < dates[later] and every earlier in 0..later { dates[earlier] < dates[later] }
+  }
+
+  if count > 0 { dates_rise(job, dates, period, count - 1) }
+}
