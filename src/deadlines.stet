@@ -33,6 +33,26 @@ pub spec fn is_current(job: Job, dates: [Day], day: Int) -> Bool {
     or any date in dates { date < day <= date + job.interval }
 }
 
+// Whether `due` is one interval after the job's latest service before `day`.
+pub spec fn is_deadline_on(job: Job, dates: [Day], day: Int, due: Int) -> Bool {
+  previous = due - job.interval
+  job.last_done <= previous < day
+    and (previous == job.last_done or any date in dates { date == previous })
+    and every date in dates { date <= previous or date >= day }
+}
+
+// Returns the deadline of the service on `day`, or none if the job isn't planned for that day.
+pub fn deadline_of_service(job: Job, dates: [Day], period: Period, day: Day) -> Int? {
+  proved require are_allowed(job, dates, period)
+  claim (result is not none) == dates.has(day)
+  claim if result is some(due) {
+    is_deadline_on(job, dates, day, due) and due - day <= job.early_limit
+  }
+
+  proof dates_rise(job, dates, period, dates.size)
+  deadline(job, dates, try dates.find(day))
+}
+
 pub spec fn is_reported(lapses: [Lapse], period: Period, day: Int) -> Bool {
   any lapse in lapses { lapse.due < day <= lapse.last_day(period) }
 }

@@ -1,0 +1,150 @@
+// Turns the dates that were chosen for each job into one site's visits. All of a plan's rules are
+// enforced here, so the code that chooses the dates doesn't have to be trusted.
+import ./calendar { Day, Minute, Period }
+import ./deadlines { Lapse }
+import ./sites { Site }
+
+// The planned dates of each of a site's jobs, in the order of `Site.jobs`.
+pub type Dates = List<List<Day>>
+
+// `job` is a position in `Site.jobs`.
+pub data Task { job: Size, due: Int, starts: Minute, ends: Minute }
+pub data Visit { day: Day, tasks: List<Task>, skills: List<Text> }
+
+pub data Plan {
+  visits: List<Visit>,
+  lapses: List<List<Lapse>>,  // There's a list for each job.
+}
+
+pub type Refusal = dates_not_allowed | outside_open_hours
+
+// The jobs get their full length, one after another, while the site is open.
+spec fn fits_open_hours(site: Site, day: Day, tasks: [Task]) -> Bool {
+  every index, task in tasks {
+    task.job < site.jobs.size
+      and task.ends - task.starts == site.jobs[task.job].minutes
+      and (index == 0 or tasks[index - 1].ends <= task.starts)
+      and site.opening.hours_on(day) is some(hours)
+      and hours.opens <= task.starts
+      and task.ends <= hours.closes
+  }
+}
+
+// Each job's deadline is counted from its previous service, and it isn't too far ahead.
+spec fn keeps_deadlines(site: Site, dates: Dates, day: Day, tasks: [Task]) -> Bool {
+  every task in tasks {
+    task.job < site.jobs.size
+      and task.job < dates.size
+      and dates[task.job].has(day)
+      and deadlines.is_deadline_on(site.jobs[task.job], dates[task.job], day, task.due)
+      and task.due - day <= site.jobs[task.job].early_limit
+  }
+}
+
+spec fn lists_jobs(dates: Dates, day: Day, tasks: [Task]) -> Bool {
+  every job in 0..dates.size {
+    if dates[job].has(day) {
+      any task in tasks { task.job == job }
+    }
+  }
+}
+
+spec fn lists_skills(site: Site, tasks: [Task], skills: [Text]) -> Bool {
+  every task in tasks {
+    task.job < site.jobs.size and every skill in site.jobs[task.job].skills { skills.has(skill) }
+  }
+}
+
+fn are_allowed(site: Site, period: Period, dates: Dates) -> Bool {
+  dates.size == site.jobs.size
+    and every job in 0..dates.size { deadlines.are_allowed(site.jobs[job], dates[job], period) }
+}
+
+// Fails if the dates would break a rule.
+pub fn lay_out(site: Site, period: Period, dates: Dates) -> Plan {
+  claim if succeeds {
+    every visit in result.visits {
+      fits_open_hours(site, visit.day, visit.tasks)
+        and keeps_deadlines(site, dates, visit.day, visit.tasks)
+        and lists_jobs(dates, visit.day, visit.tasks)
+        and lists_skills(site, visit.tasks, visit.skills)
+    }
+  }
+
+  // Every planned date has one visit, so the deadlines rest on work that someone is sent to do.
+  claim if succeeds {
+    every job in 0..dates.size {
+      every date in dates[job] {
+        any visit in result.visits { visit.day == date }
+      }
+    }
+  }
+
+  claim if succeeds {
+    every index in 1..result.visits.size { result.visits[index - 1].day < result.visits[index].day }
+  }
+
+  // A job is reported overdue on exactly the days when it has gone too long.
+  claim if succeeds {
+    result.lapses.size == site.jobs.size
+      and dates.size == site.jobs.size
+      and every index, job in site.jobs {
+        every day in job.last_done + 1..=period.last + 1 {
+          deadlines.is_reported(result.lapses[index], period, day)
+            == not deadlines.is_current(job, dates[index], day)
+        }
+      }
+  }
+
+  if not are_allowed(site, period, dates) { fail Refusal.dates_not_allowed }
+
+  var visits = List<Visit>()
+  for day in period.first..period.last + 1 {
+    invariant every job in 0..dates.size {
+      every date in dates[job] {
+        date >= day or any visit in visits { visit.day == date }
+      }
+    }
+
+    tasks = tasks_on(site, period, dates, day)
+    if tasks.is_empty() { continue }
+    visits.push(Visit { day, skills: skills_for(site, tasks), tasks })
+  }
+
+  var lapses = List<List<Lapse>>()
+  for index, job in site.jobs { lapses.push(deadlines.lapses(job, dates[index], period)) }
+
+  Plan { visits, lapses }
+}
+
+// Lines up a day's jobs from the time that the site opens.
+fn tasks_on(site: Site, period: Period, dates: Dates, day: Day) -> List<Task> {
+  proved require are_allowed(site, period, dates)
+  claim if succeeds {
+    fits_open_hours(site, day, result)
+      and keeps_deadlines(site, dates, day, result)
+      and lists_jobs(dates, day, result)
+  }
+
+  var tasks = List<Task>()
+  for index, job in site.jobs {
+    due = deadlines.deadline_of_service(job, dates[index], period, day) else continue
+    hours = site.opening.hours_on(day) else fail Refusal.outside_open_hours
+    starts = tasks.last()?.ends else hours.opens
+    if job.minutes > hours.closes - starts { fail Refusal.outside_open_hours }
+    tasks.push(Task { job: index, due, starts, ends: starts + job.minutes })
+  }
+
+  tasks
+}
+
+fn skills_for(site: Site, tasks: [Task]) -> List<Text> {
+  claim lists_skills(site, tasks, result)
+
+  var skills = List<Text>()
+  for task in tasks {
+    for skill in site.jobs[task.job].skills { skills.push_unique(skill) }
+  }
+
+  skills.sorted()
+}
