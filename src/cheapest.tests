@@ -1,0 +1,61 @@
+fn job(last_done: Day, interval: Int, early_limit: Int) -> Job {
+  Job { name: "test", last_done, interval, early_limit, minutes: 60 }
+}
+
+const month = Period { first: 0, last: 29 }
+
+test "with every day alike, a job is done on its deadlines" {
+  expect choose(job(0, 10, 3), month, 1, _ => 50)
+    == Choice { dates: [10, 20], cost: Cost { money: 100 } }
+}
+
+test "a cheap day is used only if it saves more than it wastes" {
+  expect choose(job(0, 20, 5), month, 9, day => if day == 15 { 0 } else { 50 }).dates == [15]
+  expect choose(job(0, 20, 5), month, 11, day => if day == 15 { 0 } else { 50 }).dates == [20]
+}
+
+test "a cheap day is passed over if it would bring another service into the plan" {
+  expect choose(job(0, 15, 5), month, 1, day => if day == 14 { 0 } else { 50 }).dates == [15]
+}
+
+test "a job moves ahead over several cycles to get around a long closure" {
+  choice = choose(job(0, 10, 3), month, 1, day => if 15 <= day <= 23 { none } else { 0 })
+  expect choice.dates == [7, 14, 24]
+}
+
+type Small = Int where 0 <= it <= 5
+
+// Returns the cost of some dates, or none if they aren't possible.
+fn model_cost(job: Job, dates: [Day], per_early_day: Int, prices: [Small?]) -> (Int, Int)? {
+  var due = job.last_done + job.interval, overdue = 0, money = 0
+  for date in dates {
+    if date < due - job.early_limit { return none }
+    overdue += max(date - due, 0)
+    money += max(due - date, 0) * per_early_day + try prices[date]
+    due = date + job.interval
+  }
+
+  (overdue + max(prices.size - due, 0), money)
+}
+
+test "no set of dates is cheaper" (
+  days_ago: Small,
+  early_limit: Small,
+  spare_days: Small,
+  per_early_day: Small,
+  prices: [Small?; 10],
+) {
+  tried = job(-days_ago, early_limit + spare_days + 1, early_limit)
+  choice = choose(tried, Period { first: 0, last: 9 }, per_early_day, day => prices[day])
+  cost = (choice.cost.overdue_days, choice.cost.money)
+  expect model_cost(tried, choice.dates, per_early_day, prices) == cost
+
+  for mask in 0..1024 {
+    var dates = List<Day>()
+    for day in 0..10 {
+      if ((mask >> day) & 1) == 1 { dates.push(day) }
+    }
+
+    if model_cost(tried, dates, per_early_day, prices) is some(other) { expect cost <= other }
+  }
+}

@@ -1,0 +1,50 @@
+// What a trip and early work cost, so that one can be weighed against the other.
+import ./sites { Job, Money, Price }
+
+// Costs compare by their overdue days first, so no saving can justify a late job. `money` is in
+// thousandths of a cent, since one day of a long cycle may be worth less than a cent.
+pub data Cost { overdue_days: Int = 0, money: Int = 0 }
+
+pub Cost is Ordered
+
+const units_per_cent = 1000
+
+pub fn Cost.plus(self, other: Cost) -> Cost {
+  Cost { overdue_days: @overdue_days + other.overdue_days, money: @money + other.money }
+}
+
+pub fn Cost.minus(self, other: Cost) -> Cost {
+  Cost { overdue_days: @overdue_days - other.overdue_days, money: @money - other.money }
+}
+
+// The extra unit settles a tie in favor of fewer visits.
+pub fn trip_money(trip_cost: Price) -> Int { trip_cost.units * units_per_cent + 1 }
+
+// This is never zero, so even when labor is free, no job is done early for nothing.
+pub fn money_per_early_day(job: Job, hourly_rate: Price) -> Int {
+  max(hourly_rate.units * units_per_cent * job.minutes / (60 * job.interval), 1)
+}
+
+// Returns the cost of doing a job on `day`, apart from the trip.
+pub fn of_service(due: Int, day: Int, per_early_day: Int) -> Cost {
+  if day > due {
+    Cost { overdue_days: day - due }
+  } else {
+    Cost { money: (due - day) * per_early_day }
+  }
+}
+
+// Returns the share of the job's labor that's thrown away by doing it early, to the nearest cent.
+pub fn waste(job: Job, days_early: Int, hourly_rate: Price) -> Money {
+  Money(hourly_rate).mul_div(job.minutes * days_early, 60 * job.interval, :half_up)
+    else panic("a job that fits in a day wastes less than 24 hours")
+}
+
+test "waste is the share of the interval that's thrown away" {
+  job = Job { name: "test", last_done: 0, interval: 100, early_limit: 20, minutes: 120 }
+  expect waste(job, 10, 100) == 20
+  expect waste(job, 0, 100) == 0
+  expect of_service(100, 90, money_per_early_day(job, 100)) == Cost { money: 2000 * units_per_cent }
+}
+
+expect Cost { money: Int.max_value() } < Cost { overdue_days: 1 }
