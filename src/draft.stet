@@ -1,0 +1,107 @@
+// One site's plan while it's being searched for. Jobs can be lifted out of it and placed again.
+import ./calendar { Day, Period }
+import ./cheapest { Choice }
+import ./costs { Cost }
+import ./plan { Dates }
+import ./sites { Price, Site }
+
+pub type Draft {
+  pub readonly site: read Site,
+  pub readonly period: Period,
+  pub readonly hourly_rate: Price,
+  pub readonly trip_money: Int,
+
+  // The positions of the jobs that fit in at least one of the site's days.
+  pub readonly possible_jobs: List<Size>,
+
+  // This covers the trips and the jobs that are placed.
+  pub readonly cost: Cost = Cost {},
+
+  slots: List<Slot>,          // There's one for each day of the period.
+  placements: List<Choice?>,  // There's one for each job. Its cost leaves out the trips.
+}
+
+data Slot { open_minutes: Int, used_minutes: Int = 0 }
+
+// Returns a draft with no job placed.
+pub fn Draft.new(site: Site, period: Period, hourly_rate: Price) -> Draft {
+  slots = List.filled_by(period.size(), step => Slot {
+    open_minutes: site.opening.minutes_on(period.first + step),
+  })
+
+  var possible_jobs = List<Size>()
+  for index, job in site.jobs {
+    if slots.any(slot => job.minutes <= slot.open_minutes) { possible_jobs.push(index) }
+  }
+
+  Draft {
+    site,
+    period,
+    hourly_rate,
+    trip_money: costs.trip_money(site.trip_cost),
+    possible_jobs,
+    slots,
+    placements: List.filled_by(site.jobs.size, _ => none),
+  }
+}
+
+pub fn Draft.dates(self) -> Dates {
+  @placements.map(placed => if placed is some(choice) { copy choice.dates } else { [] })
+}
+
+// Gives a job its cheapest dates beside the jobs that are already placed. It rides along free on
+// their visits, and takes a new visit to cost what `trip_price` says for that day.
+pub fn Draft.place(edit self, index: Size, trip_price: fn(Day) -> Int) {
+  job = @site.jobs[index]
+  var choice = cheapest.choose(job, @period, costs.money_per_early_day(job, @hourly_rate), day => {
+    slot = @slots[day - @period.first]
+    if job.minutes > slot.open_minutes - slot.used_minutes { return none }
+    if slot.used_minutes > 0 { 0 } else { trip_price(day) }
+  })
+
+  for day in choice.dates {
+    if @slots[day - @period.first].used_minutes == 0 { choice.cost.money -= trip_price(day) }
+  }
+
+  @put_back(index, choice)
+}
+
+// Removes a job, and any visit that leaves empty. The result is for `put_back`.
+pub fn Draft.lift(edit self, index: Size) -> Choice {
+  choice = @placements[index].take() else panic("only a placed job is lifted")
+  for day in choice.dates {
+    edit slot = @slots[day - @period.first]
+    slot.used_minutes -= @site.jobs[index].minutes
+    if slot.used_minutes == 0 { @cost.money -= @trip_money }
+  }
+
+  @cost = @cost.minus(choice.cost)
+  choice
+}
+
+pub fn Draft.put_back(edit self, index: Size, take choice: Choice) {
+  require @placements[index] is none
+
+  for day in choice.dates {
+    edit slot = @slots[day - @period.first]
+    if slot.used_minutes == 0 { @cost.money += @trip_money }
+    slot.used_minutes += @site.jobs[index].minutes
+  }
+
+  @cost = @cost.plus(choice.cost)
+  @placements[index] = choice
+}
+
+// Places each of these jobs again at true prices, until none of them can do better by itself.
+pub fn Draft.settle(edit self, jobs: [Size]) {
+  trip_money = @trip_money
+  loop {
+    before = @cost
+    for index in jobs {
+      _ = @lift(index)
+      @place(index, _ => trip_money)
+    }
+
+    if @cost == before { return }
+  }
+}
