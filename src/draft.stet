@@ -49,13 +49,18 @@ pub fn Draft.dates(self) -> Dates {
   @placements.map(placed => if placed is some(choice) { copy choice.dates } else { [] })
 }
 
+pub fn Draft.dates_of(self, index: Size) -> [Day] {
+  if @placements[index] is some(choice) { choice.dates } else { [] }
+}
+
 // Gives a job its cheapest dates beside the jobs that are already placed. It rides along free on
-// their visits, and takes a new visit to cost what `trip_price` says for that day.
-pub fn Draft.place(edit self, index: Size, trip_price: fn(Day) -> Int) {
+// their visits, and takes a new visit to cost what `trip_price` says for that day. It stays off the
+// days in `reserved`, even if that makes it late.
+pub fn Draft.place(edit self, index: Size, reserved: [Day], trip_price: fn(Day) -> Int) {
   job = @site.jobs[index]
   var choice = cheapest.choose(job, @period, costs.money_per_early_day(job, @hourly_rate), day => {
     slot = @slots[day - @period.first]
-    if job.minutes > slot.open_minutes - slot.used_minutes { return none }
+    if job.minutes > slot.open_minutes - slot.used_minutes or reserved.has(day) { return none }
     if slot.used_minutes > 0 { 0 } else { trip_price(day) }
   })
 
@@ -92,16 +97,20 @@ pub fn Draft.put_back(edit self, index: Size, take choice: Choice) {
   @placements[index] = choice
 }
 
-// Places each of these jobs again at true prices, until none of them can do better by itself.
-pub fn Draft.settle(edit self, jobs: [Size]) {
+// Places each of these jobs again at true prices, which can't raise the cost.
+pub fn Draft.improve(edit self, jobs: [Size]) {
   trip_money = @trip_money
+  for index in jobs {
+    _ = @lift(index)
+    @place(index, [], _ => trip_money)
+  }
+}
+
+// Improves these jobs until none of them can do better by itself.
+pub fn Draft.settle(edit self, jobs: [Size]) {
   loop {
     before = @cost
-    for index in jobs {
-      _ = @lift(index)
-      @place(index, _ => trip_money)
-    }
-
+    @improve(jobs)
     if @cost == before { return }
   }
 }

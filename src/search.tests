@@ -1,5 +1,4 @@
 import ./calendar { Day }
-import ./deadlines { Lapse }
 import ./opening { Opening }
 import ./plan
 import ./sites { Job }
@@ -49,4 +48,120 @@ test "a job that's longer than any day gets no dates, and the others go ahead" {
 test "a site with nothing due gets no visits" {
   expect dates_for(site(0, []), 30).is_empty()
   expect dates_for(site(0, [job(30, 100, 20)]), 30) == [[]]
+}
+
+test "two jobs move together to share a third one's visit" {
+  // Neither saves a trip by leaving the other.
+  jobs: List<Job> = [job(20, 100, 5), job(20, 100, 5), job(25, 100, 0), job(16, 100, 0)]
+  expect dates_for(site(50, jobs), 30) == [[16], [16], [25], [16]]
+}
+
+test "a job moves ahead over several cycles to meet one that can't move" {
+  expect dates_for(site(500, [job(10, 10, 1), job(27, 100, 0)]), 35) == [[9, 18, 27], [27]]
+}
+
+// The overdue days, and the money in units of 1/`scale` of a cent.
+type Score = (Int, Int)
+
+// Every interval in these tests divides this, so the model's waste is exact.
+const scale = 2520
+
+// Returns the score of doing these jobs on `day`, at 60.00 an hour, or none if that's not allowed.
+fn model_visit(site: Site, day: Day, dues: [Int], chosen: [Int]) -> Score? {
+  if chosen.sum(index => site.jobs[index].minutes) > site.opening.minutes_on(day) { return none }
+  var money = if chosen.is_empty() { 0 } else { site.trip_cost.units * scale }
+  for index in chosen {
+    done = site.jobs[index]
+    days_early = max(dues[index] - day, 0)
+    if days_early > done.early_limit { return none }
+    money += 100 * done.minutes * days_early * scale / done.interval
+  }
+
+  // These jobs will be overdue tomorrow.
+  overdue = indexes(dues.size).count(index => dues[index] <= day and not chosen.has(index))
+  (overdue, money)
+}
+
+fn indexes(count: Size) -> List<Int> { List.filled_by(count, index => index) }
+
+// Returns the best score of any plan, by trying on each day every set of jobs that `may_do` allows.
+// A score never falls, so a plan is dropped as soon as it passes `bound`.
+fn model_best(site: Site, days: Int, bound: Score?, may_do: fn(Day, [Int]) -> Bool) -> Score {
+  var best = Map<List<Int>, Score>()  // By the jobs' deadlines.
+  best[site.jobs.map(each_job => each_job.last_done + each_job.interval)] = (0, 0)
+  for day in 0..days {
+    var next = Map<List<Int>, Score>()
+    for mask in 0..(1 << site.jobs.size) {
+      chosen = indexes(site.jobs.size).filter(index => ((mask >> index) & 1) == 1)
+      if not may_do(day, chosen) { continue }
+      for dues, so_far in best {
+        added = model_visit(site, day, dues, chosen) else continue
+        score = (so_far.0 + added.0, so_far.1 + added.1)
+        if bound is some(worst) and score > worst { continue }
+
+        var next_dues = copy dues
+        for index in chosen { next_dues[index] = day + site.jobs[index].interval }
+        edit known = next.get_or_insert(next_dues, score)
+        if score < known { known = score }
+      }
+    }
+
+    best = next
+  }
+
+  best.values().min() else panic("the dates break a rule")
+}
+
+fn model_score(site: Site, days: Int, dates: Dates) -> Score {
+  model_best(site, days, none, (day, chosen) => {
+    chosen == indexes(dates.size).filter(index => dates[index].has(day))
+  })
+}
+
+// Short hours and long jobs make many of these sites too busy to keep every deadline.
+fn small_site(seed: Int) -> Site {
+  var rng = random.new(seed), jobs = List<Job>()
+  for _ in 0..rng.between(2, 4) {
+    interval = rng.between(3, 10)
+    due = rng.between(-2, interval)
+    jobs.push(job(due, interval, rng.below(interval), 30 * rng.between(1, 4)))
+  }
+
+  hours = ["Mon-Sun 09:00-17:00", "Mon-Fri 09:00-12:00", "Mon,Wed,Fri 09:00-11:00; Sat 09:00-10:00"]
+  site(Price.units(rng.below(10_000)), jobs, hours[rng.below(3)])
+}
+
+const three_weeks = Period { first: 0, last: 20 }
+
+// The search isn't sure to find the best plan, so these sites are fixed and not generated. The
+// three that it misses are so crowded that even their best plans have jobs overdue.
+test "small sites get the best plan that there is, apart from three crowded ones" {
+  set_time_limit(120s)
+  var missed = List<Int>()
+  for seed in 0..200 {
+    small = small_site(seed)
+    found = model_score(small, 21, choose_dates(small, three_weeks, 60))
+    best = model_best(small, 21, found, (_, _) => true)
+    if found == best { continue }
+    expect best.0 > 0
+    missed.push(seed)
+  }
+
+  expect missed == [59, 93, 165]
+}
+
+test "the dates keep the rules, and no job is overdue when moving it would help" (seed: Int) {
+  set_time_limit(120s)
+  small = small_site(seed)
+  dates = choose_dates(small, three_weeks, 60)
+  _ = plan.lay_out(small, three_weeks, dates)
+
+  found = model_score(small, 21, dates)
+  for moved in 0..dates.size {
+    best = model_best(small, 21, found, (day, chosen) => {
+      indexes(dates.size).all(index => index == moved or chosen.has(index) == dates[index].has(day))
+    })
+
+    expect best.0 == found.0
+  }
 }
