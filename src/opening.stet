@@ -20,10 +20,10 @@ pub fn Opening.minutes_on(self, day: Day) -> Minute {
 }
 
 pub table Problem | message: Str {
-  bad_hours       | "expected days and times, as in Mon-Fri 09:00-17:00; Sat 09:00-12:00"
+  bad_hours       | "it has to look like Mon-Fri 09:00-17:00; Sat 09:00-12:00"
   closes_too_soon | "a site has to close after it opens, on the same day"
   repeated_day    | "a day of the week can have only one opening period"
-  bad_closure     | "expected dates, as in 2027-05-03; 2027-12-24..2027-12-31"
+  bad_closure     | "it has to look like 2027-05-03; 2027-12-24..2027-12-31"
   reversed_dates  | "a closure can't end before it starts"
 }
 

@@ -1,0 +1,142 @@
+// Reads the sites file and the jobs file, and refuses anything that's unclear.
+import csv
+import unicode
+import ./calendar { Day }
+import ./opening { Opening }
+import ./sites { EarlyLimit, Interval, Job, Length, Money, Price, Site }
+
+pub data Mistake { line: Int, message: Text }
+
+// Every column has to be there, even if it's left blank. Otherwise a misspelled "closed" would be
+// skipped like any other extra column, and the plan would use days when the site is shut.
+const site_columns = ["site", "trip_cost", "hours", "closed"]
+const job_columns = ["site", "job", "last_done", "every_days", "early_days", "minutes", "skills"]
+
+// Returns the sites in the file's order, with no jobs yet.
+pub fn read_sites(text: Str) -> List<Site> {
+  var found = List<Site>(), names = Set<Text>()
+  for row in read_rows(text, site_columns) {
+    site = Site {
+      name: row.name("site"),
+      trip_cost: row.price("trip_cost"),
+      opening: row.opening(),
+    }
+
+    if not names.add(unicode.name_key(site.name)) { fail row.mistake("site", "it's listed twice") }
+    found.push(site)
+  }
+
+  found
+}
+
+// Returns the sites with their jobs added. `start` is the plan's first day.
+pub fn read_jobs(text: Str, take known: List<Site>, start: Day) -> List<Site> {
+  var positions = Map<Text, Size>()
+  for index, site in known { positions[unicode.name_key(site.name)] = index }
+
+  var names = Set<(Size, Text)>(), skill_spellings = Map<Text, Text>()
+  for row in read_rows(text, job_columns) {
+    position = positions.get(unicode.name_key(row.name("site")))
+      else fail row.mistake("site", "it isn't in the sites file")
+    var job = row.job(start)
+    if not names.add((position, unicode.name_key(job.name))) {
+      fail row.mistake("job", "it's listed twice for this site")
+    }
+
+    for edit skill in job.skills {
+      skill = copy skill_spellings.get_or_insert(unicode.name_key(skill), copy skill)
+    }
+
+    known[position].jobs.push(job)
+  }
+
+  known
+}
+
+// A row's trimmed cells, by the names of their columns.
+data Row { line: Int, cells: Map<Text, Text> }
+
+fn read_rows(text: Str, columns: [Str]) -> List<Row> {
+  {
+    var reader = csv.named_reader(text, ',')
+    reader.rename_columns(name => unicode.name_key(name))
+    if columns.first_where(column => not reader.names.has(column)) is some(missing) {
+      fail Mistake { line: 1, message: "the column {missing} is missing" }
+    }
+
+    var rows = List<Row>()
+    while reader.next() {
+      if reader.row.all(cell => cell.is_blank()) { continue }  // Spreadsheets leave such rows.
+      cells = Map.of(
+        columns,
+        column => (
+          Text(column),
+          Text(unicode.trim(reader.get(column) else panic("the header has it"))),
+        ),
+      )
+      rows.push(Row { line: reader.line, cells })
+    }
+
+    rows
+  } catch csv.ParseError(e) {
+    fail Mistake { line: e.line, message: "{e.kind.message()}" }
+  }
+}
+
+fn Row.cell(self, column: Str) -> Str {
+  @cells.get(column) else panic("only the listed columns are asked for")
+}
+
+fn Row.mistake(self, column: Str, reason: Str) -> Mistake {
+  Mistake { line: @line, message: "{column} is \"{@cell(column)}\", but {reason}" }
+}
+
+fn Row.name(self, column: Str) -> Text {
+  if @cell(column).is_empty() { fail @mistake(column, "it needs a name") }
+  @cell(column)
+}
+
+fn Row.price(self, column: Str) -> Price {
+  if Money.read(@cell(column)) is some(amount) and Price.of(amount) is some(price) { return price }
+  fail @mistake(column, "it has to be an amount from 0 to 1000000000, such as 85.50")
+}
+
+fn Row.number(self, column: Str) -> Int {
+  @cell(column).to_int() else fail @mistake(column, "it has to be a whole number")
+}
+
+fn Row.opening(self) -> Opening {
+  Opening {
+    week: opening.parse_week(@cell("hours")) catch e { fail @mistake("hours", e.message) },
+    closed: opening.parse_closures(@cell("closed")) catch e { fail @mistake("closed", e.message) },
+  }
+}
+
+fn Row.job(self, start: Day) -> Job {
+  name = @name("job")
+  last_done = calendar.parse_day(@cell("last_done"))
+    else fail @mistake("last_done", "it has to be a date, such as 2027-01-31")
+
+  // A mistyped year would otherwise keep the job out of every plan, with no warning.
+  if last_done > start {
+    fail @mistake("last_done", "the plan starts before that, on {calendar.date_of(start)}")
+  }
+
+  interval = Interval.of(@number("every_days"))
+    else fail @mistake("every_days", "it has to be at least 1, and under 10,000 years")
+  early_limit = @number("early_days")
+  if not (0 <= early_limit < interval) {
+    fail @mistake("early_days", "it has to be at least 0, and less than every_days")
+  }
+
+  minutes = Length.of(@number("minutes")) else fail @mistake("minutes", "it has to be at least 1")
+  skills = @cell("skills").split(';').map(skill => Text(unicode.trim(skill)))
+  Job {
+    name,
+    last_done,
+    interval,
+    early_limit,
+    minutes,
+    skills: skills.filter(skill => not skill.is_empty()),
+  }
+}

@@ -1,0 +1,85 @@
+const sites_header = "site,trip_cost,hours,closed\n"
+const jobs_header = "site,job,last_done,every_days,early_days,minutes,skills\n"
+const one_site = "Café,85.50,Mon-Fri 09:00-17:00,\n"
+
+// The plan starts on 1970-01-11.
+fn read(site_rows: Str, job_rows: Str) -> List<Site> {
+  read_jobs(jobs_header + job_rows, read_sites(sites_header + site_rows), 10)
+}
+
+fn complaint(site_rows: Str, job_rows: Str = "") -> Text {
+  _ = read(site_rows, job_rows) catch e { return "{e.line}: {e.message}" }
+  "none"
+}
+
+test "jobs go to their site, however its name is typed" {
+  [site] =
+    read(one_site, " CAFÉ , Test UPS ,1970-01-11,90,14,45,Power; ladder;\n") else panic("one site")
+  expect site.name == "Café" and site.trip_cost == 85.50
+  expect site.jobs == [
+    Job {
+      name: "Test UPS",
+      last_done: 10,
+      interval: 90,
+      early_limit: 14,
+      minutes: 45,
+      skills: ["Power", "ladder"],
+    },
+  ]
+}
+
+test "a skill keeps its first spelling" {
+  found = read(one_site, "Café,a,1970-01-01,9,0,5,CCNA\nCafé,b,1970-01-01,9,0,5,ccna\n")
+  expect found[0].jobs[1].skills == ["CCNA"]
+}
+
+test "a spreadsheet's export is read" {
+  text = "\u{feff}Hours,Notes, Site,closed,Trip_Cost\r\n\"Mon,Tue 09:00-10:00\",hi,A,,0\r\n,,,,\r\n"
+  expect read_sites(text).map(site => site.name) == ["A"]
+}
+
+test "a missing or repeated column is refused" {
+  expect read_sites("") fails Mistake { line: 1, .. }
+  expect read_sites("site,trip_cost,hours,close\n") fails Mistake {
+    line: 1,
+    message: "the column closed is missing",
+  }
+
+  expect read_sites("site,trip_cost,hours,closed,Closed\n") fails Mistake { line: 1, .. }
+}
+
+test "a mistake in a site names its line and column" {
+  expect complaint(one_site + "\ncafé,1,Mon 09:00-10:00,")
+    == `4: site is "café", but it's listed twice`
+  expect complaint(",1,Mon 09:00-10:00,") == `2: site is "", but it needs a name`
+  expect complaint("A,{each("", "-1", "1.005", "$5", "1000000000.01")},Mon 09:00-10:00,")
+    .starts_with("2: trip_cost is")
+  expect complaint("A,1,always,").starts_with("2: hours is")
+  expect complaint("A,1,Mon 09:00-10:00,soon").starts_with("2: closed is")
+  expect complaint("A,1").starts_with("2: ")
+}
+
+test "a mistake in a job names its line and column" {
+  for (row, start) in [
+    ("Bar,a,1970-01-01,9,0,5,", "2: site is"),
+    ("Café,,1970-01-01,9,0,5,", "2: job is"),
+    ("Café,a,1970-01-01,9,0,5,\nCafé,A,1970-01-01,9,0,5,", "3: job is"),
+    ("Café,a,,9,0,5,", "2: last_done is"),
+    ("Café,a,1970-01-12,9,0,5,", "2: last_done is"),
+    ("Café,a,1970-01-01,0,0,5,", "2: every_days is"),
+    ("Café,a,1970-01-01,9223372036854775807,0,5,", "2: every_days is"),
+    ("Café,a,1970-01-01,9,9,5,", "2: early_days is"),
+    ("Café,a,1970-01-01,9,-1,5,", "2: early_days is"),
+    ("Café,a,1970-01-01,9,0,0,", "2: minutes is"),
+    ("Café,a,1970-01-01,9,0,1.5,", "2: minutes is"),
+  ] {
+    expect complaint(one_site, row).starts_with(start)
+  }
+}
+
+test "damaged input is read or refused, and never panics" (position: u8, byte: u8) {
+  var rows = copy "A,1.50,Mon-Fri 09:00-17:00; Sat 9:00-9:30,1970-02-01..1970-02-03\nA,a,1970-01-01,9,2,5,x;y".bytes
+  rows[Int(position) % rows.size] = byte
+  (site_row, job_row) = rows.utf8_lossy().cut('\n')
+  _ = complaint(site_row, job_row else "")
+}
