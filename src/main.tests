@@ -1,0 +1,120 @@
+// These tests run the real main on a simulated machine.
+import server/scenarios { CommandResult, run_command }
+
+fn with_files(site_rows: Str, job_rows: Str, scene: fn()) {
+  sites_file = "site,trip_cost,hours,closed\n{site_rows}"
+  jobs_file = "site,job,last_done,every_days,early_days,minutes,skills\n{job_rows}"
+  scenarios.run(main, autostart: false, files: [("sites", sites_file), ("jobs", jobs_file)], scene)
+}
+
+// The same two jobs are at each site. Doing the second one 10 days early wastes 20.00 at the usual
+// rate, which is less than a trip to the clinic and more than a trip to the mill.
+const twin_jobs = """
+  Clinic,Batteries,2026-03-01,365,0,30,power
+  Clinic,Backup,2026-03-11,365,30,438,backup; power
+  Mill,Batteries,2026-03-01,365,0,30,power
+  Mill,Backup,2026-03-11,365,30,438,
+  """
+
+const all_day_sites = "Clinic,50,Mon-Fri 09:00-17:00,\nMill,10,Mon-Fri 08:00-16:00,"
+
+test "jobs are bundled where the trip costs more than the waste" with scenarios {
+  expected = """
+    Plan for 2027-01-07 to 2028-01-06
+
+    Nothing is overdue.
+
+    Mon 2027-03-01  08:00-08:30  Mill
+      Skills: power
+      08:00  Batteries  30 min  due 2027-03-01  on the day
+
+    Mon 2027-03-01  09:00-16:48  Clinic
+      Skills: backup, power
+      09:00  Batteries   30 min  due 2027-03-01  on the day
+      09:30  Backup     438 min  due 2027-03-11  10 days early
+
+    Thu 2027-03-11  08:00-15:18  Mill
+      Skills: none
+      08:00  Backup  438 min  due 2027-03-11  on the day
+
+    Site       Visits  Services  Travel  Waste  Total
+    Clinic          1         2   50.00  20.00  70.00
+    Mill            2         2   20.00   0.00  20.00
+    All sites       3         4   70.00  20.00  90.00
+    Waste is the labor lost by doing jobs early, at 100.00 an hour.
+
+    """
+  with_files(all_day_sites, twin_jobs, () => {
+    expect run_command("sites jobs --start 2027-01-07") == CommandResult { stdout: expected }
+  })
+}
+
+test "the hourly rate tips the balance" with scenarios {
+  with_files(all_day_sites, twin_jobs, () => {
+    expect run_command("sites jobs --start 2027-01-07 --rate 0").stdout
+      .contains("All sites       2 ")
+    expect run_command("sites jobs --start 2027-01-07 --rate 300").stdout
+      .contains("All sites       4 ")
+  })
+}
+
+const overdue_jobs = """
+  Clinic,Rewire,2026-05-01,365,30,181,
+  Clinic,Alarm,2026-06-02,365,1,60,
+  Mill,Backup,2026-01-05,365,30,60,
+  Mill,Winter check,2026-12-21,365,0,60,
+  """
+
+const closing_sites = """
+  Clinic,50,Mon-Fri 09:00-12:00,2027-06-01..2027-06-04
+  Mill,10,Mon-Fri 08:00-16:00,2027-12-20..2028-01-31
+  """
+
+test "every missed deadline is listed first, and the exit code is 1" with scenarios {
+  expected = """
+    Plan for 2027-01-07 to 2028-01-06
+
+    OVERDUE
+      Mill    Backup        due 2027-01-05  planned for 2027-01-07, 2 days late
+      Clinic  Rewire        due 2027-05-01  not planned: the site is never open for 181 min
+      Clinic  Alarm         due 2027-06-02  planned for 2027-06-07, 5 days late
+      Mill    Winter check  due 2027-12-21  not planned: no room in the rest of the year
+
+    Thu 2027-01-07
+    """
+  with_files(closing_sites, overdue_jobs, () => {
+    run = run_command("sites jobs --start 2027-01-07")
+    expect run.stdout.starts_with(expected)
+    expect run.exit_code == 1 and run.stderr == "visits: the plan misses 4 deadlines\n"
+  })
+}
+
+test "wrong input gets a message and no plan" with scenarios {
+  with_files(all_day_sites, twin_jobs, () => {
+    for (arguments, message) in [
+      ("sites lost", "lost: no such file or folder"),
+      ("jobs sites", "jobs:1: the column trip_cost is missing"),
+      (
+        "sites jobs --start 2026-03-10",
+        `jobs:3: last_done is "2026-03-11", but the plan starts before that, on 2026-03-10`,
+      ),
+      ("sites jobs --start 9999-01-01", "the plan has to start before the year 9999"),
+    ] {
+      expect run_command(arguments) == CommandResult { exit_code: 2, stderr: "visits: {message}\n" }
+    }
+
+    expect run_command("sites jobs --rate -1").exit_code == 2
+    expect run_command("sites jobs --start 2027-02-30").exit_code == 2
+  })
+}
+
+test "names can't send control codes to the terminal" with scenarios {
+  with_files(
+    "A\u{1b}[2J,1,Mon 09:00-10:00,",
+    "A\u{1b}[2J,b\u{1b},2026-01-01,300,0,5,c\u{1b}",
+    () => {
+      run = run_command("sites jobs --start 2027-01-07")
+      expect run.stdout.contains("Skills: c") and not run.stdout.contains("\u{1b}")
+    },
+  )
+}

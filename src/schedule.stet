@@ -1,0 +1,66 @@
+// The plans of all the sites, and the views of them that the reports share.
+import parallel
+import ./calendar { Period }
+import ./costs
+import ./deadlines { Lapse }
+import ./plan { Plan, Visit }
+import ./search
+import ./sites { Job, Money, Price, Site }
+
+pub type Schedule {
+  pub readonly period: Period,
+  pub readonly hourly_rate: Price,
+  pub readonly sites: List<PlannedSite>,
+}
+
+pub data PlannedSite { site: Site, plan: Plan }
+pub data SiteVisit { site: read Site, visit: read Visit }
+pub data Overdue { site: read Site, job: read Job, lapse: Lapse }
+
+pub fn Schedule.new(all_sites: [Site], period: Period, hourly_rate: Price) -> Schedule {
+  planned = parallel.map(all_sites, site => {
+    dates = search.choose_dates(site, period, hourly_rate)
+    checked = plan.lay_out(site, period, dates) catch _ { panic("the search broke a rule") }
+    PlannedSite { site, plan: checked }
+  })
+
+  Schedule { period, hourly_rate, sites: planned }
+}
+
+// Returns every visit, in order of its start.
+pub fn Schedule.visits(self) -> List<SiteVisit> {
+  var found = List<SiteVisit>()
+  for planned in @sites {
+    for visit in planned.plan.visits { found.push(SiteVisit { site: planned.site, visit }) }
+  }
+
+  found.sort_by(entry => (entry.visit.day, entry.visit.tasks[0].starts))
+  found
+}
+
+// Returns every missed deadline, with the oldest first.
+pub fn Schedule.overdue(self) -> List<Overdue> {
+  var found = List<Overdue>()
+  for planned in @sites {
+    for index, job in planned.site.jobs {
+      for lapse in planned.plan.lapses[index] {
+        found.push(Overdue { site: planned.site, job, lapse })
+      }
+    }
+  }
+
+  found.sort_by(entry => entry.lapse.due)
+  found
+}
+
+pub fn PlannedSite.service_count(self) -> Int { @plan.visits.sum(visit => visit.tasks.size) }
+
+pub fn PlannedSite.travel(self) -> Money { Money(@site.trip_cost) * @plan.visits.size }
+
+pub fn PlannedSite.waste(self, hourly_rate: Price) -> Money {
+  @plan.visits.sum(visit => {
+    visit.tasks.sum(
+      task => costs.waste(@site.jobs[task.job], max(task.due - visit.day, 0), hourly_rate)
+    )
+  })
+}
