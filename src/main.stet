@@ -4,6 +4,7 @@ import system
 import time
 import zone
 import ./calendar
+import ./export
 import ./input { Mistake }
 import ./report
 import ./schedule { Schedule }
@@ -20,6 +21,7 @@ data Options {
   jobs: cli.File,
   start: time.Date?,  // the plan's first day (default: today)
   rate: Price = 100,  // what an hour of labor costs
+  csv: Bool,          // print CSV, with a row for each service
 }
 
 Options is cli.Cli {
@@ -58,7 +60,7 @@ fn complain(exit_code: u8, message: Str) -> u8 {
 fn main() -> u8 {
   options = cli.read<Options>("visits") catch e { return cli.report(e) }
   year = plan_year(options) catch e { return complain(2, e.message) }
-  output = report.text(year)
+  output = if options.csv { export.text(year) } else { report.text(year) }
   io.with_stdout(add => add(output)) catch e { return complain(3, "the output is incomplete: {e}") }
 
   // This goes to standard error, so that it's seen even when the plan goes to a file.

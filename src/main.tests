@@ -118,3 +118,33 @@ test "names can't send control codes to the terminal" with scenarios {
     },
   )
 }
+
+// A row with a semicolon is quoted, since some spreadsheets would split it there.
+test "the CSV has a row for each service, with its visit's skills" with scenarios {
+  expected = """
+    date,site,starts,ends,job,due,status,visit_skills
+    2027-03-01,Mill,08:00,08:30,Batteries,2027-03-01,on time,power
+    "2027-03-01","Clinic","09:00","09:30","Batteries","2027-03-01","on time","backup; power"
+    "2027-03-01","Clinic","09:30","16:48","Backup","2027-03-11","early","backup; power"
+    2027-03-11,Mill,08:00,15:18,Backup,2027-03-11,on time,
+
+    """
+  with_files(all_day_sites, twin_jobs, () => {
+    expect run_command("sites jobs --start 2027-01-07 --csv") == CommandResult { stdout: expected }
+  })
+}
+
+test "the CSV has every missed deadline, even of a job that gets no visit" with scenarios {
+  expected = """
+    date,site,starts,ends,job,due,status,visit_skills
+    ,Clinic,,,Rewire,2027-05-01,overdue,
+    ,Mill,,,Winter check,2027-12-21,overdue,
+    2027-01-07,Mill,08:00,09:00,Backup,2027-01-05,overdue,
+    2027-06-07,Clinic,09:00,10:00,Alarm,2027-06-02,overdue,
+
+    """
+  with_files(closing_sites, overdue_jobs, () => {
+    run = run_command("sites jobs --start 2027-01-07 --csv")
+    expect run.stdout == expected and run.exit_code == 1
+  })
+}
