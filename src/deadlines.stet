@@ -6,9 +6,9 @@ import ./sites { Job }
 pub data Lapse { due: Day, done: Day? }
 
 // Returns the last overdue day. A lapse that's never ended counts up to the day after the plan.
-pub fn Lapse.last_day(self, period: Period) -> Int { Int(@done else return period.last + 1) }
-
-pub fn Lapse.days_overdue(self, period: Period) -> Int { @last_day(period) - @due }
+pub spec fn Lapse.last_day(self, period: Period) -> Int {
+  if @done is some(day) { Int(day) } else { period.last + 1 }
+}
 
 // Returns the deadline that follows the first `count` of the planned services.
 pub fn deadline(job: Job, dates: [Day], count: Size) -> Int {

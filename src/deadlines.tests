@@ -21,9 +21,7 @@ test "a job that's overdue before the plan starts is reported" {
 }
 
 test "a deadline on the last day belongs to this plan" {
-  found = lapses(ten_day_job(0), [10, 19], period)
-  expect found == [Lapse { due: 29, done: none }]
-  expect found[0].days_overdue(period) == 1
+  expect lapses(ten_day_job(0), [10, 19], period) == [Lapse { due: 29, done: none }]
 }
 
 test "dates that are too early, out of order or outside the period aren't allowed" {
