@@ -23,3 +23,20 @@ SPEC.md leaves these open. Each has the answer that the program goes by.
 4. No job is pulled forward beyond its limit.
 5. A visit lists every job that's planned for it, and every skill that those jobs need.
 6. No job is left to go overdue to save money.
+
+## Other rules
+- A plan covers twelve months from its first day. A job that falls due after that is left for a
+  later plan, so plan again well before the year ends.
+- A job may be done on its deadline without being overdue.
+- A job that misses a deadline is reported once for it, however many cycles pass before it's done.
+- A job may be late once if that spares it, or the site's other jobs, more overdue days later.
+- A site has at most one visit a day, which starts when it opens. Jobs go in the file's order.
+- A day has one opening period, which ends by 24:00. A job is never split across days, so one that's
+  longer than every open day is reported overdue.
+- If an extra trip costs the same as the waste that it avoids, the jobs share a visit.
+- Each service's waste is rounded to the nearest cent. Amounts go up to 1,000,000,000.
+- Names of sites, jobs, skills and columns ignore case and surrounding spaces. A site can't be
+  listed twice, and nor can a job at one site.
+- `last_done` can't be blank, or after the plan's first day.
+- The first mistake in the input stops the run, and no plan is printed.
+- The same files, start and rate always give the same plan, and one site never affects another's.
