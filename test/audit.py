@@ -7,12 +7,17 @@ import csv
 import io
 import os
 import random
+import re
 import subprocess
 import sys
 from collections import defaultdict, namedtuple
 from datetime import date, timedelta
+from decimal import Decimal
+from fractions import Fraction
+from itertools import zip_longest
 
 FIRST, LAST = date(2027, 6, 1), date(2028, 5, 31)  # This year has a leap day.
+DAYS = [FIRST + timedelta(step) for step in range(366)]
 WEEKDAYS = ["Mon", "Tue", "Wed", "Thu", "Fri", "Sat", "Sun"]
 SKILLS = ["backup", "heights", "network", "power"]
 
@@ -36,7 +41,8 @@ def make_site(name, job_count):
     }
     shuts = FIRST + timedelta(rng.randint(-10, 365))
     closed = (shuts, shuts + timedelta(rng.randint(0, 40)))
-    return Site(name, rng.randint(0, 400), hours, closed, [make_job(n) for n in range(job_count)])
+    trip_cost = rng.randint(0, 400) + Decimal(job_count) / 100
+    return Site(name, trip_cost, hours, closed, [make_job(n) for n in range(job_count)])
 
 
 def extreme_site():
@@ -58,6 +64,13 @@ def minute_of(text):
     return int(text[:2]) * 60 + int(text[3:])
 
 
+def open_minutes(site, day):
+    if site.closed[0] <= day <= site.closed[1] or day.weekday() not in site.hours:
+        return 0
+    opens, closes = site.hours[day.weekday()]
+    return closes - opens
+
+
 def run(sites, *options):
     with open("sites.csv", "w") as sites_file, open("jobs.csv", "w") as jobs_file:
         print("site,trip_cost,hours,closed", file=sites_file)
@@ -75,7 +88,7 @@ def run(sites, *options):
     command = [os.environ["PROGRAM"], "sites.csv", "jobs.csv", "--start", str(FIRST), *options]
     finished = subprocess.run(command, capture_output=True, text=True)
     assert finished.returncode == 1, finished.stderr  # Some of these jobs have to be overdue.
-    return finished.stdout
+    return finished
 
 
 def check_job(job, rows):
@@ -87,6 +100,8 @@ def check_job(job, rows):
         assert previous < day and row["due"] == str(due), row
         assert (due - day).days <= job.early, row
         assert (row["status"] == "overdue") == ((day - previous).days > job.every), row
+        assert (row["status"] == "early") == (day < due), row
+        assert (row["status"] == "on time") == (day == due), row
         assert minute_of(row["ends"]) - minute_of(row["starts"]) == job.minutes, row
         previous = day
 
@@ -98,42 +113,132 @@ def check_job(job, rows):
 def check_visit(site, day, rows):
     assert FIRST <= day <= LAST and not site.closed[0] <= day <= site.closed[1], rows
     free_from, closes = site.hours[day.weekday()]
-    names = {row["job"] for row in rows}
+    names = [row["job"] for row in rows]
+    assert names == [job.name for job in site.jobs if job.name in names], rows
     skills = {skill for job in site.jobs if job.name in names for skill in job.skills}
     for row in rows:
-        assert free_from <= minute_of(row["starts"]) and minute_of(row["ends"]) <= closes, row
+        assert free_from == minute_of(row["starts"]) and minute_of(row["ends"]) <= closes, row
         assert row["visit_skills"] == "; ".join(sorted(skills)), row
         free_from = minute_of(row["ends"])
 
 
-def audit(sites):
-    rows = list(csv.DictReader(io.StringIO(run(sites, "--csv"))))
-    by_job, by_visit = defaultdict(list), defaultdict(list)
+def check_csv(sites, rows):
+    by_job = defaultdict(list)
     for row in rows:
         by_job[row["site"], row["job"]].append(row)
-        if row["date"]:
-            by_visit[row["site"], row["date"]].append(row)
 
     for site in sites:
         for job in site.jobs:
-            check_job(job, by_job[site.name, job.name])
+            check_job(job, by_job.pop((site.name, job.name), []))
 
-    by_name = {site.name: site for site in sites}
-    for (name, day), visit_rows in by_visit.items():
-        check_visit(by_name[name], date.fromisoformat(day), visit_rows)
-
-    return rows, by_visit
+    assert not by_job, by_job
+    for site, day, visit_rows in visits_of(sites, rows):
+        check_visit(site, day, visit_rows)
 
 
-def check_report(sites):
-    """The report for people has the same overdue jobs and visits as the CSV."""
-    rows, by_visit = audit(sites)
-    sections = run(sites).split("\n\n")
-    assert len(sections[1].splitlines()) - 1 == sum(row["status"] == "overdue" for row in rows)
-    assert len(sections) - 3 == len(by_visit)
+def visits_of(sites, rows):
+    """Returns each visit's site, date and rows, in order of its start."""
+    by_visit = defaultdict(list)
+    for row in rows:
+        if row["date"]:
+            by_visit[row["site"], date.fromisoformat(row["date"])].append(row)
+
+    visits = [
+        (site, day, by_visit[site.name, day])
+        for site in sites
+        for day in DAYS
+        if (site.name, day) in by_visit
+    ]
+    assert len(visits) == len(by_visit)
+    return sorted(visits, key=lambda visit: (visit[1], visit[2][0]["starts"]))
+
+
+def job_of(site, row):
+    return next(job for job in site.jobs if job.name == row["job"])
+
+
+def days_early(row):
+    return (date.fromisoformat(row["due"]) - date.fromisoformat(row["date"])).days
+
+
+def timing(row):
+    days = days_early(row)
+    if days == 0:
+        return "on the day"
+    return f"{abs(days):,} day{'s' * (abs(days) > 1)} {'early' if days > 0 else 'late'}"
+
+
+def outcome(site, job, row):
+    if row["date"]:
+        return f"planned for {row['date']}, {timing(row)}"
+    if any(job.minutes <= open_minutes(site, day) for day in DAYS):
+        return "not planned: no room in the rest of the year"
+    return f"not planned: the site is never open for {job.minutes} min"
+
+
+def overdue_lines(sites, rows):
+    overdue = [row for row in rows if row["status"] == "overdue"]
+    lines = [
+        [site.name, job.name, f"due {row['due']}", outcome(site, job, row)]
+        for site in sites
+        for job in site.jobs
+        for row in overdue
+        if (row["site"], row["job"]) == (site.name, job.name)
+    ]
+    return [["OVERDUE"], *sorted(lines, key=lambda line: line[2])]
+
+
+def visit_lines(site, day, rows):
+    yield [f"{WEEKDAYS[day.weekday()]} {day}", f"{rows[0]['starts']}-{rows[-1]['ends']}", site.name]
+    yield [f"Skills: {rows[0]['visit_skills'].replace(';', ',') or 'none'}"]
+    for row in rows:
+        minutes = job_of(site, row).minutes
+        yield [row["starts"], row["job"], f"{minutes} min", f"due {row['due']}", timing(row)]
+
+
+def waste_in_cents(job, row, rate):
+    labor = Fraction(rate) * 100 * Fraction(job.minutes, 60)
+    return int(labor * Fraction(max(days_early(row), 0), job.every) + Fraction(1, 2))
+
+
+def totals_line(name, visits, rate):
+    services = [(job_of(site, row), row) for site, _, rows in visits for row in rows]
+    travel = sum(int(site.trip_cost * 100) for site, _, _ in visits)
+    waste = sum(waste_in_cents(job, row, rate) for job, row in services)
+    amounts = [f"{cents // 100}.{cents % 100:02}" for cents in (travel, waste, travel + waste)]
+    return [name, str(len(visits)), str(len(services)), *amounts]
+
+
+def report_lines(sites, rows, rate):
+    """Returns the cells of each line of the report that goes with these rows of the CSV."""
+    visits = visits_of(sites, rows)
+    lines = [[f"Plan for {FIRST} to {LAST}"], [""], *overdue_lines(sites, rows), [""]]
+    for visit in visits:
+        lines += [*visit_lines(*visit), [""]]
+
+    lines.append(["Site", "Visits", "Services", "Travel", "Waste", "Total"])
+    for site in sites:
+        lines.append(totals_line(site.name, [visit for visit in visits if visit[0] is site], rate))
+
+    lines.append(totals_line("All sites", visits, rate))
+    return lines + [[f"Waste is the labor lost by doing jobs early, at {rate} an hour."]]
+
+
+def audit(sites, rate):
+    """Checks the CSV against the rules, and then every line of the report against the CSV."""
+    export, report = run(sites, "--rate", rate, "--csv"), run(sites, "--rate", rate)
+    rows = list(csv.DictReader(io.StringIO(export.stdout)))
+    check_csv(sites, rows)
+
+    printed = [re.split("  +", line.strip()) for line in report.stdout.splitlines()]
+    for line, expected in zip_longest(printed, report_lines(sites, rows, rate)):
+        assert line == expected, f"the report has {line} in place of {expected}"
+
+    missed = sum(row["status"] == "overdue" for row in rows)
+    assert export.stderr == report.stderr == f"visits: the plan misses {missed:,} deadlines\n"
 
 
 site_count = int(sys.argv[1]) if len(sys.argv) > 1 else 60
-audit([make_site(f"site {n}", rng.randint(0, 14)) for n in range(site_count)])
-check_report([extreme_site(), make_site("small", 8)])
-assert "All sites" in run([extreme_site()], "--rate", "1000000000")
+audit([make_site(f"site {n}", rng.randint(0, 14)) for n in range(site_count)], "100.00")
+audit([extreme_site(), make_site("small", 8)], "87.35")
+audit([extreme_site()], "1000000000.00")
