@@ -57,6 +57,21 @@ pub spec fn is_reported(lapses: [Lapse], period: Period, day: Int) -> Bool {
   any lapse in lapses { lapse.due < day <= lapse.last_day(period) }
 }
 
+// Whether the lapse runs from one of the job's deadlines right up to its next service, if it has
+// one.
+pub spec fn is_whole(job: Job, dates: [Day], period: Period, lapse: Lapse) -> Bool {
+  lapse.due < lapse.last_day(period)
+    and is_deadline_on(job, dates, lapse.last_day(period), lapse.due)
+    and if lapse.done is some(day) { dates.has(day) }
+}
+
+// No deadline is reported twice or in pieces.
+pub spec fn are_reported_once(job: Job, dates: [Day], period: Period, lapses: [Lapse]) -> Bool {
+  every index, lapse in lapses {
+    is_whole(job, dates, period, lapse) and (index == 0 or lapses[index - 1].due < lapse.due)
+  }
+}
+
 // Returns each deadline up to the end of the period that the dates miss.
 pub fn lapses(job: Job, dates: [Day], period: Period) -> List<Lapse> {
   require are_allowed(job, dates, period)
@@ -66,10 +81,14 @@ pub fn lapses(job: Job, dates: [Day], period: Period) -> List<Lapse> {
     is_reported(result, period, day) == not is_current(job, dates, day)
   }
 
+  claim are_reported_once(job, dates, period, result)
+
   proof dates_rise(job, dates, period, dates.size)
   var missed = List<Lapse>()
   for index, date in dates {
     invariant every lapse in missed { is_gap(job, dates, lapse.due, lapse.last_day(period)) }
+    invariant are_reported_once(job, dates, period, missed)
+    invariant every lapse in missed { lapse.due < deadline(job, dates, index) }
     invariant every day in job.last_done + 1..=deadline(job, dates, index) {
       is_current(job, dates, day) or is_reported(missed, period, day)
     }

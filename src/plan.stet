@@ -96,6 +96,12 @@ pub fn lay_out(site: Site, period: Period, dates: Dates) -> Plan {
       }
   }
 
+  claim if succeeds {
+    every index, job in site.jobs {
+      deadlines.are_reported_once(job, dates[index], period, result.lapses[index])
+    }
+  }
+
   if not are_allowed(site, period, dates) { fail Refusal.dates_not_allowed }
 
   var visits = List<Visit>()
