@@ -49,9 +49,29 @@ spec fn lists_jobs(dates: Dates, day: Day, tasks: [Task]) -> Bool {
   }
 }
 
+// The jobs go in the file's order, so none is listed twice, and there's no wait before any of them.
+spec fn is_lined_up(site: Site, day: Day, tasks: [Task]) -> Bool {
+  every index, task in tasks {
+    if index == 0 {
+      site.opening.hours_on(day) is some(hours) and task.starts == hours.opens
+    } else {
+      tasks[index - 1].job < task.job and task.starts == tasks[index - 1].ends
+    }
+  }
+}
+
 spec fn lists_skills(site: Site, tasks: [Task], skills: [Text]) -> Bool {
   every task in tasks {
     task.job < site.jobs.size and every skill in site.jobs[task.job].skills { skills.has(skill) }
+  }
+}
+
+// Each skill is listed once, and only if one of the jobs needs it.
+spec fn has_no_spare_skills(site: Site, tasks: [Task], skills: [Text]) -> Bool {
+  every skill in skills {
+    skills.count_of(skill) == 1 and any task in tasks {
+      task.job < site.jobs.size and site.jobs[task.job].skills.has(skill)
+    }
   }
 }
 
@@ -68,6 +88,16 @@ pub fn lay_out(site: Site, period: Period, dates: Dates) -> Plan {
         and keeps_deadlines(site, dates, visit.day, visit.tasks)
         and lists_jobs(dates, visit.day, visit.tasks)
         and lists_skills(site, visit.tasks, visit.skills)
+    }
+  }
+
+  // Nobody is sent for nothing, or outside the plan's days.
+  claim if succeeds {
+    every visit in result.visits {
+      period.has(visit.day)
+        and not visit.tasks.is_empty()
+        and is_lined_up(site, visit.day, visit.tasks)
+        and has_no_spare_skills(site, visit.tasks, visit.skills)
     }
   }
 
@@ -130,6 +160,7 @@ fn tasks_on(site: Site, period: Period, dates: Dates, day: Day) -> List<Task> {
     fits_open_hours(site, day, result)
       and keeps_deadlines(site, dates, day, result)
       and lists_jobs(dates, day, result)
+      and is_lined_up(site, day, result)
   }
 
   var tasks = List<Task>()
@@ -145,7 +176,7 @@ fn tasks_on(site: Site, period: Period, dates: Dates, day: Day) -> List<Task> {
 }
 
 fn skills_for(site: Site, tasks: [Task]) -> List<Text> {
-  claim lists_skills(site, tasks, result)
+  claim lists_skills(site, tasks, result) and has_no_spare_skills(site, tasks, result)
 
   var skills = List<Text>()
   for task in tasks {
