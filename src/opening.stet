@@ -8,8 +8,18 @@ pub data Opening {
   closed: List<Period> = [],
 }
 
+const a_monday = 20_822  // 2027-01-04
+
 // Returns none if the site is shut all day.
 pub fn Opening.hours_on(self, day: Day) -> Hours? {
+  // The plan's claims rest on this function, so this one doesn't use its helpers.
+  claim result
+    == if any closure in @closed { closure.first <= day <= closure.last } {
+      none
+    } else {
+      @week[(day - a_monday).floor_mod(7)]
+    }
+
   if @closed.any(period => period.has(day)) { return none }
   @week[calendar.weekday_of(day)]
 }

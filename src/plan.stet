@@ -75,6 +75,19 @@ spec fn has_no_spare_skills(site: Site, tasks: [Task], skills: [Text]) -> Bool {
   }
 }
 
+// Returns the minutes of work that the first `count` jobs have on `day`.
+spec fn booked_minutes(site: Site, dates: Dates, day: Day, count: Int) -> Int {
+  claim result >= 0
+
+  if not (0 < count <= min(site.jobs.size, dates.size)) { return 0 }
+  booked_minutes(site, dates, day, count - 1)
+    + if dates[count - 1].has(day) { site.jobs[count - 1].minutes } else { 0 }
+}
+
+spec fn has_room(site: Site, dates: Dates, day: Day) -> Bool {
+  booked_minutes(site, dates, day, dates.size) <= site.opening.minutes_on(day)
+}
+
 fn are_allowed(site: Site, period: Period, dates: Dates) -> Bool {
   dates.size == site.jobs.size
     and every job in 0..dates.size { deadlines.are_allowed(site.jobs[job], dates[job], period) }
@@ -82,6 +95,11 @@ fn are_allowed(site: Site, period: Period, dates: Dates) -> Bool {
 
 // Fails if the dates would break a rule.
 pub fn lay_out(site: Site, period: Period, dates: Dates) -> Plan {
+  // Dates that keep the rules are never refused.
+  claim succeeds
+    == (are_allowed(site, period, dates)
+      and every day in period.first..=period.last { has_room(site, dates, day) })
+
   claim if succeeds {
     every visit in result.visits {
       fits_open_hours(site, visit.day, visit.tasks)
@@ -156,6 +174,7 @@ pub fn lay_out(site: Site, period: Period, dates: Dates) -> Plan {
 // Lines up a day's jobs from the time that the site opens.
 fn tasks_on(site: Site, period: Period, dates: Dates, day: Day) -> List<Task> {
   proved require are_allowed(site, period, dates)
+  claim succeeds == has_room(site, dates, day)
   claim if succeeds {
     fits_open_hours(site, day, result)
       and keeps_deadlines(site, dates, day, result)
@@ -165,6 +184,11 @@ fn tasks_on(site: Site, period: Period, dates: Dates, day: Day) -> List<Task> {
 
   var tasks = List<Task>()
   for index, job in site.jobs {
+    invariant booked_minutes(site, dates, day, index)
+      == if tasks.is_empty() { 0 } else { tasks[tasks.size - 1].ends - tasks[0].starts }
+
+    proof booked_minutes_rise(site, dates, day, index + 1, dates.size)
+
     due = deadlines.deadline_of_service(job, dates[index], period, day) else continue
     hours = site.opening.hours_on(day) else fail Refusal.outside_open_hours
     starts = tasks.last()?.ends else hours.opens
@@ -184,4 +208,11 @@ fn skills_for(site: Site, tasks: [Task]) -> List<Text> {
   }
 
   skills.sorted()
+}
+
+proof fn booked_minutes_rise(site: Site, dates: Dates, day: Day, fewer: Int, more: Int) {
+  require 0 <= fewer <= more <= dates.size, dates.size == site.jobs.size
+  claim booked_minutes(site, dates, day, fewer) <= booked_minutes(site, dates, day, more)
+
+  if fewer < more { booked_minutes_rise(site, dates, day, fewer, more - 1) }
 }
