@@ -34,17 +34,33 @@ pub fn of_service(due: Int, day: Int, per_early_day: Int) -> Cost {
   }
 }
 
-// Returns the share of the job's labor that's thrown away by doing it early, to the nearest cent.
-pub fn waste(job: Job, days_early: Int, hourly_rate: Price) -> Money {
-  Money(hourly_rate).mul_div(job.minutes * days_early, 60 * job.interval, :half_up)
+// The labor's cost in cents, times the share of the interval that's lost, with a half rounded up.
+pub spec fn wasted_cents(job: Job, due: Int, day: Int, hourly_rate: Price) -> Int {
+  if day >= due { return 0 }
+  (2 * hourly_rate.units * job.minutes * (due - day) + 60 * job.interval) / (120 * job.interval)
+}
+
+// Returns the share of the job's labor that's thrown away by doing it on `day`, to the nearest
+// cent.
+pub fn waste(job: Job, due: Int, day: Int, hourly_rate: Price) -> Money {
+  claim result.units == wasted_cents(job, due, day, hourly_rate)
+
+  Money(hourly_rate).mul_div(job.minutes * max(due - day, 0), 60 * job.interval, :half_up)
     else panic("a job that fits in a day wastes less than 24 hours")
 }
 
 test "waste is the share of the interval that's thrown away" {
   job = Job { name: "test", last_done: 0, interval: 100, early_limit: 20, minutes: 120 }
-  expect waste(job, 10, 100) == 20
-  expect waste(job, 0, 100) == 0
+  expect waste(job, 100, 90, 100) == 20
+  expect waste(job, 100, 100, 100) == 0
+  expect waste(job, 100, 110, 100) == 0
   expect of_service(100, 90, money_per_early_day(job, 100)) == Cost { money: 2000 * units_per_cent }
+}
+
+test "waste is rounded to the nearest cent, and half a cent goes up" {
+  job = Job { name: "test", last_done: 0, interval: 100, early_limit: 99, minutes: 60 }
+  expect waste(job, 100, 51, 0.01) == 0
+  expect waste(job, 100, 50, 0.01) == 0.01
 }
 
 expect Cost { money: Int.max_value() } < Cost { overdue_days: 1 }

@@ -55,12 +55,30 @@ pub fn Schedule.overdue(self) -> List<Overdue> {
 
 pub fn PlannedSite.service_count(self) -> Int { @plan.visits.sum(visit => visit.tasks.size) }
 
-pub fn PlannedSite.travel(self) -> Money { Money(@site.trip_cost) * @plan.visits.size }
+pub fn PlannedSite.travel(self) -> Money {
+  claim result.units == @site.trip_cost.units * @plan.visits.size
+
+  Money(@site.trip_cost) * @plan.visits.size
+}
 
 pub fn PlannedSite.waste(self, hourly_rate: Price) -> Money {
-  @plan.visits.sum(visit => {
-    visit.tasks.sum(
-      task => costs.waste(@site.jobs[task.job], max(task.due - visit.day, 0), hourly_rate)
-    )
+  claim result.units == @plan.visits.sum(visit => wasted_cents(@site, visit, hourly_rate))
+
+  @plan.visits.sum(visit => visit_waste(@site, visit, hourly_rate))
+}
+
+spec fn wasted_cents(site: Site, visit: Visit, hourly_rate: Price) -> Int {
+  visit.tasks.sum(task => {
+    if site.jobs.get(task.job) is some(job) {
+      costs.wasted_cents(job, task.due, visit.day, hourly_rate)
+    } else {
+      0
+    }
   })
+}
+
+fn visit_waste(site: Site, visit: Visit, hourly_rate: Price) -> Money {
+  claim result.units == wasted_cents(site, visit, hourly_rate)
+
+  visit.tasks.sum(task => costs.waste(site.jobs[task.job], task.due, visit.day, hourly_rate))
 }
