@@ -37,6 +37,7 @@ SPEC.md leaves these open. Each has the answer that the program goes by.
 - Each service's waste is rounded to the nearest cent. Amounts go up to 1,000,000,000.
 - Names of sites, jobs, skills and columns ignore case and surrounding spaces. A site can't be
   listed twice, and nor can a job at one site.
+- A skill is printed as it's first spelled at that site.
 - `last_done` can't be blank, or after the plan's first day.
 - The first mistake in the input stops the run, and no plan is printed.
 - The same files, start and rate always give the same plan, and one site never affects another's.

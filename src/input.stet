@@ -34,7 +34,7 @@ pub fn read_jobs(text: Str, take known: List<Site>, start: Day) -> List<Site> {
   var positions = Map<Text, Size>()
   for index, site in known { positions[unicode.name_key(site.name)] = index }
 
-  var names = Set<(Size, Text)>(), skill_spellings = Map<Text, Text>()
+  var names = Set<(Size, Text)>(), skill_spellings = Map<(Size, Text), Text>()
   for row in read_rows(text, job_columns) {
     position = positions.get(unicode.name_key(row.name("site")))
       else fail row.mistake("site", "it isn't in the sites file")
@@ -43,8 +43,9 @@ pub fn read_jobs(text: Str, take known: List<Site>, start: Day) -> List<Site> {
       fail row.mistake("job", "it's listed twice for this site")
     }
 
+    // Each site has its own spellings, or one site could change another's plan.
     for edit skill in job.skills {
-      skill = copy skill_spellings.get_or_insert(unicode.name_key(skill), copy skill)
+      skill = copy skill_spellings.get_or_insert((position, unicode.name_key(skill)), copy skill)
     }
 
     known[position].jobs.push(job)

@@ -58,6 +58,17 @@ test "the hourly rate tips the balance" with scenarios {
   })
 }
 
+test "a site's skills don't take their spelling or their order from another site" with scenarios {
+  jobs = """
+    Mill,Batteries,2026-03-01,365,0,30,Power
+    Clinic,Batteries,2026-03-02,365,0,30,power; backup
+    """
+  with_files(all_day_sites, jobs, () => {
+    expect run_command("sites jobs --start 2027-01-07").stdout
+      .contains("Clinic\n  Skills: backup, power\n")
+  })
+}
+
 const overdue_jobs = """
   Clinic,Rewire,2026-05-01,365,30,181,
   Clinic,Alarm,2026-06-02,365,1,60,
