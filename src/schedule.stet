@@ -12,23 +12,44 @@ pub type Schedule {
   pub readonly hourly_rate: Price,
   pub readonly sites: List<PlannedSite>,
 }
+  claim every planned in @sites { planned.plan.lapses.size == planned.site.jobs.size }
 
 pub data PlannedSite { site: Site, plan: Plan }
 pub data SiteVisit { site: read Site, visit: read Visit }
 pub data Overdue { site: read Site, job: read Job, lapse: Lapse }
 
 pub fn Schedule.new(all_sites: [Site], period: Period, hourly_rate: Price) -> Schedule {
-  planned = parallel.map(all_sites, site => {
-    dates = search.choose_dates(site, period, hourly_rate)
-    checked = plan.lay_out(site, period, dates) catch _ { panic("the search broke a rule") }
-    PlannedSite { site, plan: checked }
-  })
+  claim result.period == period and result.hourly_rate == hourly_rate
 
+  // Each site gets the plan that it would get by itself.
+  claim result.sites.size == all_sites.size
+  claim every index, site in all_sites {
+    result.sites[index] == plan_site(site, period, hourly_rate)
+  }
+
+  planned = parallel.map(all_sites, site => plan_site(site, period, hourly_rate))
   Schedule { period, hourly_rate, sites: planned }
+}
+
+fn plan_site(site: Site, period: Period, hourly_rate: Price) -> PlannedSite {
+  // The plan is one that `lay_out` made for this site, so all of its claims apply.
+  claim result.site == site
+  claim result.plan == plan.lay_out(site, period, search.choose_dates(site, period, hourly_rate))
+
+  dates = search.choose_dates(site, period, hourly_rate)
+  checked = plan.lay_out(site, period, dates) catch _ { panic("the search broke a rule") }
+  PlannedSite { site, plan: checked }
 }
 
 // Returns every visit, in order of its start.
 pub fn Schedule.visits(self) -> List<SiteVisit> {
+  claim result.size == @sites.sum(planned => planned.plan.visits.size)
+  claim every planned in @sites {
+    every visit in planned.plan.visits {
+      any entry in result { entry.site == planned.site and entry.visit == visit }
+    }
+  }
+
   var found = List<SiteVisit>()
   for planned in @sites {
     for visit in planned.plan.visits { found.push(SiteVisit { site: planned.site, visit }) }
@@ -40,6 +61,19 @@ pub fn Schedule.visits(self) -> List<SiteVisit> {
 
 // Returns every missed deadline, with the oldest first.
 pub fn Schedule.overdue(self) -> List<Overdue> {
+  // No missed deadline is lost on its way to the reports and the exit code, and none is made up.
+  claim every planned in @sites {
+    every index, job in planned.site.jobs {
+      every lapse in planned.plan.lapses[index] {
+        any entry in result {
+          entry.site == planned.site and entry.job == job and entry.lapse == lapse
+        }
+      }
+    }
+  }
+
+  claim result.size == @sites.sum(planned => planned.plan.lapses.sum(lapses => lapses.size))
+
   var found = List<Overdue>()
   for planned in @sites {
     for index, job in planned.site.jobs {

@@ -82,8 +82,12 @@ def run(sites, *options):
             )
             closed = f"{site.closed[0]}..{site.closed[1]}"
             csv.writer(sites_file).writerow([site.name, site.trip_cost, hours, closed])
-            for job in site.jobs:
-                csv.writer(jobs_file).writerow([site.name, *job[:5], ";".join(job.skills)])
+
+        # The sites' jobs are mixed together in the file.
+        for jobs in zip_longest(*(site.jobs for site in sites)):
+            for site, job in zip(sites, jobs):
+                if job:
+                    csv.writer(jobs_file).writerow([site.name, *job[:5], ";".join(job.skills)])
 
     command = [os.environ["PROGRAM"], "sites.csv", "jobs.csv", "--start", str(FIRST), *options]
     finished = subprocess.run(command, capture_output=True, text=True)
@@ -236,9 +240,22 @@ def audit(sites, rate):
 
     missed = sum(row["status"] == "overdue" for row in rows)
     assert export.stderr == report.stderr == f"visits: the plan misses {missed:,} deadlines\n"
+    return rows
+
+
+def check_independence(sites, rows, rate):
+    """A site gets the same rows in other company, and from another place in the files."""
+    chosen = sites[::-4]
+    again = list(csv.DictReader(io.StringIO(run(chosen, "--rate", rate, "--csv").stdout)))
+    for site in chosen:
+        before, after = (
+            [row for row in table if row["site"] == site.name] for table in (rows, again)
+        )
+        assert before == after, f"{site.name} has a different plan"
 
 
 site_count = int(sys.argv[1]) if len(sys.argv) > 1 else 60
-audit([make_site(f"site {n}", rng.randint(0, 14)) for n in range(site_count)], "100.00")
+ordinary = [make_site(f"site {n}", rng.randint(0, 14)) for n in range(site_count)]
+check_independence(ordinary, audit(ordinary, "100.00"), "100.00")
 audit([extreme_site(), make_site("small", 8)], "87.35")
 audit([extreme_site()], "1000000000.00")
