@@ -111,6 +111,22 @@ pub fn Draft.settle(edit self, jobs: [Size]) {
   loop {
     before = @cost
     @improve(jobs)
+    if @cost != before { continue }
+
+    // A job that moved at no gain may have made room for one that had already had its turn. So the
+    // last pass has to be one in which nothing moves.
+    for index in jobs { @move_if_cheaper(index) }
     if @cost == before { return }
   }
+}
+
+fn Draft.move_if_cheaper(edit self, index: Size) {
+  before = @cost
+  trip_money = @trip_money
+  kept = @lift(index)
+  @place(index, [], _ => trip_money)
+  if @cost < before { return }
+
+  _ = @lift(index)
+  @put_back(index, kept)
 }

@@ -27,10 +27,15 @@ data Move {
 }
 
 // The seed is fixed, so the same site always gets the same dates.
-pub fn choose_dates(site: Site, period: Period, hourly_rate: Price) -> Dates {
+pub fn choose_dates(
+  site: Site,
+  period: Period,
+  hourly_rate: Price,
+  round_limit: Int = max_rounds,
+) -> Dates {
   var draft = first_draft(site, period, hourly_rate)
   var best = copy draft, rng = random.new(0)
-  rounds = min(rounds_per_job * draft.possible_jobs.size, max_rounds)
+  rounds = min(rounds_per_job * draft.possible_jobs.size, round_limit)
   for round in 0..rounds {
     move = draw_move(draft, edit rng)
     slack = draw_slack(draft.trip_money, F64(rounds - round) / F64(rounds), edit rng)
@@ -38,6 +43,7 @@ pub fn choose_dates(site: Site, period: Period, hourly_rate: Price) -> Dates {
     if draft.cost < best.cost { best = copy draft }
   }
 
+  // A move only improves the jobs that it lifts, and may have made room for another that's overdue.
   best.settle(draft.possible_jobs)
   best.dates()
 }

@@ -165,3 +165,68 @@ test "the dates keep the rules, and no job is overdue when moving it would help"
     expect best.0 == found.0
   }
 }
+
+const two_months = Period { first: 0, last: 59 }
+
+// Most of these have more work than open hours.
+fn crowded_site(seed: Int) -> Site {
+  var rng = random.new(seed), jobs = List<Job>()
+  for _ in 0..rng.between(5, 30) {
+    interval = rng.between(5, 40)
+    due = rng.between(-2, interval)
+    jobs.push(job(due, interval, rng.below(interval), 30 * rng.between(1, 4)))
+  }
+
+  hours = ["Mon-Fri 09:00-12:00", "Mon,Wed,Fri 09:00-13:00; Sat 09:00-10:00"]
+  site(Price.units(rng.below(50_000)), jobs, hours[rng.below(2)])
+}
+
+// Returns the fewest overdue days that a job can have, if it's only done on days that are `free`.
+fn fewest_overdue_days(moved: Job, period: Period, free: fn(Day) -> Bool) -> Int {
+  // A deadline, and the days so far.
+  var ways: List<(Int, Int)> = [(moved.last_done + moved.interval, 0)]
+  for day in period.first..=period.last {
+    if not free(day) { continue }
+    allowed = ways.filter(((due, _)) => due - day <= moved.early_limit)
+    fewest = allowed.map(((due, days)) => days + max(day - due, 0)).min() else continue
+    ways.push((day + moved.interval, fewest))
+  }
+
+  ways.map(((due, days)) => days + max(period.last + 1 - due, 0)).min() else panic("there's a way")
+}
+
+// Returns the jobs that would be overdue for fewer days on other dates, at whatever cost.
+fn needlessly_overdue(site: Site, period: Period, dates: Dates) -> List<Int> {
+  lapses = plan.lay_out(site, period, dates).lapses
+  indexes(dates.size).filter(moved => {
+    overdue_days =
+      lapses[moved].sum(lapse => (lapse.done.map(day => Int(day)) else period.last + 1) - lapse.due)
+    overdue_days != fewest_overdue_days(site.jobs[moved], period, day => {
+      sharing = indexes(dates.size).filter(index => index == moved or dates[index].has(day))
+      sharing.sum(index => site.jobs[index].minutes) <= site.opening.minutes_on(day)
+    })
+  })
+}
+
+fn expect_none_needlessly_overdue(seed: Int, round_limit: Int) {
+  crowded = crowded_site(seed)
+  dates = choose_dates(crowded, two_months, 60, round_limit)
+  expect needlessly_overdue(crowded, two_months, dates) == []
+}
+
+// A very large site gets only a few rounds for each job, as these do.
+test "no job is overdue when moving it would help, even if the search is cut short" (
+  seed: Int,
+  round_limit: u8,
+) {
+  expect_none_needlessly_overdue(seed, round_limit % 32)
+}
+
+test "the search's last moves can make room for an overdue job" {
+  for seed in 0..40 { expect_none_needlessly_overdue(seed, 20) }
+}
+
+test "a job that moves at no gain can make room for an overdue one" {
+  expect_none_needlessly_overdue(134, 3)
+  expect_none_needlessly_overdue(497, 20)
+}
