@@ -5,24 +5,19 @@ The checks share nothing with the program. An argument sets the number of ordina
 """
 import csv
 import io
-import os
 import random
 import re
-import subprocess
 import sys
-from collections import defaultdict, namedtuple
+from collections import defaultdict
 from datetime import date, timedelta
 from decimal import Decimal
 from fractions import Fraction
 from itertools import zip_longest
 
-FIRST, LAST = date(2027, 6, 1), date(2028, 5, 31)  # This year has a leap day.
-DAYS = [FIRST + timedelta(step) for step in range(366)]
-WEEKDAYS = ["Mon", "Tue", "Wed", "Thu", "Fri", "Sat", "Sun"]
+from program import DAYS, FIRST, LAST, WEEKDAYS, Job, Site, open_minutes, run
+
 SKILLS = ["backup", "heights", "network", "power"]
 
-Site = namedtuple("Site", "name trip_cost hours closed jobs")
-Job = namedtuple("Job", "name last_done every early minutes skills")
 rng = random.Random(1)
 
 
@@ -56,43 +51,8 @@ def extreme_site():
     return Site("extreme", 10**9, dict.fromkeys(range(7), (0, 1440)), (LAST, LAST), jobs)
 
 
-def clock(minute):
-    return f"{minute // 60:02}:{minute % 60:02}"
-
-
 def minute_of(text):
     return int(text[:2]) * 60 + int(text[3:])
-
-
-def open_minutes(site, day):
-    if site.closed[0] <= day <= site.closed[1] or day.weekday() not in site.hours:
-        return 0
-    opens, closes = site.hours[day.weekday()]
-    return closes - opens
-
-
-def run(sites, *options):
-    with open("sites.csv", "w") as sites_file, open("jobs.csv", "w") as jobs_file:
-        print("site,trip_cost,hours,closed", file=sites_file)
-        print("site,job,last_done,every_days,early_days,minutes,skills", file=jobs_file)
-        for site in sites:
-            hours = ";".join(
-                f"{WEEKDAYS[weekday]} {clock(opens)}-{clock(closes)}"
-                for weekday, (opens, closes) in site.hours.items()
-            )
-            closed = f"{site.closed[0]}..{site.closed[1]}"
-            csv.writer(sites_file).writerow([site.name, site.trip_cost, hours, closed])
-
-        # The sites' jobs are mixed together in the file.
-        for jobs in zip_longest(*(site.jobs for site in sites)):
-            for site, job in zip(sites, jobs):
-                if job:
-                    csv.writer(jobs_file).writerow([site.name, *job[:5], ";".join(job.skills)])
-
-    command = [os.environ["PROGRAM"], "sites.csv", "jobs.csv", "--start", str(FIRST), *options]
-    finished = subprocess.run(command, capture_output=True, text=True)
-    assert finished.returncode == 1, finished.stderr  # Some of these jobs have to be overdue.
-    return finished
 
 
 def check_job(job, rows):
@@ -230,7 +190,8 @@ def report_lines(sites, rows, rate):
 
 def audit(sites, rate):
     """Checks the CSV against the rules, and then every line of the report against the CSV."""
-    export, report = run(sites, "--rate", rate, "--csv"), run(sites, "--rate", rate)
+    export = run(sites, "--rate", rate, "--csv", exit_code=1)  # Some jobs have to be overdue.
+    report = run(sites, "--rate", rate, exit_code=1)
     rows = list(csv.DictReader(io.StringIO(export.stdout)))
     check_csv(sites, rows)
 
@@ -246,7 +207,8 @@ def audit(sites, rate):
 def check_independence(sites, rows, rate):
     """A site gets the same rows in other company, and from another place in the files."""
     chosen = sites[::-4]
-    again = list(csv.DictReader(io.StringIO(run(chosen, "--rate", rate, "--csv").stdout)))
+    export = run(chosen, "--rate", rate, "--csv", exit_code=1)
+    again = list(csv.DictReader(io.StringIO(export.stdout)))
     for site in chosen:
         before, after = (
             [row for row in table if row["site"] == site.name] for table in (rows, again)

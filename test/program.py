@@ -1,0 +1,49 @@
+"""Runs the built program on made-up sites, for the scripts beside this file."""
+import csv
+import os
+import subprocess
+from collections import namedtuple
+from datetime import date, timedelta
+from itertools import zip_longest
+
+FIRST, LAST = date(2027, 6, 1), date(2028, 5, 31)  # This year has a leap day.
+DAYS = [FIRST + timedelta(step) for step in range(366)]
+WEEKDAYS = ["Mon", "Tue", "Wed", "Thu", "Fri", "Sat", "Sun"]
+
+Site = namedtuple("Site", "name trip_cost hours closed jobs")
+Job = namedtuple("Job", "name last_done every early minutes skills")
+
+
+def clock(minute):
+    return f"{minute // 60:02}:{minute % 60:02}"
+
+
+def open_minutes(site, day):
+    if site.closed[0] <= day <= site.closed[1] or day.weekday() not in site.hours:
+        return 0
+    opens, closes = site.hours[day.weekday()]
+    return closes - opens
+
+
+def run(sites, *options, exit_code):
+    with open("sites.csv", "w") as sites_file, open("jobs.csv", "w") as jobs_file:
+        print("site,trip_cost,hours,closed", file=sites_file)
+        print("site,job,last_done,every_days,early_days,minutes,skills", file=jobs_file)
+        for site in sites:
+            hours = ";".join(
+                f"{WEEKDAYS[weekday]} {clock(opens)}-{clock(closes)}"
+                for weekday, (opens, closes) in site.hours.items()
+            )
+            closed = f"{site.closed[0]}..{site.closed[1]}"
+            csv.writer(sites_file).writerow([site.name, site.trip_cost, hours, closed])
+
+        # The sites' jobs are mixed together in the file.
+        for jobs in zip_longest(*(site.jobs for site in sites)):
+            for site, job in zip(sites, jobs):
+                if job:
+                    csv.writer(jobs_file).writerow([site.name, *job[:5], ";".join(job.skills)])
+
+    command = [os.environ["PROGRAM"], "sites.csv", "jobs.csv", "--start", str(FIRST), *options]
+    finished = subprocess.run(command, capture_output=True, text=True)
+    assert finished.returncode == exit_code, finished.stderr
+    return finished
