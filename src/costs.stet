@@ -17,8 +17,15 @@ pub fn Cost.minus(self, other: Cost) -> Cost {
   Cost { overdue_days: @overdue_days - other.overdue_days, money: @money - other.money }
 }
 
-// The extra unit settles a tie in favor of fewer visits.
-pub fn trip_money(trip_cost: Price) -> Int { trip_cost.units * units_per_cent + 1 }
+// This is more than all of a year's early days add up to, at one unit each.
+const trip_money_if_labor_is_free = 1_000_000_000
+
+// The extra unit settles a tie in favor of fewer visits. If labor is free, only the number of trips
+// matters, and even a free one has to outweigh the token price of early days.
+pub fn trip_money(trip_cost: Price, hourly_rate: Price) -> Int {
+  if hourly_rate == 0 { return trip_money_if_labor_is_free }
+  trip_cost.units * units_per_cent + 1
+}
 
 // This is never zero, so even when labor is free, no job is done early for nothing.
 pub fn money_per_early_day(job: Job, hourly_rate: Price) -> Int {

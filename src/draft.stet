@@ -38,7 +38,7 @@ pub fn Draft.new(site: Site, period: Period, hourly_rate: Price) -> Draft {
     site,
     period,
     hourly_rate,
-    trip_money: costs.trip_money(site.trip_cost),
+    trip_money: costs.trip_money(site.trip_cost, hourly_rate),
     possible_jobs,
     slots,
     placements: List.filled_by(site.jobs.size, _ => none),

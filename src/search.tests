@@ -22,6 +22,17 @@ test "jobs share a visit only if the trip costs at least as much as the waste" {
   expect dates_for(site(9.99, jobs), 30) == [[10], [20]]
 }
 
+test "when labor is free, jobs share a visit even if the trip is free too" {
+  jobs: List<Job> = [job(0, 400, 0), job(360, 400, 360), job(360, 400, 360), job(360, 400, 360)]
+  year = Period { first: 0, last: 364 }
+  expect choose_dates(site(each(0, 0.01, 50), jobs), year, 0) == [[0], [0], [0], [0]]
+}
+
+test "when labor is free, no job is done early for nothing" {
+  month = Period { first: 0, last: 29 }
+  expect choose_dates(site(each(0, 50), [job(20, 100, 20)]), month, 0) == [[20]]
+}
+
 test "no trip is dear enough to break a limit or to make a job late" {
   expect dates_for(site(1_000_000_000, [job(10, 100, 9), job(20, 100, 9)]), 30) == [[10], [20]]
 }
