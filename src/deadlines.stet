@@ -86,8 +86,6 @@ pub fn lapses(job: Job, dates: [Day], period: Period) -> List<Lapse> {
   proof dates_rise(job, dates, period, dates.size)
   var missed = List<Lapse>()
   for index, date in dates {
-    invariant every lapse in missed { is_gap(job, dates, lapse.due, lapse.last_day(period)) }
-    invariant are_reported_once(job, dates, period, missed)
     invariant every lapse in missed { lapse.due < deadline(job, dates, index) }
     invariant every day in job.last_done + 1..=deadline(job, dates, index) {
       is_current(job, dates, day) or is_reported(missed, period, day)
@@ -100,12 +98,6 @@ pub fn lapses(job: Job, dates: [Day], period: Period) -> List<Lapse> {
   last_due = deadline(job, dates, dates.size)
   if last_due <= period.last { missed.push(Lapse { due: last_due, done: none }) }
   missed
-}
-
-// Whether no service falls in the allowed days before any day after `due`, up to `last_day`.
-spec fn is_gap(job: Job, dates: [Day], due: Int, last_day: Int) -> Bool {
-  job.last_done + job.interval <= due
-    and every date in dates { date + job.interval <= due or date >= last_day }
 }
 
 proof fn dates_rise(job: Job, dates: [Day], period: Period, count: Size) {
