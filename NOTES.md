@@ -10,6 +10,9 @@ SPEC.md leaves these open. Each has the answer that the program goes by.
   is no default, since a guess could break a warranty or a regulation.
 - **May a job be late to save a trip?** No. The fewest overdue days, added up over a site's jobs,
   come first, and cost only decides between plans that are equal in that.
+- **How hard must it look for fewer overdue days?** A job is never left overdue if moving it alone
+  would help, at whatever cost. Moving several together is left to a search of fixed length. So at
+  a site that can't meet every deadline, other prices can give somewhat more or fewer overdue days.
 - **How many people are there?** Enough. Sites are planned separately, so two of them may be visited
   at the same time. At one site, jobs are done one after another. Skills are listed, and don't
   limit which jobs share a visit.
@@ -38,6 +41,8 @@ SPEC.md leaves these open. Each has the answer that the program goes by.
 - Names of sites, jobs, skills and columns ignore case and surrounding spaces. A site can't be
   listed twice, and nor can a job at one site.
 - A skill is printed as it's first spelled at that site.
+- The report shows a control character in a name as �. The CSV keeps it, and puts `'` before a name
+  that a spreadsheet would run as a formula.
 - `last_done` can't be blank, or after the plan's first day.
 - The first mistake in the input stops the run, and no plan is printed.
 - The same files, start and rate always give the same plan, and one site never affects another's.

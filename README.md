@@ -52,18 +52,37 @@ site with many jobs or too few open hours. On four cores, 500 sites with 3,500 j
 seconds, and one site with 5,000 jobs takes about 13.
 
 ## What's proved and what's tested
-**Proved** of each site's plan, whatever dates the search proposes:
-- A job is reported overdue on exactly the days when it has gone longer than its allowed days.
-- Each deadline is one interval after the job's previous service, planned or past.
-- Each planned date has one visit, which lists all of that day's jobs and their skills.
+The proofs start from the sites as they were read, and stop where the plan is turned into text. They
+cover each run that gets as far as a plan.
 
-**Checked on every run,** by code that's proved to let no plan through that breaks them:
+**Proved** of each site's plan, whatever dates the search proposes:
+- A job is reported overdue on exactly the days when it has gone longer than its allowed days. Each
+  missed deadline is reported once, and runs up to the job's next service.
+- Each deadline is one interval after the job's previous service, planned or past.
+- Each planned date has one visit, and no visit is empty or outside the plan's year.
+- A visit lists just that day's jobs, once each and in the file's order. It starts when the site
+  opens, and has no gaps. It lists just the skills that those jobs need, once each.
+- A date's open hours are those of its weekday, unless a closure covers it.
+- A site's travel is its trip cost for each visit. Its waste is the sum over its early services,
+  each rounded to the nearest cent. A late service wastes nothing.
+- A site's plan depends only on that site, the first day and the rate.
+- The lists that the report and the CSV are printed from have every site's visits and missed
+  deadlines, and no others.
+
+**Checked on every run,** by code that's proved to let no plan through that breaks them, and to
+accept any dates in the year that keep them. If the check failed, the run would stop with no plan.
 - A visit's jobs get their full length, one after another, within that day's open hours.
 - No job is pulled forward beyond its limit.
 
 **Only tested:**
-- Reading the files, working out a date's open hours, the cost totals, and printing the plan. A
-  script audits the printed CSV of many made-up sites against the rules above.
-- That the search's dates pass the check, and that no job is overdue when moving it would help.
+- Reading the files, printing, the order of the lists, the totals for all sites, and the exit code.
+  test/audit.py checks the CSV of many made-up sites against the rules above, and then every line of
+  the report against the CSV. It also checks that a site's rows don't change with the other sites.
+- That the search's dates pass the check.
+- That no job is left overdue to save money. At crowded sites of up to 30 jobs, no job could be less
+  overdue by moving it alone, even when the search is cut short. At sites of 6 to 110 jobs that are
+  known to have room for everything, nothing is overdue for a year. Where several jobs would have to
+  move together, the search can miss a plan with fewer overdue days.
 - That plans are cheap. Of 200 small sites, 197 get the same score as the best plan found by trying
-  them all. The other three are too crowded to meet every deadline.
+  them all. The other three are too crowded to meet every deadline. For larger sites the best plan
+  isn't known, so test/search.py only checks that costs stay within about 1% of recorded ones.
