@@ -100,6 +100,26 @@ test "every missed deadline is listed first, and the exit code is 1" with scenar
   })
 }
 
+test "a site with just enough room meets every deadline, at any rate" with scenarios {
+  set_time_limit(120s)
+  jobs = """
+    Depot,a,2027-04-10,60,10,90,
+    Depot,b,2027-05-26,30,10,90,
+    Depot,c,2027-04-21,60,10,90,
+    Depot,d,2027-05-01,60,7,60,
+    Depot,e,2027-05-26,60,10,90,
+    Depot,f,2027-05-30,30,10,90,
+    Depot,g,2027-05-25,30,10,90,
+    Depot,h,2027-05-28,90,10,60,
+    Depot,i,2027-05-12,30,14,90,
+    Depot,j,2027-04-05,90,14,60,
+    """
+  with_files("Depot,300,Mon 09:00-12:00,", jobs, () => {
+    run = run_command("sites jobs --start 2027-06-01 --rate {each(0, 100, 1000)}")
+    expect run.stderr == "" and run.exit_code == 0
+  })
+}
+
 test "wrong input gets a message and no plan" with scenarios {
   with_files(all_day_sites, twin_jobs, () => {
     for (arguments, message) in [
