@@ -45,10 +45,12 @@ Both files are CSV with a header. Every column below has to be there, and others
 | `skills` | The skills it needs, such as `network; heights`. It may be blank. |
 
 ## How plans are chosen
-Each site gets the plan with the fewest overdue days that the search finds, and among those the
-cheapest in travel plus waste. A job done early wastes the share of its labor that matches the share
-of its interval thrown away. The search isn't sure to find the very best plan, least of all at a
-site with many jobs or too few open hours. On four cores, 500 sites with 3,500 jobs take about 25
+The search first looks for the fewest overdue days, ignoring prices. It then looks for the cheapest
+plan, in travel plus waste, that has no more of them. A job done early wastes the share of its labor
+that matches the share of its interval thrown away. The search isn't sure to find the very best
+plan, least of all at a site with many jobs or too few open hours.
+
+On four cores, 500 sites with 3,500 jobs take about 25
 seconds, and one site with 5,000 jobs takes about 13.
 
 ## What's proved and what's tested
@@ -80,9 +82,10 @@ accept any dates in the year that keep them. If the check failed, the run would 
   the report against the CSV. It also checks that a site's rows don't change with the other sites.
 - That the search's dates pass the check.
 - That no job is left overdue to save money. At crowded sites of up to 30 jobs, no job could be less
-  overdue by moving it alone, even when the search is cut short. At sites of 6 to 110 jobs that are
-  known to have room for everything, nothing is overdue for a year. Where several jobs would have to
-  move together, the search can miss a plan with fewer overdue days.
+  overdue by moving it alone, and no prices give more overdue days than a search that ignores them.
+  At sites of 6 to 110 jobs that are known to have room for everything, nothing is overdue for a
+  year. Twenty of those are open one morning a week, and are planned at three rates. At a site
+  that's nearly full, the search can still miss a plan with fewer overdue days.
 - That plans are cheap. Of 200 small sites, 197 get the same score as the best plan found by trying
   them all. The other three are too crowded to meet every deadline. For larger sites the best plan
   isn't known, so test/search.py only checks that costs stay within about 1% of recorded ones.

@@ -53,22 +53,51 @@ pub fn Draft.dates_of(self, index: Size) -> [Day] {
   if @placements[index] is some(choice) { choice.dates } else { [] }
 }
 
+pub fn Draft.overdue_days_of(self, index: Size) -> Int {
+  if @placements[index] is some(choice) { choice.cost.overdue_days } else { 0 }
+}
+
 // Gives a job its cheapest dates beside the jobs that are already placed. It rides along free on
 // their visits, and takes a new visit to cost what `trip_price` says for that day. It stays off the
 // days in `reserved`, even if that makes it late.
 pub fn Draft.place(edit self, index: Size, reserved: [Day], trip_price: fn(Day) -> Int) {
+  @place_by(index, (day, has_visit) => {
+    if reserved.has(day) { none } else if has_visit { 0 } else { trip_price(day) }
+  })
+}
+
+// Gives a job the dates that are cheapest by `price_on`, among those that have room. That's told
+// whether the day already has a visit, and returns none to rule it out. The prices only steer the
+// choice, and the draft's cost stays true.
+pub fn Draft.place_by(edit self, index: Size, price_on: fn(Day, Bool) -> Int?) {
   job = @site.jobs[index]
   var choice = cheapest.choose(job, @period, costs.money_per_early_day(job, @hourly_rate), day => {
     slot = @slots[day - @period.first]
-    if job.minutes > slot.open_minutes - slot.used_minutes or reserved.has(day) { return none }
-    if slot.used_minutes > 0 { 0 } else { trip_price(day) }
+    if job.minutes > slot.open_minutes - slot.used_minutes { return none }
+    price_on(day, slot.used_minutes > 0)
   })
 
   for day in choice.dates {
-    if @slots[day - @period.first].used_minutes == 0 { choice.cost.money -= trip_price(day) }
+    has_visit = @slots[day - @period.first].used_minutes > 0
+    choice.cost.money -= price_on(day, has_visit) else panic("a chosen day has a price")
   }
 
   @put_back(index, choice)
+}
+
+// Places every job. Those that can move least go first, so that the others can join their visits.
+pub fn Draft.fill(edit self) {
+  trip_money = @trip_money
+  jobs = @possible_jobs.sorted_by(index => @site.jobs[index].early_limit)
+  for index in jobs { @place(index, [], _ => trip_money) }
+
+  @settle(jobs)
+}
+
+// Moves these jobs back to where they were lifted from.
+pub fn Draft.undo(edit self, jobs: [Size], take lifted: List<Choice>) {
+  for index in jobs { _ = @lift(index) }
+  for position, choice in take lifted { @put_back(jobs[position], choice) }
 }
 
 // Removes a job, and any visit that leaves empty. The result is for `put_back`.

@@ -8,6 +8,7 @@ import random { Rng }
 import ./calendar { Day, Period }
 import ./costs { Cost }
 import ./draft { Draft }
+import ./on_time
 import ./plan { Dates }
 import ./sites { Price, Site }
 
@@ -15,6 +16,7 @@ import ./sites { Price, Site }
 // less than 1% on average.
 const rounds_per_job = 300
 const max_rounds = 30_000
+const on_time_round_ratio = 3  // The rounds of `on_time` are quicker, so it may have more.
 const max_group = 24
 const max_reach_days = 30
 const starting_slack_in_trips = 0.4
@@ -33,7 +35,7 @@ pub fn choose_dates(
   hourly_rate: Price,
   round_limit: Int = max_rounds,
 ) -> Dates {
-  var draft = first_draft(site, period, hourly_rate)
+  var draft = first_draft(site, period, hourly_rate, round_limit)
   var best = copy draft, rng = random.new(0)
   rounds = min(rounds_per_job * draft.possible_jobs.size, round_limit)
   for round in 0..rounds {
@@ -48,15 +50,20 @@ pub fn choose_dates(
   best.dates()
 }
 
-// The jobs that can move least go first, so that the others can join their visits.
-fn first_draft(site: Site, period: Period, hourly_rate: Price) -> Draft {
-  var draft = Draft(site, period, hourly_rate)
-  trip_money = draft.trip_money
-  jobs = draft.possible_jobs.sorted_by(index => site.jobs[index].early_limit)
-  for index in jobs { draft.place(index, [], _ => trip_money) }
+// Prices can lead the search away from plans with fewer overdue days. So it starts from a plan that
+// has no more of them than one that's made without prices, and it never ends with a worse one.
+fn first_draft(site: Site, period: Period, hourly_rate: Price, round_limit: Int) -> Draft {
+  var cheap = Draft(site, period, hourly_rate)
+  cheap.fill()
+  if cheap.cost.overdue_days == 0 { return cheap }
 
-  draft.settle(jobs)
-  draft
+  dates = on_time.choose_dates(site.jobs, site.opening, period, on_time_round_ratio * round_limit)
+  var timely = Draft(site, period, hourly_rate)
+  for index in cheap.possible_jobs {
+    timely.place_by(index, (day, _) => if dates[index].has(day) { 0 } else { none })
+  }
+
+  if timely.cost.overdue_days < cheap.cost.overdue_days { timely } else { cheap }
 }
 
 fn draw_move(draft: Draft, edit rng: Rng) -> Move {
@@ -127,10 +134,7 @@ fn attempt(edit draft: Draft, take move: Move, slack: Cost, edit rng: Rng) {
   }
 
   draft.improve(move.jobs)
-  if is_within(draft.cost.minus(before), slack) { return }
-
-  for index in move.jobs { _ = draft.lift(index) }
-  for position, choice in take lifted { draft.put_back(move.jobs[position], choice) }
+  if not is_within(draft.cost.minus(before), slack) { draft.undo(move.jobs, lifted) }
 }
 
 // Money only counts when the overdue days are unchanged.

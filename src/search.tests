@@ -1,4 +1,5 @@
 import ./calendar { Day }
+import ./deadlines { Lapse }
 import ./opening { Opening }
 import ./plan
 import ./sites { Job }
@@ -206,13 +207,15 @@ fn fewest_overdue_days(moved: Job, period: Period, free: fn(Day) -> Bool) -> Int
   ways.map(((due, days)) => days + max(period.last + 1 - due, 0)).min() else panic("there's a way")
 }
 
+fn overdue_days_of(lapses: [Lapse], period: Period) -> Int {
+  lapses.sum(lapse => (lapse.done.map(day => Int(day)) else period.last + 1) - lapse.due)
+}
+
 // Returns the jobs that would be overdue for fewer days on other dates, at whatever cost.
 fn needlessly_overdue(site: Site, period: Period, dates: Dates) -> List<Int> {
   lapses = plan.lay_out(site, period, dates).lapses
   indexes(dates.size).filter(moved => {
-    overdue_days =
-      lapses[moved].sum(lapse => (lapse.done.map(day => Int(day)) else period.last + 1) - lapse.due)
-    overdue_days != fewest_overdue_days(site.jobs[moved], period, day => {
+    overdue_days_of(lapses[moved], period) != fewest_overdue_days(site.jobs[moved], period, day => {
       sharing = indexes(dates.size).filter(index => index == moved or dates[index].has(day))
       sharing.sum(index => site.jobs[index].minutes) <= site.opening.minutes_on(day)
     })
@@ -240,4 +243,23 @@ test "the search's last moves can make room for an overdue job" {
 test "a job that moves at no gain can make room for an overdue one" {
   expect_none_needlessly_overdue(134, 3)
   expect_none_needlessly_overdue(497, 20)
+}
+
+fn total_overdue_days(site: Site, period: Period, dates: Dates) -> Int {
+  plan.lay_out(site, period, dates).lapses.sum(lapses => overdue_days_of(lapses, period))
+}
+
+test "no prices give more overdue days than a search that doesn't know them" (
+  seed: Int,
+  trip_cost: Price,
+  hourly_rate: Price,
+  round_limit: u8,
+) {
+  crowded = Site { ..crowded_site(seed), trip_cost }
+  rounds = Int(round_limit % 32)
+  priced = choose_dates(crowded, two_months, hourly_rate, rounds)
+  unpriced =
+    on_time.choose_dates(crowded.jobs, crowded.opening, two_months, on_time_round_ratio * rounds)
+  expect total_overdue_days(crowded, two_months, priced)
+    <= total_overdue_days(crowded, two_months, unpriced)
 }

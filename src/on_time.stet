@@ -1,0 +1,95 @@
+// Looks for the dates with the fewest overdue days. It isn't told what a trip or an hour costs, so
+// no price can sway it.
+//
+// It keeps lifting out an overdue job and a few that are in its way, and placing them again with a
+// random price on each day. Like the search for a cheap plan, it grows stricter as it goes.
+import random { Rng }
+import ./calendar { Period }
+import ./deadlines
+import ./draft { Draft }
+import ./opening { Opening }
+import ./plan { Dates }
+import ./sites { Job, Price, Site }
+
+// These were tuned on generated sites that have just enough room for their jobs.
+const rounds_per_job = 2500
+const max_rivals = 6
+const max_reach_days = 30
+const starting_slack_in_days = 5.0
+
+// These made-up prices only break ties. They keep jobs from using up open hours by coming early.
+const nominal_trip_cost: Price = 10
+const nominal_rate: Price = 100
+const noise_in_trips = 3
+
+// The seed is fixed, so the same jobs and hours always get the same dates.
+pub fn choose_dates(jobs: List<Job>, opening: Opening, period: Period, round_limit: Int) -> Dates {
+  site = Site { name: "", trip_cost: nominal_trip_cost, opening, jobs }
+  var draft = Draft(site, period, nominal_rate)
+  unavoidable = overdue_days_if_alone(draft)
+  draft.fill()
+
+  var best = copy draft, rng = random.new(0)
+  rounds = min(rounds_per_job * draft.possible_jobs.size, round_limit)
+  for round in 0..rounds {
+    // If no job is held up by the others, no plan has fewer overdue days.
+    held_up = draft.possible_jobs.filter(index => draft.overdue_days_of(index) > unavoidable[index])
+    lead = rng.choice(held_up) else break
+    group = draw_group(draft, lead, edit rng)
+    slack = -(1.0 - rng.float()).ln() * starting_slack_in_days * F64(rounds - round) / F64(rounds)
+    attempt(edit draft, group, slack, edit rng)
+    if draft.cost.overdue_days < best.cost.overdue_days { best = copy draft }
+  }
+
+  best.dates()
+}
+
+// Returns each job's overdue days if it had the site to itself.
+fn overdue_days_if_alone(empty: Draft) -> List<Int> {
+  var draft = copy empty, days = List.filled(empty.site.jobs.size, 0)
+  for index in empty.possible_jobs {
+    draft.place(index, [], _ => 0)
+    days[index] = draft.lift(index).cost.overdue_days
+  }
+
+  days
+}
+
+// Returns an overdue job and some that compete with it for days, in a random order.
+fn draw_group(draft: Draft, lead: Size, edit rng: Rng) -> List<Size> {
+  job = draft.site.jobs[lead]
+  period = draft.period
+  missed =
+    rng.choice(deadlines.lapses(job, draft.dates_of(lead), period)) else panic("the job is overdue")
+
+  // A missed deadline may come from where the job was put in another cycle.
+  day = if rng.chance(0.7) {
+    max(missed.due, period.first)
+  } else {
+    rng.between(period.first, period.last)
+  }
+
+  reach = rng.between(0, max_reach_days)
+  first = day - job.early_limit - reach
+  last = day + rng.between(0, reach)
+  rivals = draft.possible_jobs.filter(index => {
+    index != lead and draft.dates_of(index).any(date => first <= date <= last)
+  })
+
+  var group = rng.sample(rivals, min(rng.between(1, max_rivals), rivals.size))
+  group.push(lead)
+  rng.shuffle(edit group)
+  group
+}
+
+// Places a group again, and undoes that if it adds more than `slack` overdue days.
+fn attempt(edit draft: Draft, group: [Size], slack: F64, edit rng: Rng) {
+  before = draft.cost.overdue_days
+  first_day = draft.period.first
+  prices = List.filled_by(draft.period.size(), _ => rng.below(noise_in_trips * draft.trip_money))
+
+  lifted = group.map(index => draft.lift(index))
+  for index in group { draft.place_by(index, (day, _) => prices[day - first_day]) }
+
+  if F64(draft.cost.overdue_days - before) > slack { draft.undo(group, lifted) }
+}
