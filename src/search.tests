@@ -68,6 +68,11 @@ test "two jobs move together to share a third one's visit" {
   expect dates_for(site(50, jobs), 30) == [[16], [16], [25], [16]]
 }
 
+test "a visit of thirty jobs moves to share another job's visit" {
+  jobs = List.filled(30, job(20, 100, 5, 10)) + [job(17, 100, 10)]
+  expect dates_for(site(320, jobs), 30).all(dates => dates == [17])
+}
+
 test "a job moves ahead over several cycles to meet one that can't move" {
   expect dates_for(site(500, [job(10, 10, 1), job(27, 100, 0)]), 35) == [[9, 18, 27], [27]]
 }
