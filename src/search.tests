@@ -73,6 +73,22 @@ test "a visit of thirty jobs moves to share another job's visit" {
   expect dates_for(site(320, jobs), 30).all(dates => dates == [17])
 }
 
+// Every job may be done on day 10, all of them fit in it, and a trip costs more than all the waste.
+test "batches of any size that could all share one visit get just one" (seed: Int) {
+  set_time_limit(120s)
+  var rng = random.new(seed), jobs = List<Job>()
+  for _ in 0..rng.between(2, 3) {
+    due = rng.between(10, 18)
+    early_limit = rng.between(due - 10, 10)
+    for _ in 0..rng.between(1, 50) {
+      jobs.push(job(due, rng.between(90, 365), early_limit, rng.between(1, 3)))
+    }
+  }
+
+  dates = choose_dates(site(500, jobs), three_weeks, 100, round_limit: 1000)
+  expect dates.all(planned => planned.size == 1 and planned == dates[0])
+}
+
 test "a job moves ahead over several cycles to meet one that can't move" {
   expect dates_for(site(500, [job(10, 10, 1), job(27, 100, 0)]), 35) == [[9, 18, 27], [27]]
 }
