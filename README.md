@@ -87,5 +87,6 @@ accept any dates in the year that keep them. If the check failed, the run would 
   year. Twenty of those are open one morning a week, and are planned at three rates. At a site
   that's nearly full, the search can still miss a plan with fewer overdue days.
 - That plans are cheap. Of 200 small sites, 197 get the same score as the best plan found by trying
-  them all. The other three are too crowded to meet every deadline. For larger sites the best plan
-  isn't known, so test/search.py only checks that costs stay within about 1% of recorded ones.
+  them all. The other three are too crowded to meet every deadline. Up to 150 jobs that could all
+  share one visit get just one. For other sites the best plan isn't known, so test/search.py only
+  checks that costs stay within about 1% of recorded ones.

@@ -17,7 +17,8 @@ import ./sites { Price, Site }
 const rounds_per_job = 300
 const max_rounds = 30_000
 const on_time_round_ratio = 3  // The rounds of `on_time` are quicker, so it may have more.
-const max_group = 24
+const usual_max_group = 24
+const whole_group_work = 0.25  // What larger groups may add, as a share of a round's work.
 const max_reach_days = 30
 const starting_slack_in_trips = 0.4
 const starting_slack_in_days = 2.0
@@ -100,7 +101,7 @@ fn shift_visit(draft: Draft, edit rng: Rng) -> Move {
 
 // Picks jobs from anywhere, and prices each trip as if it will be shared.
 fn regroup(draft: Draft, edit rng: Rng) -> Move {
-  count = min(rng.between(1, max_group), draft.possible_jobs.size)
+  count = min(rng.between(1, usual_max_group), draft.possible_jobs.size)
   var trip_prices = noisy_prices(draft, draft.trip_money / rng.between(1, 4), edit rng)
   trip_prices[rng.below(trip_prices.size)] = 0
   Move { jobs: rng.sample(draft.possible_jobs, count), trip_prices }
@@ -123,7 +124,7 @@ fn draw_slack(trip_money: Int, share_of_rounds_left: F64, edit rng: Rng) -> Cost
 // Makes a move, and undoes it if it adds more than `slack` to the cost.
 fn attempt(edit draft: Draft, take move: Move, slack: Cost, edit rng: Rng) {
   rng.shuffle(edit move.jobs)
-  move.jobs.truncate(max_group)
+  if not keeps_group_whole(move.jobs.size, edit rng) { move.jobs.truncate(usual_max_group) }
   before = draft.cost
   first_day = draft.period.first
 
@@ -135,6 +136,12 @@ fn attempt(edit draft: Draft, take move: Move, slack: Cost, edit rng: Rng) {
 
   draft.improve(move.jobs)
   if not is_within(draft.cost.minus(before), slack) { draft.undo(move.jobs, lifted) }
+}
+
+// A trip is only saved if all of its jobs leave, so a group of any size sometimes moves whole. The
+// larger it is, the rarer that is, which keeps the time that a round takes on average.
+fn keeps_group_whole(size: Size, edit rng: Rng) -> Bool {
+  size <= usual_max_group or rng.chance(whole_group_work * F64(usual_max_group) / F64(size))
 }
 
 // Money only counts when the overdue days are unchanged.
