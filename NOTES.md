@@ -13,8 +13,8 @@ SPEC.md leaves these open. Each has the answer that the program goes by.
 - **How hard must it look for fewer overdue days?** A job is never left overdue if moving it alone
   would help, at whatever cost. Moving several together is left to a search of fixed length that
   ignores prices, and no plan has more overdue days than that one finds. At a site that's nearly
-  full it can miss a plan with none. The later search for a cheap plan may come across fewer, so
-  there the overdue days can still differ a little between prices.
+  full it can miss a plan with none. The search for a cheap plan may come across fewer, so there
+  the overdue days can still differ between prices.
 - **How many people are there?** Enough. Sites are planned separately, so two of them may be visited
   at the same time. At one site, jobs are done one after another. Skills are listed, and don't
   limit which jobs share a visit.

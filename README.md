@@ -45,13 +45,14 @@ Both files are CSV with a header. Every column below has to be there, and others
 | `skills` | The skills it needs, such as `network; heights`. It may be blank. |
 
 ## How plans are chosen
-The search first looks for the fewest overdue days, ignoring prices. It then looks for the cheapest
-plan, in travel plus waste, that has no more of them. A job done early wastes the share of its labor
-that matches the share of its interval thrown away. The search isn't sure to find the very best
-plan, least of all at a site with many jobs or too few open hours.
+Each site gets the plan with the fewest overdue days that the search finds, and among those the
+cheapest in travel plus waste. If anything is overdue, a second search that ignores prices looks for
+fewer overdue days. A job done early wastes the share of its labor that matches the share of its
+interval thrown away. The search isn't sure to find the very best plan, least of all at a site with
+many jobs or too few open hours.
 
-On four cores, 500 sites with 3,500 jobs take about 25
-seconds, and one site with 5,000 jobs takes about 13.
+On four cores, 500 sites with 3,500 jobs take about 25 seconds, and one site with 5,000 jobs takes
+15 to 40.
 
 ## What's proved and what's tested
 The proofs start from the sites as they were read, and stop where the plan is turned into text. They
@@ -88,5 +89,5 @@ accept any dates in the year that keep them. If the check failed, the run would 
   that's nearly full, the search can still miss a plan with fewer overdue days.
 - That plans are cheap. Of 200 small sites, 197 get the same score as the best plan found by trying
   them all. The other three are too crowded to meet every deadline. Up to 150 jobs that could all
-  share one visit get just one. For other sites the best plan isn't known, so test/search.py only
-  checks that costs stay within about 1% of recorded ones.
+  share one visit get just one. For other sites the best plan isn't known, so test/search.py and
+  test/backlog.py only check that costs stay within about 1% of recorded ones.

@@ -36,35 +36,39 @@ pub fn choose_dates(
   hourly_rate: Price,
   round_limit: Int = max_rounds,
 ) -> Dates {
-  var draft = first_draft(site, period, hourly_rate, round_limit)
-  var best = copy draft, rng = random.new(0)
-  rounds = min(rounds_per_job * draft.possible_jobs.size, round_limit)
-  for round in 0..rounds {
-    move = draw_move(draft, edit rng)
-    slack = draw_slack(draft.trip_money, F64(rounds - round) / F64(rounds), edit rng)
-    attempt(edit draft, move, slack, edit rng)
-    if draft.cost < best.cost { best = copy draft }
-  }
+  var first = Draft(site, period, hourly_rate)
+  first.fill()
+  cheap = anneal(first, round_limit, starting_slack_in_days)
+  if cheap.cost.overdue_days == 0 { return cheap.dates() }
 
-  // A move only improves the jobs that it lifts, and may have made room for another that's overdue.
-  best.settle(draft.possible_jobs)
-  best.dates()
-}
-
-// Prices can lead the search away from plans with fewer overdue days. So it starts from a plan that
-// has no more of them than one that's made without prices, and it never ends with a worse one.
-fn first_draft(site: Site, period: Period, hourly_rate: Price, round_limit: Int) -> Draft {
-  var cheap = Draft(site, period, hourly_rate)
-  cheap.fill()
-  if cheap.cost.overdue_days == 0 { return cheap }
-
+  // Prices can lead the search away from plans with fewer overdue days, so look again without them.
   dates = on_time.choose_dates(site.jobs, site.opening, period, on_time_round_ratio * round_limit)
   var timely = Draft(site, period, hourly_rate)
   for index in cheap.possible_jobs {
     timely.place_by(index, (day, _) => if dates[index].has(day) { 0 } else { none })
   }
 
-  if timely.cost.overdue_days < cheap.cost.overdue_days { timely } else { cheap }
+  if timely.cost.overdue_days >= cheap.cost.overdue_days { return cheap.dates() }
+
+  // With any slack in days, the search might never get back to so few, and so save nothing.
+  anneal(timely, round_limit, 0.0).dates()
+}
+
+// Returns the best plan that it comes across, which is never worse than the one that it's given.
+fn anneal(take draft: Draft, round_limit: Int, slack_in_days: F64) -> Draft {
+  var best = copy draft, rng = random.new(0)
+  rounds = min(rounds_per_job * draft.possible_jobs.size, round_limit)
+  for round in 0..rounds {
+    move = draw_move(draft, edit rng)
+    share_of_rounds_left = F64(rounds - round) / F64(rounds)
+    slack = draw_slack(slack_in_days, draft.trip_money, share_of_rounds_left, edit rng)
+    attempt(edit draft, move, slack, edit rng)
+    if draft.cost < best.cost { best = copy draft }
+  }
+
+  // A move only improves the jobs that it lifts, and may have made room for another that's overdue.
+  best.settle(draft.possible_jobs)
+  best
 }
 
 fn draw_move(draft: Draft, edit rng: Rng) -> Move {
@@ -113,9 +117,14 @@ fn noisy_prices(draft: Draft, trip_money: Int, edit rng: Rng) -> List<Int> {
 }
 
 // Returns how much more a move may cost and still be kept.
-fn draw_slack(trip_money: Int, share_of_rounds_left: F64, edit rng: Rng) -> Cost {
+fn draw_slack(
+  slack_in_days: F64,
+  trip_money: Int,
+  share_of_rounds_left: F64,
+  edit rng: Rng,
+) -> Cost {
   scale = -(1.0 - rng.float()).ln() * share_of_rounds_left
-  days = (scale * starting_slack_in_days).to_int() else panic("the slack is a few days")
+  days = (scale * slack_in_days).to_int() else panic("the slack is a few days")
   money = (scale * starting_slack_in_trips * F64(trip_money)).to_int()
     else panic("the slack is a few trips")
   Cost { overdue_days: days, money }
