@@ -48,6 +48,11 @@ test "a missing or repeated column is refused" {
   expect read_sites("site,trip_cost,hours,closed,Closed\n") fails Mistake { line: 1, .. }
 }
 
+test "an extra column is ignored, even if it's there twice" {
+  text = "site,Notes,trip_cost,hours,notes,closed\nA,by train,5,Mon 09:00-10:00,ring first,\n"
+  expect read_sites(text).map(site => site.name) == ["A"]
+}
+
 test "a mistake in a site names its line and column" {
   expect complaint(one_site + "\ncafé,1,Mon 09:00-10:00,")
     == `4: site is "café", but it's listed twice`
