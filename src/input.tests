@@ -53,6 +53,24 @@ test "an extra column is ignored, even if it's there twice" {
   expect read_sites(text).map(site => site.name) == ["A"]
 }
 
+type Extra = (u8, u8)  // These choose a column's position and its name.
+
+test "other columns make no difference, whatever they're called and wherever they are" (
+  extras: List<Extra>,
+) {
+  headings: [Str] = ["", " ", "Notes", "notes", "job", "close", "site name"]
+  var header: List<Text> = ["site", "trip_cost", "hours", "closed"]
+  var row: List<Text> = ["A", "5", "Mon 09:00-10:00", "2027-05-03"]
+  plain = read_sites("{header.join(",")}\n{row.join(",")}")
+  for (position, heading) in extras {
+    at = Int(position) % (header.size + 1)
+    header.insert(at, headings[Int(heading) % headings.size])
+    row.insert(at, "other")
+  }
+
+  expect read_sites("{header.join(",")}\n{row.join(",")}") == plain
+}
+
 test "a mistake in a site names its line and column" {
   expect complaint(one_site + "\ncafé,1,Mon 09:00-10:00,")
     == `4: site is "café", but it's listed twice`
