@@ -57,24 +57,22 @@ pub fn read_jobs(text: Str, take known: List<Site>, start: Day) -> List<Site> {
 // A row's trimmed cells, by the names of their columns.
 data Row { line: Int, cells: Map<Text, Text> }
 
+// This doesn't use `csv.named_reader`, which refuses a repeated name even in an ignored column.
 fn read_rows(text: Str, columns: [Str]) -> List<Row> {
   {
-    var reader = csv.named_reader(text, ',')
-    reader.rename_columns(name => unicode.name_key(name))
-    if columns.first_where(column => not reader.names.has(column)) is some(missing) {
-      fail Mistake { line: 1, message: "the column {missing} is missing" }
-    }
+    var reader = csv.reader(text, ',')
+    header = if reader.next() { reader.row.map(name => unicode.name_key(name)) } else { [] }
+    positions = columns.map(column => position_of(column, header, reader.line))
 
     var rows = List<Row>()
     while reader.next() {
       if reader.row.all(cell => cell.is_blank()) { continue }  // Spreadsheets leave such rows.
-      cells = Map.of(
-        columns,
-        column => (
-          Text(column),
-          Text(unicode.trim(reader.get(column) else panic("the header has it"))),
-        ),
-      )
+      if reader.row.size != header.size {
+        fail csv.ParseError { line: reader.line, kind: :wrong_cell_count }
+      }
+
+      var cells = Map<Text, Text>()
+      for index, column in columns { cells[column] = unicode.trim(reader.row[positions[index]]) }
       rows.push(Row { line: reader.line, cells })
     }
 
@@ -82,6 +80,15 @@ fn read_rows(text: Str, columns: [Str]) -> List<Row> {
   } catch csv.ParseError(e) {
     fail Mistake { line: e.line, message: "{e.kind.message()}" }
   }
+}
+
+fn position_of(column: Str, header: [Text], line: Int) -> Size {
+  if header.count(name => name == column) > 1 {
+    fail Mistake { line, message: "the column {column} is there twice" }
+  }
+
+  header.find_where(name => name == column)
+    else fail Mistake { line, message: "the column {column} is missing" }
 }
 
 fn Row.cell(self, column: Str) -> Str {

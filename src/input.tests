@@ -48,6 +48,12 @@ test "a missing or repeated column is refused" {
   expect read_sites("site,trip_cost,hours,closed,Closed\n") fails Mistake { line: 1, .. }
 }
 
+test "a row with too many or too few cells is refused, unless they're all blank" {
+  expect complaint(each("A,1,Mon 09:00-10:00", "A,1,Mon 09:00-10:00,2027-05-03,2027-05-04"))
+    == "2: a row has a different number of cells than the header"
+  expect complaint(one_site + each(" ", ",", ",,,,,,")) == "none"
+}
+
 test "an extra column is ignored, even if it's there twice" {
   text = "site,Notes,trip_cost,hours,notes,closed\nA,by train,5,Mon 09:00-10:00,ring first,\n"
   expect read_sites(text).map(site => site.name) == ["A"]
