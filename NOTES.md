@@ -15,6 +15,13 @@ SPEC.md leaves these open. Each has the answer that the program goes by.
   ignores prices, and no plan has more overdue days than that one finds. At a site that's nearly
   full it can miss a plan with none. The search for a cheap plan may come across fewer, so there
   the overdue days can still differ between prices.
+- **Should a plan look past its last day?** It doesn't. A job that's due just after the year, when
+  the site is shut, is neither done early nor warned about. So plan again well before the year ends.
+- **May a cell hold a line break?** Yes, as CSV allows. So two stray quotes, such as ditto marks at
+  the ends of two rows, join those rows, and the second job is lost with no warning. Refusing line
+  breaks would catch that, and would also refuse some spreadsheets.
+- **Who reads the CSV?** It's left as a program would want it. It keeps the control characters in
+  names, which a terminal may obey, and has no byte-order mark, so Excel may garble accents.
 - **How many people are there?** Enough. Sites are planned separately, so two of them may be visited
   at the same time. At one site, jobs are done one after another. Skills are listed, and don't
   limit which jobs share a visit.
@@ -30,8 +37,8 @@ SPEC.md leaves these open. Each has the answer that the program goes by.
 6. No job is left to go overdue to save money.
 
 ## Other rules
-- A plan covers twelve months from its first day. A job that falls due after that is left for a
-  later plan, so plan again well before the year ends.
+- A plan covers twelve months from its first day. That day counts as a whole one, so a visit may be
+  planned for a time today that has already passed.
 - A job may be done on its deadline without being overdue.
 - A job that misses a deadline is reported once for it, however many cycles pass before it's done.
 - A job may be late once if that spares it, or the site's other jobs, more overdue days later.
@@ -43,8 +50,8 @@ SPEC.md leaves these open. Each has the answer that the program goes by.
 - Names of sites, jobs, skills and columns ignore case and surrounding spaces. A site can't be
   listed twice, and nor can a job at one site.
 - A skill is printed as it's first spelled at that site.
-- The report shows a control character in a name as �. The CSV keeps it, and puts `'` before a name
-  that a spreadsheet would run as a formula.
+- The report shows a control character in a name as �. The CSV puts `'` before a name that a
+  spreadsheet would run as a formula.
 - `last_done` can't be blank, or after the plan's first day.
 - The first mistake in the input stops the run, and no plan is printed.
 - The same files, start and rate always give the same plan, and one site never affects another's.
