@@ -120,6 +120,128 @@ test "a site with just enough room meets every deadline, at any rate" with scena
   })
 }
 
+const school = "Hill School,60.00,Mon-Fri 09:00-17:00,2027-12-24..2028-01-31"
+
+test "a job that's due in a closure over the end of the year is done before it" with scenarios {
+  expected = """
+    Plan for 2027-01-07 to 2028-01-06
+
+    Nothing is overdue.
+
+    Thu 2027-12-23  09:00-09:45  Hill School
+      Skills: electrical
+      09:00  Test UPS batteries  45 min  due 2028-01-07  15 days early
+
+    Site         Visits  Services  Travel  Waste  Total
+    Hill School       1         1   60.00   3.08  63.08
+    All sites         1         1   60.00   3.08  63.08
+    Waste is the labor lost by doing jobs early, at 100.00 an hour.
+
+    """
+  with_files(school, "Hill School,Test UPS batteries,2027-01-07,365,30,45,electrical", () => {
+    expect run_command("sites jobs --start 2027-01-07") == CommandResult { stdout: expected }
+  })
+}
+
+test "a job whose limit keeps it from being done before that closure is overdue" with scenarios {
+  expected = """
+    Plan for 2027-01-07 to 2028-01-06
+
+    OVERDUE
+      Hill School  Test UPS batteries  due 2028-01-07  not planned: no room in the rest of the year
+
+    Site         Visits  Services  Travel  Waste  Total
+    Hill School       0         0    0.00   0.00   0.00
+    All sites         0         0    0.00   0.00   0.00
+    Waste is the labor lost by doing jobs early, at 100.00 an hour.
+
+    """
+  with_files(school, "Hill School,Test UPS batteries,2027-01-07,365,14,45,electrical", () => {
+    run = run_command("sites jobs --start 2027-01-07")
+    expect run.stdout == expected and run.exit_code == 1
+  })
+}
+
+test "an earlier service moves too, to meet a deadline after the year" with scenarios {
+  expected = """
+    Plan for 2027-01-01 to 2027-12-31
+
+    Nothing is overdue.
+
+    Mon 2027-06-28  09:00-10:30  Hill School
+      Skills: backup
+      09:00  Restore a backup  90 min  due 2027-07-03  5 days early
+
+    Thu 2027-12-23  09:00-10:30  Hill School
+      Skills: backup
+      09:00  Restore a backup  90 min  due 2027-12-28  5 days early
+
+    Site         Visits  Services  Travel  Waste   Total
+    Hill School       2         2  120.00   8.20  128.20
+    All sites         2         2  120.00   8.20  128.20
+    Waste is the labor lost by doing jobs early, at 100.00 an hour.
+
+    """
+  sites = "Hill School,60.00,Mon-Fri 09:00-17:00,2027-12-24..2028-01-03"
+  with_files(sites, "Hill School,Restore a backup,2027-01-01,183,5,90,backup", () => {
+    expect run_command("sites jobs --start 2027-01-01") == CommandResult { stdout: expected }
+  })
+}
+
+// The year ends on a Friday. These jobs are due on Sunday, Monday and Saturday.
+test "each site's deadlines count up to the day before it next opens" with scenarios {
+  sites = "Harbor Dental,60.00,Mon-Fri 09:00-17:00,\nMarina,40.00,Mon-Sun 09:00-17:00,"
+  jobs = """
+    Harbor Dental,Inspect the cabinet,2026-01-02,730,10,120,network
+    Harbor Dental,Test the generator,2026-01-03,730,10,60,electrical
+    Marina,Inspect the cabinet,2026-01-01,730,10,120,network
+    """
+  expected = """
+    date,site,starts,ends,job,due,status,visit_skills
+    2027-12-31,Harbor Dental,09:00,11:00,Inspect the cabinet,2028-01-02,early,network
+
+    """
+  with_files(sites, jobs, () => {
+    expect run_command("sites jobs --start 2027-01-01 --csv") == CommandResult { stdout: expected }
+  })
+}
+
+test "deadlines count for 90 days after the year at most" with scenarios {
+  jobs = """
+    Ski Lodge,Inspect the mast,2026-03-31,730,30,120,heights
+    Ski Lodge,Inspect the cabinet,2026-04-01,730,30,60,network
+    """
+  expected = """
+    Plan for 2027-01-01 to 2027-12-31
+
+    OVERDUE
+      Ski Lodge  Inspect the mast  due 2028-03-30  not planned: no room in the rest of the year
+
+    Site       Visits  Services  Travel  Waste  Total
+    Ski Lodge       0         0    0.00   0.00   0.00
+    All sites       0         0    0.00   0.00   0.00
+    Waste is the labor lost by doing jobs early, at 100.00 an hour.
+
+    """
+  with_files("Ski Lodge,90.00,Mon-Fri 09:00-17:00,2027-12-01..2028-10-31", jobs, () => {
+    run = run_command("sites jobs --start 2027-01-01")
+    expect run.stdout == expected and run.exit_code == 1
+  })
+}
+
+test "deadlines count up to the calendar's last day" with scenarios {
+  jobs = "Mill,Backup,9998-12-31,365,0,60,\nMill,Alarm,9998-12-31,366,0,60,"
+  expected = """
+    date,site,starts,ends,job,due,status,visit_skills
+    ,Mill,,,Backup,9999-12-31,overdue,
+
+    """
+  with_files("Mill,10,Mon 08:00-16:00,", jobs, () => {
+    run = run_command("sites jobs --start 9998-12-31 --csv")
+    expect run.stdout == expected and run.exit_code == 1
+  })
+}
+
 test "wrong input gets a message and no plan" with scenarios {
   with_files(all_day_sites, twin_jobs, () => {
     for (arguments, message) in [
