@@ -88,6 +88,13 @@ spec fn has_room(site: Site, dates: Dates, day: Day) -> Bool {
   booked_minutes(site, dates, day, dates.size) <= site.opening.minutes_on(day)
 }
 
+// Whether no later plan could get anyone in before `day`.
+spec fn stays_shut_until(site: Site, period: Period, day: Int) -> Bool {
+  every earlier in period.last + 1..day {
+    Day.of(earlier) is some(shut) and site.opening.hours_on(shut) is none
+  }
+}
+
 fn are_allowed(site: Site, period: Period, dates: Dates) -> Bool {
   dates.size == site.jobs.size
     and every job in 0..dates.size { deadlines.are_allowed(site.jobs[job], dates[job], period) }
@@ -147,6 +154,20 @@ pub fn lay_out(site: Site, period: Period, dates: Dates) -> Plan {
   claim if succeeds {
     every index, job in site.jobs {
       deadlines.are_reported_once(job, dates[index], period, result.lapses[index])
+    }
+  }
+
+  // No job goes overdue unreported before the site next opens, even 90 days after the plan.
+  claim if succeeds {
+    every index, job in site.jobs {
+      every day in job.last_done + 1..=period.last + 91 {
+        if stays_shut_until(site, period, day)
+            and not deadlines.is_current(job, dates[index], day) {
+          any lapse in result.lapses[index] {
+            lapse.due < day and if lapse.done is some(done) { day <= done }
+          }
+        }
+      }
     }
   }
 

@@ -117,12 +117,17 @@ fn model_visit(site: Site, day: Day, dues: [Int], chosen: [Int]) -> Score? {
 
 fn indexes(count: Size) -> List<Int> { List.filled_by(count, index => index) }
 
+// Returns the day before the site next opens after the plan's `last` day, up to 90 days on.
+fn model_last_deadline(site: Site, last: Day) -> Int {
+  last + (indexes(90).find_where(step => site.opening.minutes_on(last + 1 + step) > 0) else 90)
+}
+
 // Returns the best score of any plan, by trying on each day every set of jobs that `may_do` allows.
 // A score never falls, so a plan is dropped as soon as it passes `bound`.
 fn model_best(site: Site, days: Int, bound: Score?, may_do: fn(Day, [Int]) -> Bool) -> Score {
   var best = Map<List<Int>, Score>()  // By the jobs' deadlines.
   best[site.jobs.map(each_job => each_job.last_done + each_job.interval)] = (0, 0)
-  for day in 0..days {
+  for day in 0..=model_last_deadline(site, days - 1) {
     var next = Map<List<Int>, Score>()
     for mask in 0..(1 << site.jobs.size) {
       chosen = indexes(site.jobs.size).filter(index => ((mask >> index) & 1) == 1)
@@ -183,9 +188,7 @@ test "small sites get the best plan that there is, apart from three crowded ones
   expect missed == [59, 93, 165]
 }
 
-test "the dates keep the rules, and no job is overdue when moving it would help" (seed: Int) {
-  set_time_limit(120s)
-  small = small_site(seed)
+fn expect_none_better_moved_alone(small: Site) {
   dates = choose_dates(small, three_weeks, 60)
   _ = plan.lay_out(small, three_weeks, dates)
 
@@ -199,9 +202,26 @@ test "the dates keep the rules, and no job is overdue when moving it would help"
   }
 }
 
+test "the dates keep the rules, and no job is overdue when moving it would help" (seed: Int) {
+  set_time_limit(120s)
+  expect_none_better_moved_alone(small_site(seed))
+}
+
+test "no job is overdue when moving it would help, at a site that's shut as the plan ends" (
+  seed: Int,
+  shuts: u8,
+  length: u8,
+) {
+  set_time_limit(120s)
+  var small = small_site(seed)
+  first = 22 - Int(shuts % 8)
+  small.opening.closed.push(Period { first, last: first + Int(length % 128) })
+  expect_none_better_moved_alone(small)
+}
+
 const two_months = Period { first: 0, last: 59 }
 
-// Most of these have more work than open hours.
+// Most of these have more work than open hours. They're all open on the day after `two_months`.
 fn crowded_site(seed: Int) -> Site {
   var rng = random.new(seed), jobs = List<Job>()
   for _ in 0..rng.between(5, 30) {

@@ -14,7 +14,7 @@ from decimal import Decimal
 from fractions import Fraction
 from itertools import zip_longest
 
-from program import DAYS, FIRST, LAST, WEEKDAYS, Job, Site, open_minutes, run
+from program import DAYS, FIRST, LAST, WEEKDAYS, Job, Site, last_deadline, open_minutes, run
 
 SKILLS = ["backup", "heights", "network", "power"]
 
@@ -40,6 +40,12 @@ def make_site(name, job_count):
     return Site(name, trip_cost, hours, closed, [make_job(n) for n in range(job_count)])
 
 
+def site_shut_at_year_end(name):
+    shuts = LAST + timedelta(rng.randint(-20, 3))
+    closed = (shuts, shuts + timedelta(rng.choice([3, 20, 40, 90, 200])))
+    return make_site(name, rng.randint(1, 4))._replace(closed=closed)
+
+
 def extreme_site():
     jobs = [
         Job("all day, every day", FIRST, 1, 0, 1440, []),
@@ -55,7 +61,7 @@ def minute_of(text):
     return int(text[:2]) * 60 + int(text[3:])
 
 
-def check_job(job, rows):
+def check_job(site, job, rows):
     previous = job.last_done
     for row in rows:
         if not row["date"]:
@@ -70,7 +76,7 @@ def check_job(job, rows):
         previous = day
 
     undone = [(row["due"], row["status"]) for row in rows if not row["date"]]
-    is_left_overdue = (LAST - previous).days >= job.every
+    is_left_overdue = (last_deadline(site) - previous).days >= job.every
     assert undone == ([(str(previous + timedelta(job.every)), "overdue")] if is_left_overdue else [])
 
 
@@ -93,7 +99,7 @@ def check_csv(sites, rows):
 
     for site in sites:
         for job in site.jobs:
-            check_job(job, by_job.pop((site.name, job.name), []))
+            check_job(site, job, by_job.pop((site.name, job.name), []))
 
     assert not by_job, by_job
     for site, day, visit_rows in visits_of(sites, rows):
@@ -221,3 +227,4 @@ ordinary = [make_site(f"site {n}", rng.randint(0, 14)) for n in range(site_count
 check_independence(ordinary, audit(ordinary, "100.00"), "100.00")
 audit([extreme_site(), make_site("small", 8)], "87.35")
 audit([extreme_site()], "1000000000.00")
+audit([site_shut_at_year_end(f"site {n}") for n in range(30)], "100.00")

@@ -1,7 +1,7 @@
 """Makes up sites that are known to have room for all of their jobs."""
 from datetime import date, timedelta
 
-from program import DAYS, FIRST, Job, Site, open_minutes
+from program import DAYS, FIRST, Job, Site, last_deadline, open_minutes
 
 CHRISTMAS = (date(2027, 12, 24), date(2028, 1, 2))
 
@@ -11,11 +11,11 @@ def weekday_site(name, trip_cost, minutes_a_day, days_a_week=5):
     return Site(name, trip_cost, hours, CHRISTMAS, [])
 
 
-def book_on_time(rng, job, room):
+def book_on_time(rng, site, job, room):
     """Takes random dates that meet all of the job's deadlines out of `room`, if it finds some."""
     due, booked = (job.last_done - FIRST).days + job.every, []
-    while due < len(DAYS):
-        allowed = range(max(due - job.early, 0), due + 1)
+    while due <= (last_deadline(site) - FIRST).days:
+        allowed = range(max(due - job.early, 0), min(due + 1, len(DAYS)))
         window = [day for day in allowed if room[day] >= job.minutes]
         if not window:
             return False
@@ -36,6 +36,6 @@ def site_with_room(rng, name, job_count, minutes_a_day, days_a_week=5):
         last_done = FIRST - timedelta(rng.randint(1, every))
         early, minutes = rng.randint(2, every // 3), rng.choice([30, 60, 90, 120, 180])
         job = Job(f"job {len(site.jobs)}", last_done, every, early, minutes, [])
-        if book_on_time(rng, job, room):
+        if book_on_time(rng, site, job, room):
             site.jobs.append(job)
     return site

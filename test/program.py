@@ -25,6 +25,14 @@ def open_minutes(site, day):
     return closes - opens
 
 
+def last_deadline(site):
+    """Returns the day before the site next opens after the year, up to 90 days on."""
+    day = LAST
+    while (day - LAST).days < 90 and not open_minutes(site, day + timedelta(1)):
+        day += timedelta(1)
+    return day
+
+
 def run(sites, *options, exit_code):
     with open("sites.csv", "w") as sites_file, open("jobs.csv", "w") as jobs_file:
         print("site,trip_cost,hours,closed", file=sites_file)
