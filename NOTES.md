@@ -15,8 +15,6 @@ SPEC.md leaves these open. Each has the answer that the program goes by.
   ignores prices, and no plan has more overdue days than that one finds. At a site that's nearly
   full it can miss a plan with none. The search for a cheap plan may come across fewer, so there
   the overdue days can still differ between prices.
-- **Should a plan look past its last day?** It doesn't. A job that's due just after the year, when
-  the site is shut, is neither done early nor warned about. So plan again well before the year ends.
 - **May a cell hold a line break?** Yes, as CSV allows. So two stray quotes, such as ditto marks at
   the ends of two rows, join those rows, and the second job is lost with no warning. Refusing line
   breaks would catch that, and would also refuse some spreadsheets.
@@ -28,10 +26,10 @@ SPEC.md leaves these open. Each has the answer that the program goes by.
 
 ## Rules that must always hold
 1. No job goes longer than its allowed days without being reported overdue, and no job is reported
-   overdue when it isn't.
+   overdue when it isn't. That holds until its site next opens after the year, up to 90 days on.
 2. Each deadline is counted from the planned date of the previous service, whether that was early
    or late.
-3. Every visit fits in its site's open hours on that day.
+3. Every visit is in the plan's twelve months, and fits in its site's open hours on that day.
 4. No job is pulled forward beyond its limit.
 5. A visit lists every job that's planned for it, and every skill that those jobs need.
 6. No job is left to go overdue to save money.
@@ -39,6 +37,10 @@ SPEC.md leaves these open. Each has the answer that the program goes by.
 ## Other rules
 - A plan covers twelve months from its first day. That day counts as a whole one, so a visit may be
   planned for a time today that has already passed.
+- A job that's left undone has an overdue day for each day from its deadline through the last one on
+  which its site's deadlines count. So a job may be done once more just to be less overdue after the
+  year.
+- No deadline counts after 9999-12-31, where the calendar ends.
 - A job may be done on its deadline without being overdue.
 - A job that misses a deadline is reported once for it, however many cycles pass before it's done.
 - A job may be late once if that spares it, or the site's other jobs, more overdue days later.

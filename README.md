@@ -51,6 +51,11 @@ fewer overdue days. A job done early wastes the share of its labor that matches 
 interval thrown away. The search isn't sure to find the very best plan, least of all at a site with
 many jobs or too few open hours.
 
+If a site is shut on the day after the plan's last day, by a closure or by its weekly hours, its
+deadlines count up to the day before it next opens, and for 90 days past the plan's last day at
+most. The plan meets them within its own year if it can, and lists them as overdue if not. A
+deadline on the day that the site opens again, or later, doesn't count, however short that day is.
+
 On four cores, 500 sites with 3,500 jobs take about 25 seconds, and one site with 5,000 jobs takes
 15 to 40.
 
@@ -59,8 +64,9 @@ The proofs start from the sites as they were read, and stop where the plan is tu
 cover each run that gets as far as a plan.
 
 **Proved** of each site's plan, whatever dates the search proposes:
-- A job is reported overdue on exactly the days when it has gone longer than its allowed days. Each
-  missed deadline is reported once, and runs up to the job's next service.
+- A job is reported overdue on exactly the days when it has gone longer than its allowed days, until
+  its site next opens after the year, up to 90 days on. Each missed deadline is reported once, and
+  runs up to the job's next service.
 - Each deadline is one interval after the job's previous service, planned or past.
 - Each planned date has one visit, and no visit is empty or outside the plan's year.
 - A visit lists just that day's jobs, once each and in the file's order. It starts when the site
@@ -87,7 +93,9 @@ accept any dates in the year that keep them. If the check failed, the run would 
   At sites of 6 to 110 jobs that are known to have room for everything, nothing is overdue for a
   year. Twenty of those are open one morning a week, and are planned at three rates. At a site
   that's nearly full, the search can still miss a plan with fewer overdue days.
-- That plans are cheap. Of 200 small sites, 197 get the same score as the best plan found by trying
-  them all. The other three are too crowded to meet every deadline. Up to 150 jobs that could all
+- That a deadline after the year is met where it can be. At small sites that are shut as the plan
+  ends, no job could be less overdue by moving it alone.
+- That plans are cheap. Of 200 small sites, 196 get the same score as the best plan found by trying
+  them all. The other four are too crowded to meet every deadline. Up to 150 jobs that could all
   share one visit get just one. For other sites the best plan isn't known, so test/search.py and
   test/backlog.py only check that costs stay within about 1% of recorded ones.

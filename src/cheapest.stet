@@ -13,8 +13,15 @@ pub data Choice { dates: List<Day>, cost: Cost }
 // A service, with the cheapest way to reach it. The first step is the service before the plan.
 data Step { day: Day, due: Int, cost: Cost, previous: Size }
 
+// The dates are in `period`, and deadlines count up to `last_deadline`, which may be after it.
 // `price_on` returns the price of using a day, or none if the job can't be done then.
-pub fn choose(job: Job, period: Period, per_early_day: Int, price_on: fn(Day) -> Int?) -> Choice {
+pub fn choose(
+  job: Job,
+  period: Period,
+  last_deadline: Day,
+  per_early_day: Int,
+  price_on: fn(Day) -> Int?,
+) -> Choice {
   var steps = List<Step>()
   steps.reserve(period.size() + 1)
   steps.push(Step {
@@ -57,7 +64,7 @@ pub fn choose(job: Job, period: Period, per_early_day: Int, price_on: fn(Day) ->
     steps.push(Step { day, due: day + job.interval, cost, previous })
   }
 
-  trace_back(steps, period)
+  trace_back(steps, last_deadline)
 }
 
 // Returns the cost so far if this step's next service is on `day`.
@@ -66,8 +73,8 @@ fn Step.cost_on(self, day: Day, per_early_day: Int) -> Cost {
 }
 
 // Returns the whole cost if this step is the last.
-fn Step.final_cost(self, period: Period) -> Cost {
-  @cost.plus(Cost { overdue_days: max(period.last + 1 - @due, 0) })
+fn Step.final_cost(self, last_deadline: Day) -> Cost {
+  @cost.plus(Cost { overdue_days: max(last_deadline + 1 - @due, 0) })
 }
 
 // Returns the better step to come from on `day`. A tie goes to the later one, which puts off early
@@ -78,8 +85,9 @@ fn cheaper(steps: [Step], earlier: Size?, later: Size, day: Day, per_early_day: 
   if is_cheaper { rival } else { later }
 }
 
-fn trace_back(steps: [Step], period: Period) -> Choice {
-  last = steps.find_min_by(step => step.final_cost(period)) else panic("there's a first step")
+fn trace_back(steps: [Step], last_deadline: Day) -> Choice {
+  last =
+    steps.find_min_by(step => step.final_cost(last_deadline)) else panic("there's a first step")
   var dates = List<Day>(), index = last
   while index > 0 {
     dates.push(steps[index].day)
@@ -87,5 +95,5 @@ fn trace_back(steps: [Step], period: Period) -> Choice {
   }
 
   dates.reverse()
-  Choice { dates, cost: steps[last].final_cost(period) }
+  Choice { dates, cost: steps[last].final_cost(last_deadline) }
 }

@@ -5,28 +5,38 @@ fn job(last_done: Day, interval: Int, early_limit: Int) -> Job {
 const month = Period { first: 0, last: 29 }
 
 test "with every day alike, a job is done on its deadlines" {
-  expect choose(job(0, 10, 3), month, 1, _ => 50)
+  expect choose(job(0, 10, 3), month, month.last, 1, _ => 50)
     == Choice { dates: [10, 20], cost: Cost { money: 100 } }
 }
 
 test "a cheap day is used only if it saves more than it wastes" {
-  expect choose(job(0, 20, 5), month, 9, day => if day == 15 { 0 } else { 50 }).dates == [15]
-  expect choose(job(0, 20, 5), month, 11, day => if day == 15 { 0 } else { 50 }).dates == [20]
+  expect choose(job(0, 20, 5), month, month.last, 9, day => if day == 15 { 0 } else { 50 }).dates
+    == [15]
+  expect choose(job(0, 20, 5), month, month.last, 11, day => if day == 15 { 0 } else { 50 }).dates
+    == [20]
 }
 
 test "a cheap day is passed over if it would bring another service into the plan" {
-  expect choose(job(0, 15, 5), month, 1, day => if day == 14 { 0 } else { 50 }).dates == [15]
+  expect choose(job(0, 15, 5), month, month.last, 1, day => if day == 14 { 0 } else { 50 }).dates
+    == [15]
 }
 
 test "a job moves ahead over several cycles to get around a long closure" {
-  choice = choose(job(0, 10, 3), month, 1, day => if 15 <= day <= 23 { none } else { 0 })
+  choice =
+    choose(job(0, 10, 3), month, month.last, 1, day => if 15 <= day <= 23 { none } else { 0 })
   expect choice.dates == [7, 14, 24]
 }
 
 type Small = Int where 0 <= it <= 5
 
 // Returns the cost of some dates, or none if they aren't possible.
-fn model_cost(job: Job, dates: [Day], per_early_day: Int, prices: [Small?]) -> (Int, Int)? {
+fn model_cost(
+  job: Job,
+  dates: [Day],
+  per_early_day: Int,
+  prices: [Small?],
+  days_after: Int,
+) -> (Int, Int)? {
   var due = job.last_done + job.interval, overdue = 0, money = 0
   for date in dates {
     if date < due - job.early_limit { return none }
@@ -35,7 +45,7 @@ fn model_cost(job: Job, dates: [Day], per_early_day: Int, prices: [Small?]) -> (
     due = date + job.interval
   }
 
-  (overdue + max(prices.size - due, 0), money)
+  (overdue + max(prices.size + days_after - due, 0), money)
 }
 
 test "no set of dates is cheaper" (
@@ -44,11 +54,13 @@ test "no set of dates is cheaper" (
   spare_days: Small,
   per_early_day: Small,
   prices: [Small?; 10],
+  days_after: Small,
 ) {
   tried = job(-days_ago, early_limit + spare_days + 1, early_limit)
-  choice = choose(tried, Period { first: 0, last: 9 }, per_early_day, day => prices[day])
+  choice =
+    choose(tried, Period { first: 0, last: 9 }, 9 + days_after, per_early_day, day => prices[day])
   cost = (choice.cost.overdue_days, choice.cost.money)
-  expect model_cost(tried, choice.dates, per_early_day, prices) == cost
+  expect model_cost(tried, choice.dates, per_early_day, prices, days_after) == cost
 
   for mask in 0..1024 {
     var dates = List<Day>()
@@ -56,6 +68,8 @@ test "no set of dates is cheaper" (
       if ((mask >> day) & 1) == 1 { dates.push(day) }
     }
 
-    if model_cost(tried, dates, per_early_day, prices) is some(other) { expect cost <= other }
+    if model_cost(tried, dates, per_early_day, prices, days_after) is some(other) {
+      expect cost <= other
+    }
   }
 }

@@ -1,11 +1,33 @@
 // When one job falls due and when it's overdue, given the dates that are planned for it.
 import ./calendar { Day, Period }
+import ./opening { Opening }
 import ./sites { Job }
+
+const max_days_past_plan = 90
+
+// Returns the days whose deadlines a plan answers for. They run on past its last day for as long as
+// the site stays shut, since no later plan could meet a deadline then.
+pub fn counted_period(opening: Opening, period: Period) -> Period {
+  claim result.first == period.first and period.last <= result.last <= period.last + 90
+  claim every day in period.last + 1..=result.last { opening.hours_on(day) is none }
+  claim if result.last < period.last + 90 and Day.of(result.last + 1) is some(next) {
+    opening.hours_on(next) is not none
+  }
+
+  var last = period.last
+  while last < period.last + max_days_past_plan {
+    next = Day.of(last + 1) else break  // The calendar ends with the year 9999.
+    if opening.hours_on(next) is not none { break }
+    last = next
+  }
+
+  Period { first: period.first, last }
+}
 
 // A deadline that's missed. `done` is none if the plan ends before the job is done.
 pub data Lapse { due: Day, done: Day? }
 
-// Returns the last overdue day. A lapse that's never ended counts up to the day after the plan.
+// Returns the last overdue day. A lapse that's never ended counts up to the day after the period.
 pub spec fn Lapse.last_day(self, period: Period) -> Int {
   if @done is some(day) { Int(day) } else { period.last + 1 }
 }

@@ -32,3 +32,16 @@ test "dates that are too early, out of order or outside the period aren't allowe
   expect not are_allowed(ten_day_job(0), [30], period)
   expect not are_allowed(ten_day_job(-50), [-1], period)
 }
+
+// Day 29 is a Friday.
+fn last_counted(hours: Str, closed: List<Period> = []) -> Day {
+  counted_period(Opening { week: opening.parse_week(hours), closed }, period).last
+}
+
+test "deadlines count until the site next opens, however briefly" {
+  expect last_counted("Sat 09:00-09:01") == 29
+  expect last_counted("Mon-Fri 09:00-17:00") == 31
+  expect last_counted("Mon-Fri 09:00-17:00", [Period { first: 32, last: 36 }]) == 38
+  expect last_counted("Mon-Sun 09:00-17:00", [Period { first: 31, last: 50 }]) == 29
+  expect last_counted("Mon-Sun 09:00-17:00", [Period { first: 30, last: 500 }]) == 119
+}

@@ -2,12 +2,14 @@
 import ./calendar { Day, Period }
 import ./cheapest { Choice }
 import ./costs { Cost }
+import ./deadlines
 import ./plan { Dates }
 import ./sites { Price, Site }
 
 pub type Draft {
   pub readonly site: read Site,
   pub readonly period: Period,
+  pub readonly counted: Period,  // Deadlines count on these days, which may run past the period.
   pub readonly hourly_rate: Price,
   pub readonly trip_money: Int,
 
@@ -37,6 +39,7 @@ pub fn Draft.new(site: Site, period: Period, hourly_rate: Price) -> Draft {
   Draft {
     site,
     period,
+    counted: deadlines.counted_period(site.opening, period),
     hourly_rate,
     trip_money: costs.trip_money(site.trip_cost, hourly_rate),
     possible_jobs,
@@ -71,7 +74,8 @@ pub fn Draft.place(edit self, index: Size, reserved: [Day], trip_price: fn(Day) 
 // choice, and the draft's cost stays true.
 pub fn Draft.place_by(edit self, index: Size, price_on: fn(Day, Bool) -> Int?) {
   job = @site.jobs[index]
-  var choice = cheapest.choose(job, @period, costs.money_per_early_day(job, @hourly_rate), day => {
+  per_early_day = costs.money_per_early_day(job, @hourly_rate)
+  var choice = cheapest.choose(job, @period, @counted.last, per_early_day, day => {
     slot = @slots[day - @period.first]
     if job.minutes > slot.open_minutes - slot.used_minutes { return none }
     price_on(day, slot.used_minutes > 0)

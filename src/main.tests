@@ -294,6 +294,7 @@ test "the CSV has every missed deadline, even of a job that gets no visit" with 
     ,Mill,,,Winter check,2027-12-21,overdue,
     2027-01-07,Mill,08:00,09:00,Backup,2027-01-05,overdue,
     2027-06-07,Clinic,09:00,10:00,Alarm,2027-06-02,overdue,
+    2027-12-17,Mill,08:00,09:00,Backup,2028-01-07,early,
 
     """
   with_files(closing_sites, overdue_jobs, () => {

@@ -59,8 +59,8 @@ fn overdue_days_if_alone(empty: Draft) -> List<Int> {
 fn draw_group(draft: Draft, lead: Size, edit rng: Rng) -> List<Size> {
   job = draft.site.jobs[lead]
   period = draft.period
-  missed =
-    rng.choice(deadlines.lapses(job, draft.dates_of(lead), period)) else panic("the job is overdue")
+  lapses = deadlines.lapses(job, draft.dates_of(lead), draft.counted)
+  missed = rng.choice(lapses) else panic("the job is overdue")
 
   // A missed deadline may come from where the job was put in another cycle.
   day = if rng.chance(0.7) {

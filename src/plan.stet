@@ -140,12 +140,13 @@ pub fn lay_out(site: Site, period: Period, dates: Dates) -> Plan {
   }
 
   // A job is reported overdue on exactly the days when it has gone too long.
+  spec counted_days = deadlines.counted_period(site.opening, period)
   claim if succeeds {
     result.lapses.size == site.jobs.size
       and dates.size == site.jobs.size
       and every index, job in site.jobs {
-        every day in job.last_done + 1..=period.last + 1 {
-          deadlines.is_reported(result.lapses[index], period, day)
+        every day in job.last_done + 1..=counted_days.last + 1 {
+          deadlines.is_reported(result.lapses[index], counted_days, day)
             == not deadlines.is_current(job, dates[index], day)
         }
       }
@@ -153,7 +154,7 @@ pub fn lay_out(site: Site, period: Period, dates: Dates) -> Plan {
 
   claim if succeeds {
     every index, job in site.jobs {
-      deadlines.are_reported_once(job, dates[index], period, result.lapses[index])
+      deadlines.are_reported_once(job, dates[index], counted_days, result.lapses[index])
     }
   }
 
@@ -186,8 +187,9 @@ pub fn lay_out(site: Site, period: Period, dates: Dates) -> Plan {
     visits.push(Visit { day, skills: skills_for(site, tasks), tasks })
   }
 
+  counted = deadlines.counted_period(site.opening, period)
   var lapses = List<List<Lapse>>()
-  for index, job in site.jobs { lapses.push(deadlines.lapses(job, dates[index], period)) }
+  for index, job in site.jobs { lapses.push(deadlines.lapses(job, dates[index], counted)) }
 
   Plan { visits, lapses }
 }
