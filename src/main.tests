@@ -1,10 +1,14 @@
 // These tests run the real main on a simulated machine.
 import server/scenarios { CommandResult, run_command }
 
+fn with_whole_files(sites_file: Str, jobs_file: Str, scene: fn()) {
+  scenarios.run(main, autostart: false, files: [("sites", sites_file), ("jobs", jobs_file)], scene)
+}
+
 fn with_files(site_rows: Str, job_rows: Str, scene: fn()) {
   sites_file = "site,trip_cost,hours,closed\n{site_rows}"
   jobs_file = "site,job,last_done,every_days,early_days,minutes,skills\n{job_rows}"
-  scenarios.run(main, autostart: false, files: [("sites", sites_file), ("jobs", jobs_file)], scene)
+  with_whole_files(sites_file, jobs_file, scene)
 }
 
 // The same two jobs are at each site. Doing the second one 10 days early wastes 20.00 at the usual
@@ -258,6 +262,66 @@ test "wrong input gets a message and no plan" with scenarios {
 
     expect run_command("sites jobs --rate -1").exit_code == 2
     expect run_command("sites jobs --start 2027-02-30").exit_code == 2
+  })
+}
+
+const stray_quote =
+  "a stray quote may have joined rows, since a cell has a line break and enough commas to hide one"
+
+test "two rows that end with a ditto mark are refused" with scenarios {
+  sites = "site,trip_cost,hours,closed\nHarbor Dental,60,Mon-Fri 09:00-17:00,\n"
+  jobs = """
+    site,job,last_done,every_days,early_days,minutes,skills,notes
+    Harbor Dental,Test UPS batteries,2027-01-05,365,0,45,electrical,ask for the key
+    Harbor Dental,Test alarm battery,2027-01-05,365,0,30,electrical,"
+    Harbor Dental,Test generator,2025-11-02,365,0,60,electrical,"
+
+    """
+  with_whole_files(sites, jobs, () => {
+    expect run_command("sites jobs --start 2027-01-07")
+      == CommandResult { exit_code: 2, stderr: "visits: jobs:3: {stray_quote}\n" }
+  })
+}
+
+fn with_address(address: Str, scene: fn()) {
+  sites = """
+    site,trip_cost,hours,closed,address
+    Harbor Dental,60,Mon-Fri 09:00-17:00,,"{address}"
+
+    """
+  jobs = """
+    site,job,last_done,every_days,early_days,minutes,skills
+    Harbor Dental,Test UPS batteries,2027-01-05,365,0,45,electrical
+
+    """
+  with_whole_files(sites, jobs, scene)
+}
+
+test "an address of several lines is read" with scenarios {
+  expected = """
+    Plan for 2027-01-07 to 2028-01-06
+
+    Nothing is overdue.
+
+    Wed 2028-01-05  09:00-09:45  Harbor Dental
+      Skills: electrical
+      09:00  Test UPS batteries  45 min  due 2028-01-05  on the day
+
+    Site           Visits  Services  Travel  Waste  Total
+    Harbor Dental       1         1   60.00   0.00  60.00
+    All sites           1         1   60.00   0.00  60.00
+    Waste is the labor lost by doing jobs early, at 100.00 an hour.
+
+    """
+  with_address("Unit 2, Floor 3,\n14 Quay Street\nEastport, EP1 4QS", () => {
+    expect run_command("sites jobs --start 2027-01-07") == CommandResult { stdout: expected }
+  })
+}
+
+test "an address of several lines is refused if its commas could hide a row" with scenarios {
+  with_address("Unit 2, Floor 3,\n14 Quay Street,\nEastport, EP1 4QS", () => {
+    expect run_command("sites jobs --start 2027-01-07")
+      == CommandResult { exit_code: 2, stderr: "visits: sites:2: {stray_quote}\n" }
   })
 }
 
