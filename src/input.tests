@@ -112,3 +112,63 @@ test "damaged input is read or refused, and never panics" (position: u8, byte: u
   (site_row, job_row) = rows.utf8_lossy().cut('\n')
   _ = complaint(site_row, job_row else "")
 }
+
+// Returns a jobs file in which each of these cells has a stray quote. They're counted from the
+// header's first. A quote goes at the start of its cell, unless it has one to close.
+fn jobs_with_quotes(job_count: Int, strays: [Int], line_end: Str) -> Text {
+  var lines: List<Text> = ["ref,{jobs_header.trim()},notes,more"]
+  for number in 0..job_count { lines.push(",Café,job {number},1970-01-01,9,0,5,,,") }
+
+  var text = "", position = 0, is_open = false
+  for line in lines {
+    var cells = List<Text>()
+    for cell in line.split(',') {
+      if strays.has(position) {
+        cells.push(if is_open { "{cell}\"" } else { "\"{cell}" })
+        is_open = not is_open
+      } else {
+        cells.push(cell)
+      }
+
+      position += 1
+    }
+
+    text.add(cells.join(",") + line_end)
+  }
+
+  text
+}
+
+const cells_per_row = 10
+
+fn expect_read_whole_or_refused(job_count: Int, strays: [Int], line_end: Str) {
+  text = jobs_with_quotes(job_count, strays, line_end)
+  found = read_jobs(text, read_sites(sites_header + one_site), 10) catch _ {
+    expect not strays.is_empty()
+    return
+  }
+
+  expect found[0].jobs.size == job_count
+}
+
+test "two stray quotes never make a row vanish, wherever they are" {
+  line_end = each("\n", "\r\n")
+  for job_count in 1..=3 {
+    for second in 0..(job_count + 1) * cells_per_row {
+      for first in 0..second {
+        expect_read_whole_or_refused(job_count, [first, second], line_end)
+      }
+    }
+  }
+}
+
+type Column = Int where 0 <= it < cells_per_row
+
+test "no number of stray quotes below the header makes a row vanish" (rows: [List<Column>; 5]) {
+  var strays = List<Int>()
+  for index, columns in rows {
+    for column in columns { strays.push((index + 1) * cells_per_row + column) }
+  }
+
+  expect_read_whole_or_refused(rows.size, strays, "\n")
+}
