@@ -15,9 +15,10 @@ SPEC.md leaves these open. Each has the answer that the program goes by.
   ignores prices, and no plan has more overdue days than that one finds. At a site that's nearly
   full it can miss a plan with none. The search for a cheap plan may come across fewer, so there
   the overdue days can still differ between prices.
-- **May a cell hold a line break?** Yes, as CSV allows. So two stray quotes, such as ditto marks at
-  the ends of two rows, join those rows, and the second job is lost with no warning. Refusing line
-  breaks would catch that, and would also refuse some spreadsheets.
+- **Should more cells of several lines be refused?** Counting commas can't keep rule 7 in two cases,
+  which look just like a real address or heading, and are read as one. The row between two stray
+  quotes is lost if it's also short of cells. And rows can be lost if stray quotes join the header
+  and every other row, all to the same wrong width. Only refusing line breaks would catch those.
 - **Who reads the CSV?** It's left as a program would want it. It keeps the control characters in
   names, which a terminal may obey, and has no byte-order mark, so Excel may garble accents.
 - **How many people are there?** Enough. Sites are planned separately, so two of them may be visited
@@ -33,6 +34,7 @@ SPEC.md leaves these open. Each has the answer that the program goes by.
 4. No job is pulled forward beyond its limit.
 5. A visit lists every job that's planned for it, and every skill that those jobs need.
 6. No job is left to go overdue to save money.
+7. Every row of the files is either read or refused. A stray quote never makes one vanish.
 
 ## Other rules
 - A plan covers twelve months from its first day. That day counts as a whole one, so a visit may be
@@ -55,5 +57,8 @@ SPEC.md leaves these open. Each has the answer that the program goes by.
 - The report shows a control character in a name as �. The CSV puts `'` before a name that a
   spreadsheet would run as a formula.
 - `last_done` can't be blank, or after the plan's first day.
+- A carriage return by itself counts as a line break in a cell.
+- A file with no rows is refused for a stray quote if two lines of its header each have enough
+  commas for the needed columns, even though no one cell has. Rule 7 needs that.
 - The first mistake in the input stops the run, and no plan is printed.
 - The same files, start and rate always give the same plan, and one site never affects another's.

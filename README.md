@@ -28,6 +28,11 @@ and 3 if the output couldn't be written.
 ## Input
 Both files are CSV with a header. Every column below has to be there, and others are ignored.
 
+A quoted cell may have several lines. But two stray quotes, such as ditto marks, would join the rows
+between them. So a cell is refused if it holds a line break and enough commas to hide a row, which
+is at least one fewer than the header has cells: 4 or more in a file of 5 columns. That goes for
+both files, for ignored columns and for the header.
+
 | Sites | Meaning |
 |-|-|
 | `site` | The site's name. |
@@ -87,6 +92,8 @@ accept any dates in the year that keep them. If the check failed, the run would 
 - Reading the files, printing, the order of the lists, the totals for all sites, and the exit code.
   test/audit.py checks the CSV of many made-up sites against the rules above, and then every line of
   the report against the CSV. It also checks that a site's rows don't change with the other sites.
+- That stray quotes don't make a row vanish, if each row has all of its cells. That's tried with two
+  quotes anywhere in a small file, and with any number below the header. NOTES.md has what's left.
 - That the search's dates pass the check.
 - That no job is left overdue to save money. At crowded sites of up to 30 jobs, no job could be less
   overdue by moving it alone, and no prices give more overdue days than a search that ignores them.

@@ -61,12 +61,17 @@ data Row { line: Int, cells: Map<Text, Text> }
 fn read_rows(text: Str, columns: [Str]) -> List<Row> {
   {
     var reader = csv.reader(text, ',')
-    header = if reader.next() { reader.row.map(name => unicode.name_key(name)) } else { [] }
-    positions = columns.map(column => position_of(column, header, reader.line))
+    headings = if reader.next() { copy reader.row } else { [] }
+    header_line = reader.line
+    if headings.any(cell => may_hide_row(cell, headings.size)) { fail joined_rows(header_line) }
+
+    header = headings.map(name => unicode.name_key(name))
+    positions = columns.map(column => position_of(column, header, header_line))
 
     var rows = List<Row>()
     while reader.next() {
       if reader.row.all(cell => cell.is_blank()) { continue }  // Spreadsheets leave such rows.
+      if reader.row.any(cell => may_hide_row(cell, header.size)) { fail joined_rows(reader.line) }
       if reader.row.size != header.size {
         fail csv.ParseError { line: reader.line, kind: :wrong_cell_count }
       }
@@ -76,9 +81,32 @@ fn read_rows(text: Str, columns: [Str]) -> List<Row> {
       rows.push(Row { line: reader.line, cells })
     }
 
+    if rows.is_empty() and may_have_swallowed_rows(headings, columns) {
+      fail joined_rows(header_line)
+    }
+
     rows
   } catch csv.ParseError(e) {
     fail Mistake { line: e.line, message: "{e.kind.message()}" }
+  }
+}
+
+// Two stray quotes, such as ditto marks, make one cell of all that's between them. That's valid
+// CSV, so only the cell's commas tell it from an address of several lines.
+fn may_hide_row(cell: Str, header_size: Size) -> Bool {
+  (cell.has('\n') or cell.has('\r')) and cell.count(",") >= header_size - 1
+}
+
+// A quote that opens in the header can turn a row's cells into headings, and then no one cell has
+// enough commas. Any row that's left would be too short, so this only matters if there are none.
+fn may_have_swallowed_rows(headings: [Text], columns: [Str]) -> Bool {
+  headings.join(",").lines().count(line => line.count(",") >= columns.size - 1) > 1
+}
+
+fn joined_rows(line: Int) -> Mistake {
+  Mistake {
+    line,
+    message: "a stray quote may have joined rows, so check this row's quotes and commas",
   }
 }
 

@@ -113,6 +113,34 @@ test "damaged input is read or refused, and never panics" (position: u8, byte: u
   _ = complaint(site_row, job_row else "")
 }
 
+fn is_joined(text: Str, line: Int) -> Bool {
+  _ = read_sites(text) catch e {
+    return e.line == line and e.message.starts_with("a stray quote")
+  }
+
+  false
+}
+
+test "a cell is refused only if it has both a line break and a row's commas" {
+  line_break = each("\n", "\r\n", "\r")
+  start = "site,trip_cost,hours,closed,notes\nA,1,Mon 09:00-10:00,,\"two\nlines\"\n"
+  expect read_sites(start + "\"B,,,,\",1,Mon 09:00-10:00,,\",,{line_break},\"").size == 2
+  expect is_joined(start + "B,1,Mon 09:00-10:00,,\",,,,{line_break}\"", 4)
+  expect is_joined(start + "\"{line_break}B,,,,\",1,Mon 09:00-10:00,,", 4)
+  expect is_joined(start + "B,\",,{line_break},,\"", 4)
+}
+
+test "a heading is held to the same rule" {
+  expect read_sites("site,trip_cost,hours,closed,\"a,b\nc,d,e\"\nA,1,Mon 09:00-10:00,,").size == 1
+  expect read_sites("site,trip_cost,hours,closed,\"a,b\nc,d\"\n").is_empty()
+  expect is_joined("site,trip_cost,hours,closed,\"a,b,c\nd,e,f\"\nA,1,Mon 09:00-10:00,,", 1)
+  expect is_joined("site,trip_cost,hours,\"closed\nA,1,Mon 09:00-10:00,\"\n", 1)
+}
+
+test "a header that has swallowed the only row is refused" {
+  expect is_joined("site,trip_cost,hours,closed,notes,\"\nA,1,Mon 09:00-10:00,,\",x\n", 1)
+}
+
 // Returns a jobs file in which each of these cells has a stray quote. They're counted from the
 // header's first. A quote goes at the start of its cell, unless it has one to close.
 fn jobs_with_quotes(job_count: Int, strays: [Int], line_end: Str) -> Text {

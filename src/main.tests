@@ -265,8 +265,7 @@ test "wrong input gets a message and no plan" with scenarios {
   })
 }
 
-const stray_quote =
-  "a stray quote may have joined rows, since a cell has a line break and enough commas to hide one"
+const stray_quote = "a stray quote may have joined rows, so check this row's quotes and commas"
 
 test "two rows that end with a ditto mark are refused" with scenarios {
   sites = "site,trip_cost,hours,closed\nHarbor Dental,60,Mon-Fri 09:00-17:00,\n"
