@@ -3,24 +3,10 @@
 ## Open questions
 SPEC.md leaves these open. Each has the answer that the program goes by.
 
-- **What is early work worth?** Doing a job early throws away that share of its interval, so it
-  wastes the same share of its labor: a 2-hour job on a 100-day cycle, done 10 days early, wastes
-  12 minutes. An hourly rate, which is 100 unless the user gives one, turns that into money.
-- **Where does a job's limit come from?** Each job states how many days early it may be done. There
-  is no default, since a guess could break a warranty or a regulation.
-- **May a job be late to save a trip?** No. The fewest overdue days, added up over a site's jobs,
-  come first, and cost only decides between plans that are equal in that.
-- **How hard must it look for fewer overdue days?** A job is never left overdue if moving it alone
-  would help, at whatever cost. Moving several together is left to a search of fixed length that
-  ignores prices, and no plan has more overdue days than that one finds. At a site that's nearly
-  full it can miss a plan with none. The search for a cheap plan may come across fewer, so there
-  the overdue days can still differ between prices.
 - **Should more cells of several lines be refused?** Counting commas can't keep rule 7 in two cases,
   which look just like a real address or heading, and are read as one. The row between two stray
   quotes is lost if it's also short of cells. And rows can be lost if stray quotes join the header
   and every other row, all to the same wrong width. Only refusing line breaks would catch those.
-- **Who reads the CSV?** It's left as a program would want it. It keeps the control characters in
-  names, which a terminal may obey, and has no byte-order mark, so Excel may garble accents.
 - **How many people are there?** Enough. Sites are planned separately, so two of them may be visited
   at the same time. At one site, jobs are done one after another. Skills are listed, and don't
   limit which jobs share a visit.
@@ -37,6 +23,17 @@ SPEC.md leaves these open. Each has the answer that the program goes by.
 7. Every row of the files is either read or refused. A stray quote never makes one vanish.
 
 ## Other rules
+- Doing a job early throws away that share of its interval, so it wastes the same share of its
+  labor: a 2-hour job on a 100-day cycle, done 10 days early, wastes 12 minutes. The hourly rate
+  turns that into money.
+- Each job states how many days early it may be done. There is no default, since a guess could break
+  a warranty or a regulation.
+- The fewest overdue days, added up over a site's jobs, come first. Cost only decides between plans
+  that are equal in that.
+- A job is never left overdue if moving it alone would help, at whatever cost. Moving several
+  together is left to a search of fixed length that ignores prices, and no plan has more overdue
+  days than that one finds. At a site that's nearly full it can miss a plan with none, and there the
+  overdue days can differ between prices.
 - A plan covers twelve months from its first day. That day counts as a whole one, so a visit may be
   planned for a time today that has already passed.
 - A job that's left undone has an overdue day for each day from its deadline through the last one on
@@ -56,6 +53,8 @@ SPEC.md leaves these open. Each has the answer that the program goes by.
 - A skill is printed as it's first spelled at that site.
 - The report shows a control character in a name as �. The CSV puts `'` before a name that a
   spreadsheet would run as a formula.
+- The CSV is as a program would want it. It has no byte-order mark, and keeps the control characters
+  in names.
 - `last_done` can't be blank, or after the plan's first day.
 - A carriage return by itself counts as a line break in a cell.
 - A file with no rows is refused for a stray quote if two lines of its header each have enough
