@@ -1,15 +1,7 @@
 # Notes
 
 ## Open questions
-SPEC.md leaves these open. Each has the answer that the program goes by.
-
-- **Should more cells of several lines be refused?** Counting commas can't keep rule 7 in two cases,
-  which look just like a real address or heading, and are read as one. The row between two stray
-  quotes is lost if it's also short of cells. And rows can be lost if stray quotes join the header
-  and every other row, all to the same wrong width. Only refusing line breaks would catch those.
-- **How many people are there?** Enough. Sites are planned separately, so two of them may be visited
-  at the same time. At one site, jobs are done one after another. Skills are listed, and don't
-  limit which jobs share a visit.
+There are none.
 
 ## Rules that must always hold
 1. No job goes longer than its allowed days without being reported overdue, and no job is reported
@@ -20,7 +12,13 @@ SPEC.md leaves these open. Each has the answer that the program goes by.
 4. No job is pulled forward beyond its limit.
 5. A visit lists every job that's planned for it, and every skill that those jobs need.
 6. No job is left to go overdue to save money.
-7. Every row of the files is either read or refused. A stray quote never makes one vanish.
+7. Every row of the files is either read or refused. A stray quote never makes one vanish, apart
+   from the two cases that README.md gives as limits.
+8. Nobody is sent to a job that they lack a skill for, is in two places at once, or works or travels
+   outside their hours or while away.
+9. Being short of people never hides a missed deadline, pulls a job beyond its limit, or puts work
+   outside a site's hours.
+10. Without `--staff`, people play no part in the plan, and add nothing to the time that it takes.
 
 ## Other rules
 - Doing a job early throws away that share of its interval, so it wastes the same share of its
@@ -28,12 +26,12 @@ SPEC.md leaves these open. Each has the answer that the program goes by.
   turns that into money.
 - Each job states how many days early it may be done. There is no default, since a guess could break
   a warranty or a regulation.
-- The fewest overdue days, added up over a site's jobs, come first. Cost only decides between plans
-  that are equal in that.
-- A job is never left overdue if moving it alone would help, at whatever cost. Moving several
-  together is left to a search of fixed length that ignores prices, and no plan has more overdue
-  days than that one finds. At a site that's nearly full it can miss a plan with none, and there the
-  overdue days can differ between prices.
+- The fewest overdue days come first. Cost only decides between plans that are equal in that. Both
+  are added up over a site's jobs, or with `--staff` over all sites.
+- A job is never left overdue if moving it alone, to other days or people, would help, at whatever
+  cost. Moving several together is left to a search of fixed length that ignores prices, and no plan
+  has more overdue days than that one finds. Where a site or the staff is nearly full it can miss a
+  plan with none, and there the overdue days can differ between prices.
 - A plan covers twelve months from its first day. That day counts as a whole one, so a visit may be
   planned for a time today that has already passed.
 - A job that's left undone has an overdue day for each day from its deadline through the last one on
@@ -43,13 +41,14 @@ SPEC.md leaves these open. Each has the answer that the program goes by.
 - A job may be done on its deadline without being overdue.
 - A job that misses a deadline is reported once for it, however many cycles pass before it's done.
 - A job may be late once if that spares it, or the site's other jobs, more overdue days later.
-- A site has at most one visit a day, which starts when it opens. Jobs go in the file's order.
+- Without `--staff`, a site has at most one visit a day, which starts when it opens, and skills don't
+  limit which jobs share it. In any visit, jobs go in the file's order.
 - A day has one opening period, which ends by 24:00. A job is never split across days, so one that's
   longer than every open day is reported overdue.
 - If an extra trip costs the same as the waste that it avoids, the jobs share a visit.
 - Each service's waste is rounded to the nearest cent. Amounts go up to 1,000,000,000.
-- Names of sites, jobs, skills and columns ignore case and surrounding spaces. A site can't be
-  listed twice, and nor can a job at one site.
+- Names of sites, jobs, people, skills and columns ignore case and surrounding spaces. A site can't
+  be listed twice, and nor can a person, or a job at one site.
 - A skill is printed as it's first spelled at that site.
 - The report shows a control character in a name as �. The CSV puts `'` before a name that a
   spreadsheet would run as a formula.
@@ -60,4 +59,19 @@ SPEC.md leaves these open. Each has the answer that the program goes by.
 - A file with no rows is refused for a stray quote if two lines of its header each have enough
   commas for the needed columns, even though no one cell has. Rule 7 needs that.
 - The first mistake in the input stops the run, and no plan is printed.
-- The same files, start and rate always give the same plan, and one site never affects another's.
+- The same files, start and rate always give the same plan. Without `--staff`, one site never affects
+  another's.
+
+With `--staff`:
+- A visit has one person, who has all its jobs' skills and isn't away. It's a round trip from the
+  office. The work fits the site's hours, and the work and both journeys fit the person's.
+- A person visits a site at most once a day. They go to sites in order of the midpoint of each one's
+  hours that day, then the sites file's order, and each visit starts as early as it can.
+- A person waits at the office, so they leave just in time for a visit's first job.
+- Several people may visit a site on one day, even at once, and each visit costs a trip. Travel time
+  costs nothing more.
+- People's hours and days away don't change which deadlines count.
+- Nothing evens out the work between people.
+- Where staff are never the limit, an ordinary year costs at most 1% more than without `--staff`.
+- Planning 40 sites, 240 jobs and 4 people takes under half a minute.
+- The staff file is read last, so a mistake in another file is reported first.
