@@ -1,8 +1,9 @@
-// Reads the sites file and the jobs file, and refuses anything that's unclear.
+// Reads the files of sites, jobs and staff, and refuses anything that's unclear.
 import csv
 import unicode
-import ./calendar { Day }
+import ./calendar { Day, Minute }
 import ./opening { Opening }
+import ./people { Person }
 import ./sites { EarlyLimit, Interval, Job, Length, Money, Price, Site }
 
 pub data Mistake { line: Int, message: Text }
@@ -11,15 +12,20 @@ pub data Mistake { line: Int, message: Text }
 // skipped like any other extra column, and the plan would use days when the site is shut.
 const site_columns = ["site", "trip_cost", "hours", "closed"]
 const job_columns = ["site", "job", "last_done", "every_days", "early_days", "minutes", "skills"]
+const staff_columns = ["person", "skills", "hours", "away"]
 
 // Returns the sites in the file's order, with no jobs yet.
-pub fn read_sites(text: Str) -> List<Site> {
+pub fn read_sites(text: Str, needs_travel: Bool = false) -> List<Site> {
+  var columns: List<Str> = site_columns
+  if needs_travel { columns.push("travel_minutes") }
+
   var found = List<Site>(), names = Set<Text>()
-  for row in read_rows(text, site_columns) {
+  for row in read_rows(text, columns) {
     site = Site {
       name: row.name("site"),
       trip_cost: row.price("trip_cost"),
       opening: row.opening(),
+      travel_minutes: if needs_travel { row.travel_minutes() } else { 0 },
     }
 
     if not names.add(unicode.name_key(site.name)) { fail row.mistake("site", "it's listed twice") }
@@ -52,6 +58,22 @@ pub fn read_jobs(text: Str, take known: List<Site>, start: Day) -> List<Site> {
   }
 
   known
+}
+
+// Returns the people in the file's order.
+pub fn read_staff(text: Str) -> List<Person> {
+  var staff = List<Person>(), names = Set<Text>()
+  for row in read_rows(text, staff_columns) {
+    person = row.person()
+    if not names.add(unicode.name_key(person.name)) {
+      fail row.mistake("person", "it's listed twice")
+    }
+
+    staff.push(person)
+  }
+
+  if staff.is_empty() { fail Mistake { line: 1, message: "nobody is listed" } }
+  staff
 }
 
 // A row's trimmed cells, by the names of their columns.
@@ -148,6 +170,30 @@ fn Row.opening(self) -> Opening {
   }
 }
 
+fn Row.travel_minutes(self) -> Minute {
+  Minute.of(@number("travel_minutes"))
+    else fail @mistake("travel_minutes", "it has to be from 0 to 1440")
+}
+
+fn Row.skills(self) -> List<Text> {
+  listed = @cell("skills").split(';').map(skill => Text(unicode.trim(skill)))
+  listed.filter(skill => not skill.is_empty())
+}
+
+fn Row.person(self) -> Person {
+  name = @name("person")
+  week = opening.parse_week(@cell("hours")) catch e {
+    fail @mistake("hours", e.message_for_person())
+  }
+
+  away = opening.parse_closures(@cell("away")) catch e {
+    fail @mistake("away", e.message_for_person())
+  }
+
+  skills = @skills().map(skill => unicode.name_key(skill))
+  Person { name, skills, working: Opening { week, closed: away } }
+}
+
 fn Row.job(self, start: Day) -> Job {
   name = @name("job")
   last_done = calendar.parse_day(@cell("last_done"))
@@ -166,13 +212,5 @@ fn Row.job(self, start: Day) -> Job {
   }
 
   minutes = Length.of(@number("minutes")) else fail @mistake("minutes", "it has to be at least 1")
-  skills = @cell("skills").split(';').map(skill => Text(unicode.trim(skill)))
-  Job {
-    name,
-    last_done,
-    interval,
-    early_limit,
-    minutes,
-    skills: skills.filter(skill => not skill.is_empty()),
-  }
+  Job { name, last_done, interval, early_limit, minutes, skills: @skills() }
 }

@@ -200,3 +200,66 @@ test "no number of stray quotes below the header makes a row vanish" (rows: [Lis
 
   expect_read_whole_or_refused(rows.size, strays, "\n")
 }
+
+const travel_header = "site,trip_cost,hours,closed,travel_minutes\n"
+
+test "travel takes a whole number of minutes from 0 to 1440" {
+  minutes = each(0, 30, 1440)
+  found = read_sites(travel_header + "A,1,Mon 09:00-10:00,, {minutes} ", needs_travel: true)
+  expect found[0].travel_minutes == minutes
+}
+
+test "travel is only looked at when it's needed" {
+  text = each(
+    sites_header + one_site,
+    travel_header + "A,1,Mon 09:00-10:00,,{each("", "-1", "1441", "1.5", "far")}",
+    "travel_minutes,{travel_header}5,A,1,Mon 09:00-10:00,,5",
+  )
+  expect read_sites(text).size == 1
+  expect read_sites(text, needs_travel: true) fails Mistake { .. }
+}
+
+const staff_header = "person,skills,hours,away\n"
+
+fn staff_complaint(text: Str) -> Text {
+  _ = read_staff(text) catch e { return "{e.line}: {e.message}" }
+  "none"
+}
+
+test "a person's skills match a job's, however they're typed" {
+  staff = read_staff(staff_header + " Ann ,POWER ; Échelle;,Mon 09:00-10:00,\nBo,,Tue 9:00-9:30,")
+  expect staff.map(person => person.name) == ["Ann", "Bo"]
+
+  jobs = read(one_site, """
+    Café,a,1970-01-01,9,0,5,éCHELLE; Power
+    Café,b,1970-01-01,9,0,5,power; diving
+    Café,c,1970-01-01,9,0,5,
+    """)[0].jobs
+  expect jobs.map(job => staff[0].has_skills_for(job)) == [true, false, true]
+  expect jobs.map(job => staff[1].has_skills_for(job)) == [false, false, true]
+}
+
+test "a person works their hours, unless they're away" {
+  [ann] = read_staff(staff_header + "Ann,,Thu-Sat 09:00-10:00,1970-01-02") else panic("one person")
+  expect List.filled_by(4, day => Int(ann.working.minutes_on(day))) == [60, 0, 60, 0]
+}
+
+test "a mistake in a person names its line and column" {
+  for (rows, start) in [
+    (",,Mon 09:00-10:00,", "2: person is"),
+    ("Ann,,Mon 09:00-10:00,\n ann,,Tue 09:00-10:00,", `3: person is "ann", but it's listed twice`),
+    ("Ann,,,", "2: hours is"),
+    ("Ann,,Mon 22:00-02:00,", `2: hours is "Mon 22:00-02:00", but work has to end after`),
+    ("Ann,,Mon 09:00-10:00,soon", "2: away is"),
+    ("Ann,,Mon 09:00-10:00", "2: a row has a different number of cells"),
+    ("Ann,\",Mon 09:00-10:00,\nBo,\",Mon 09:00-10:00,", "2: a stray quote"),
+  ] {
+    expect staff_complaint(staff_header + rows).starts_with(start)
+  }
+}
+
+test "a staff file needs all of its columns, and somebody in it" {
+  expect staff_complaint(staff_header + each("", ",,,\n")) == "1: nobody is listed"
+  expect staff_complaint("person,skills,hours\nAnn,,Mon 09:00-10:00")
+    == "1: the column away is missing"
+}

@@ -1,4 +1,4 @@
-// When a site is open.
+// When a site is open, or a person is at work.
 import ./calendar { Day, Minute, Period }
 
 pub data Hours { opens: Minute, closes: Minute } where opens < closes
@@ -35,6 +35,15 @@ pub table Problem | message: Str {
   repeated_day    | "a day of the week can have only one opening period"
   bad_closure     | "it has to look like 2027-05-03; 2027-12-24..2027-12-31"
   reversed_dates  | "a closure can't end before it starts"
+}
+
+pub fn Problem.message_for_person(self) -> Str {
+  match self {
+    :bad_hours | :bad_closure => @message
+    :closes_too_soon => "work has to end after it starts, on the same day"
+    :repeated_day => "a day of the week can have only one working period"
+    :reversed_dates => "time away can't end before it starts"
+  }
 }
 
 // Reads text such as "Mon-Fri 09:00-17:00; Sat 09:00-12:00".

@@ -1,5 +1,5 @@
 // What the planner is told about each site and its jobs.
-import ./calendar { Day }
+import ./calendar { Day, Minute }
 import ./opening { Opening }
 
 pub type Money = Decimal(2)
@@ -23,4 +23,10 @@ pub data Job {
   skills: List<Text> = [],
 } where early_limit < interval
 
-pub data Site { name: Text, trip_cost: Price, opening: Opening, jobs: List<Job> = [] }
+pub data Site {
+  name: Text,
+  trip_cost: Price,
+  opening: Opening,
+  travel_minutes: Minute = 0,  // Each way. It's only read when there are people to plan for.
+  jobs: List<Job> = [],
+}
