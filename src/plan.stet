@@ -9,7 +9,12 @@ pub type Dates = List<List<Day>>
 
 // `job` is a position in `Site.jobs`.
 pub data Task { job: Size, due: Int, starts: Minute, ends: Minute }
-pub data Visit { day: Day, tasks: List<Task>, skills: List<Text> }
+
+// Who makes a visit, as a position in the staff file, and when they're out of the office for it.
+pub data Outing { person: Size, leaves: Minute, returns: Minute }
+
+// `outing` is none in a plan that's made without staff.
+pub data Visit { day: Day, tasks: List<Task>, skills: List<Text>, outing: Outing? = none }
 
 pub data Plan {
   visits: List<Visit>,
@@ -95,7 +100,7 @@ spec fn stays_shut_until(site: Site, period: Period, day: Int) -> Bool {
   }
 }
 
-fn are_allowed(site: Site, period: Period, dates: Dates) -> Bool {
+pub fn are_allowed(site: Site, period: Period, dates: Dates) -> Bool {
   dates.size == site.jobs.size
     and every job in 0..dates.size { deadlines.are_allowed(site.jobs[job], dates[job], period) }
 }
@@ -187,11 +192,18 @@ pub fn lay_out(site: Site, period: Period, dates: Dates) -> Plan {
     visits.push(Visit { day, skills: skills_for(site, tasks), tasks })
   }
 
+  Plan { visits, lapses: lapses_at(site, period, dates) }
+}
+
+// Returns each job's missed deadlines.
+pub fn lapses_at(site: Site, period: Period, dates: Dates) -> List<List<Lapse>> {
+  proved require are_allowed(site, period, dates)
+
   counted = deadlines.counted_period(site.opening, period)
   var lapses = List<List<Lapse>>()
   for index, job in site.jobs { lapses.push(deadlines.lapses(job, dates[index], counted)) }
 
-  Plan { visits, lapses }
+  lapses
 }
 
 // Lines up a day's jobs from the time that the site opens.
@@ -222,7 +234,7 @@ fn tasks_on(site: Site, period: Period, dates: Dates, day: Day) -> List<Task> {
   tasks
 }
 
-fn skills_for(site: Site, tasks: [Task]) -> List<Text> {
+pub fn skills_for(site: Site, tasks: [Task]) -> List<Text> {
   claim lists_skills(site, tasks, result) and has_no_spare_skills(site, tasks, result)
 
   var skills = List<Text>()
