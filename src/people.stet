@@ -1,7 +1,8 @@
 // What the planner is told about each person who can be sent on a visit.
 import unicode
+import ./calendar { Period }
 import ./opening { Opening }
-import ./sites { Job }
+import ./sites { Job, Site }
 
 pub data Person {
   name: Text,
@@ -11,4 +12,15 @@ pub data Person {
 
 pub fn Person.has_skills_for(self, job: Job) -> Bool {
   job.skills.all(skill => @skills.has(unicode.name_key(skill)))
+}
+
+// Whether the job and both journeys would fit in any of their days, if they had no other work.
+pub fn Person.has_hours_for(self, site: Site, job: Job, period: Period) -> Bool {
+  any day in period.first..=period.last {
+    site.opening.hours_on(day) is some(hours)
+      and @working.hours_on(day) is some(shift)
+      and job.minutes
+        <= min(hours.closes, shift.closes - site.travel_minutes)
+          - max(hours.opens, shift.opens + site.travel_minutes)
+  }
 }

@@ -1,0 +1,106 @@
+// Made-up sites and staff, for the tests of planning with people.
+import random { Rng }
+import ./calendar { Period }
+import ./opening { Opening }
+import ./people { Person }
+import ./rota { Trip }
+import ./sites { Job, Price, Site }
+
+pub data Firm { sites: List<Site>, staff: List<Person>, period: Period }
+
+const site_hours = ["Mon-Sun 09:00-17:00", "Mon-Fri 09:00-12:00", "Mon,Wed,Sat 11:00-15:00"]
+const shifts = ["Mon-Sun 08:00-18:00", "Mon-Fri 08:30-13:00", "Wed-Sun 10:00-15:00"]
+
+// Many of these firms are too short of skills or hours to keep every deadline.
+pub fn firm(seed: Int, max_sites: Int, max_jobs_at_site: Int, max_people: Int, days: Int) -> Firm {
+  var rng = random.new(seed)
+  all_sites = List.filled_by(rng.between(1, max_sites), _ => Site {
+    name: "test",
+    trip_cost: Price.units(rng.below(10_000)),
+    opening: opening_of(site_hours, days, edit rng),
+    travel_minutes: 15 * rng.below(5),
+    jobs: List.filled_by(rng.between(1, max_jobs_at_site), _ => job(edit rng)),
+  })
+
+  staff = List.filled_by(rng.between(1, max_people), _ => Person {
+    name: "test",
+    skills: skills(0.7, edit rng),
+    working: opening_of(shifts, days, edit rng),
+  })
+
+  Firm { sites: all_sites, staff, period: Period { first: 0, last: days - 1 } }
+}
+
+fn job(edit rng: Rng) -> Job {
+  interval = rng.between(3, 10)
+  Job {
+    name: "test",
+    last_done: rng.between(-2, interval) - interval,
+    interval,
+    early_limit: rng.below(interval),
+    minutes: 30 * rng.between(1, 5),
+    skills: skills(0.3, edit rng),
+  }
+}
+
+fn skills(chance: F64, edit rng: Rng) -> List<Text> {
+  var chosen = List<Text>()
+  for skill in ["backup", "power"] {
+    if rng.chance(chance) { chosen.push(skill) }
+  }
+
+  chosen
+}
+
+fn opening_of(weeks: [Str], days: Int, edit rng: Rng) -> Opening {
+  first = rng.below(2 * days)
+  closure = Period { first, last: first + rng.below(4) }
+  Opening { week: opening.parse_week(weeks[rng.below(weeks.size)]), closed: [closure] }
+}
+
+// Whether a person could make these trips on one day. It goes by the words of the
+// rules, and shares nothing with the program.
+pub fn Firm.is_workable(self, person: Size, day: Int, jobs_by_site: [List<Size>]) -> Bool {
+  var calls = List<(Int, Size)>()
+  for index, jobs in jobs_by_site {
+    if jobs.is_empty() { continue }
+    hours = @sites[index].opening.hours_on(day) else return false
+    calls.push((hours.opens + hours.closes, index))
+  }
+
+  if calls.is_empty() { return true }
+  shift = @staff[person].working.hours_on(day) else return false
+  var clock = Int(shift.opens)
+  for (_, index) in calls.sorted() {
+    site = @sites[index]
+    hours = site.opening.hours_on(day) else return false
+    clock += site.travel_minutes
+    while clock < hours.opens { clock += 1 }
+    for job in jobs_by_site[index] {
+      if not site.jobs[job].skills.all(skill => @staff[person].skills.has(skill)) { return false }
+      clock += site.jobs[job].minutes
+    }
+
+    if clock > hours.closes { return false }
+    clock += site.travel_minutes
+  }
+
+  clock <= shift.closes
+}
+
+// Returns the jobs that a person does on a day, for each site.
+pub fn Firm.jobs_by_site(self, trips: [Trip], person: Size, day: Int) -> List<List<Size>> {
+  var jobs = List.filled(@sites.size, List<Size>())
+  for trip in trips {
+    if trip.person == person and trip.day == day { jobs[trip.site].extend(trip.jobs) }
+  }
+
+  jobs
+}
+
+// Whether this person could do one more job on a day, beside these trips.
+pub fn Firm.has_room(self, trips: [Trip], person: Size, day: Int, site: Size, job: Size) -> Bool {
+  var jobs = @jobs_by_site(trips, person, day)
+  jobs[site].push(job)
+  @is_workable(person, day, jobs)
+}

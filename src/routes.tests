@@ -1,0 +1,54 @@
+import random
+import ./made_up
+import ./opening { Opening }
+import ./sites { Job }
+
+const one_day = Period { first: 0, last: 0 }
+
+fn open(hours: Str) -> Opening { Opening { week: opening.parse_week("Mon-Sun {hours}") } }
+
+fn job(skill: Text) -> Job {
+  Job { name: "test", last_done: 0, interval: 9, early_limit: 0, minutes: 60, skills: [skill] }
+}
+
+test "a job joins a visit if it can, even one that someone else has to take over" {
+  jobs: List<Job> = [job("power"), job("power"), job("backup"), job("diving"), job("flying")]
+  site = Site { name: "test", trip_cost: 1, opening: open("09:00-17:00"), jobs }
+  staff = [
+    Person { name: "Ann", skills: ["power"], working: open("09:00-17:00") },
+    Person { name: "Bo", skills: ["backup", "diving"], working: open("09:00-17:00") },
+    Person { name: "Cy", skills: ["backup", "power"], working: open("09:00-17:00") },
+  ]
+  var routes = Routes([site], staff, one_day)
+  expect routes.jobs.map(work => work.position) == [0, 1, 2, 3]
+  expect routes.offer(0, 0, 0) == :new_visit(0) and routes.offer(0, 0, 1) == :new_visit(2)
+
+  expect routes.add(0, 0, 0)
+  expect routes.offer(1, 0, 1) == :join(0)
+  expect routes.offer(2, 0, 0) == :take_over(2, 0)
+  expect routes.offer(3, 0, 0) == :new_visit(1)
+}
+
+test "a job gets an offer just when someone has room for it, as jobs come and go" (seed: Int) {
+  firm = made_up.firm(seed, max_sites: 5, max_jobs_at_site: 4, max_people: 3, days: 2)
+  var routes = Routes(firm.sites, firm.staff, firm.period), rng = random.new(seed)
+  for _ in 0..10 * routes.jobs.size {
+    id = rng.below(routes.jobs.size)
+    day = rng.below(2)
+    Work { site, position, .. } = copy routes.jobs[id]
+    trips = routes.trips()
+    if trips.any(trip => trip.day == day and trip.site == site and trip.jobs.has(position)) {
+      is_last = routes.remove(id, day, routes.person_for(id, day))
+      expect routes.trips().size == trips.size - Int(is_last)
+      continue
+    }
+
+    offer = routes.offer(id, day, rng.below(3))
+    expect (offer is not none)
+      == any person in 0..firm.staff.size { firm.has_room(trips, person, day, site, position) }
+    if offer is some(:join(person) | :new_visit(person)) {
+      expect firm.has_room(trips, person, day, site, position)
+      expect routes.add(id, day, person) == (offer is some(:new_visit(_)))
+    }
+  }
+}
