@@ -1,5 +1,5 @@
 // What a trip and early work cost, so that one can be weighed against the other.
-import ./sites { Job, Money, Price }
+import ./sites { Job, Money, Price, Site }
 
 // Costs compare by their overdue days first, so no saving can justify a late job. `money` is in
 // thousandths of a cent, since one day of a long cycle may be worth less than a cent.
@@ -25,6 +25,21 @@ const trip_money_if_labor_is_free = 1_000_000_000
 pub fn trip_money(trip_cost: Price, hourly_rate: Price) -> Int {
   if hourly_rate == 0 { return trip_money_if_labor_is_free }
   trip_cost.units * units_per_cent + 1
+}
+
+// The most that a trip's price comes to in `trip_money`, which a year of them has room for.
+const max_trip_money = 1_000_000_000 * 100 * units_per_cent
+
+// Returns what a trip to each site costs, when one site is weighed against another. If labor is
+// free, a cent is made as large as it can be, to outweigh the token price of early days.
+pub fn trip_money_by_site(all_sites: [Site], hourly_rate: Price) -> List<Int> {
+  if hourly_rate > 0 {
+    return all_sites.map(site => trip_money(site.trip_cost, hourly_rate))
+  }
+
+  dearest = all_sites.map(site => site.trip_cost.units).max() else return []
+  cent = max_trip_money / max(dearest, 1)
+  all_sites.map(site => site.trip_cost.units * cent + cent / units_per_cent)
 }
 
 // This is never zero, so even when labor is free, no job is done early for nothing.

@@ -1,6 +1,7 @@
 // Made-up sites and staff, for the tests of planning with people.
 import random { Rng }
 import ./calendar { Period }
+import ./deadlines { Lapse }
 import ./opening { Opening }
 import ./people { Person }
 import ./rota { Trip }
@@ -103,4 +104,53 @@ pub fn Firm.has_room(self, trips: [Trip], person: Size, day: Int, site: Size, jo
   var jobs = @jobs_by_site(trips, person, day)
   jobs[site].push(job)
   @is_workable(person, day, jobs)
+}
+
+// Returns the day before the site next opens after the plan, up to 90 days on.
+pub fn Firm.last_deadline(self, site: Size) -> Int {
+  var last = Int(@period.last)
+  while last < @period.last + 90 and @sites[site].opening.minutes_on(last + 1) == 0 { last += 1 }
+  last
+}
+
+pub fn Firm.overdue_days(self, site: Size, lapses: [Lapse]) -> Int {
+  lapses.sum(lapse => (lapse.done.map(day => Int(day)) else @last_deadline(site) + 1) - lapse.due)
+}
+
+// Returns the fewest overdue days that a job could have, if it alone moved to any days and people.
+fn Firm.fewest_overdue_days(self, trips: [Trip], site: Size, position: Size) -> Int {
+  moved = @sites[site].jobs[position]
+  others = trips.map(trip => {
+    Trip { ..trip, jobs: trip.jobs.filter(job => trip.site != site or job != position) }
+  })
+
+  // A deadline, and the days so far.
+  var ways: List<(Int, Int)> = [(moved.last_done + moved.interval, 0)]
+  for day in @period.first..=@period.last {
+    if not any person in 0..@staff.size { @has_room(others, person, day, site, position) } {
+      continue
+    }
+
+    allowed = ways.filter(((due, _)) => due - day <= moved.early_limit)
+    fewest = allowed.map(((due, days)) => days + max(day - due, 0)).min() else continue
+    ways.push((day + moved.interval, fewest))
+  }
+
+  last = @last_deadline(site)
+  ways.map(((due, days)) => days + max(last + 1 - due, 0)).min() else panic("there's a way")
+}
+
+// Returns the site and position of each job that would be overdue for fewer days if it moved alone.
+// Fails if the trips break a rule.
+pub fn Firm.needlessly_overdue(self, trips: [Trip]) -> List<(Size, Size)> {
+  var found = List<(Size, Size)>()
+  for site, laid_out in rota.lay_out(@sites, @staff, @period, trips) {
+    for position, lapses in laid_out.lapses {
+      if @overdue_days(site, lapses) != @fewest_overdue_days(trips, site, position) {
+        found.push((site, position))
+      }
+    }
+  }
+
+  found
 }

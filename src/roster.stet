@@ -1,0 +1,169 @@
+// The plan for all the sites and people while it's being searched for. As in a `Draft`, jobs can be
+// lifted out of it and placed again. A job is known by its id in `Routes.jobs`.
+import ./calendar { Day, Period }
+import ./cheapest { Choice }
+import ./costs { Cost }
+import ./deadlines
+import ./people { Person }
+import ./routes { Routes }
+import ./sites { Job, Price, Site }
+
+// This is like a `Cost`, but the money of all the sites together may not fit in an Int.
+pub data Total { overdue_days: Int = 0, money: i128 = 0 }
+
+pub Total is Ordered
+
+pub type Roster {
+  pub readonly all_sites: [Site],
+  pub readonly period: Period,
+  pub readonly counted: List<Period>,  // By site. Deadlines count on these days.
+  pub readonly hourly_rate: Price,
+  pub readonly trip_money: List<Int>,  // By site.
+  pub readonly routes: Routes,
+
+  // This covers the trips and the jobs that are placed.
+  pub readonly total: Total = Total {},
+
+  placements: List<Choice>,    // By job. Its cost leaves out the trips.
+  changes: List<Change> = [],  // What's been done to the routes since `lift` was last called.
+}
+
+data Change { id: Size, day: Day, person: Size, is_added: Bool }
+
+// What `undo` needs.
+pub type Lifted { pub readonly total: Total, placements: List<(Size, Choice)> }
+
+// Returns a roster with no job placed.
+pub fn Roster.new(
+  all_sites: [Site],
+  staff: [Person],
+  period: Period,
+  hourly_rate: Price,
+) -> Roster {
+  routes = Routes(all_sites, staff, period)
+  Roster {
+    all_sites,
+    period,
+    counted: all_sites.map(site => deadlines.counted_period(site.opening, period)),
+    hourly_rate,
+    trip_money: costs.trip_money_by_site(all_sites, hourly_rate),
+    placements: routes.jobs.map(_ => unplaced()),
+    routes,
+  }
+}
+
+fn unplaced() -> Choice { Choice { dates: [], cost: Cost {} } }
+
+pub fn Roster.ids(self) -> List<Size> { List.filled_by(@placements.size, id => id) }
+
+pub fn Roster.site_of(self, id: Size) -> Size { @routes.jobs[id].site }
+
+pub fn Roster.job(self, id: Size) -> read Job {
+  @all_sites[@site_of(id)].jobs[@routes.jobs[id].position]
+}
+
+pub fn Roster.dates_of(self, id: Size) -> [Day] { @placements[id].dates }
+
+pub fn Roster.overdue_days_of(self, id: Size) -> Int { @placements[id].cost.overdue_days }
+
+// Gives a lifted job the dates that are cheapest by `price_on`, among those on which somebody has
+// room. That's told whether the job could join a visit, and returns none to rule the day out. The
+// prices only steer the choice, and the total stays true. `turn` decides who's asked first.
+pub fn Roster.place_by(edit self, id: Size, turn: Size, price_on: fn(Day, Bool) -> Int?) {
+  job = @job(id)
+  per_early_day = costs.money_per_early_day(job, @hourly_rate)
+  last_deadline = @counted[@site_of(id)].last
+  var choice = cheapest.choose(job, @period, last_deadline, per_early_day, day => {
+    price_on(day, try @routes.offer(id, day, turn) is not :new_visit(_))
+  })
+
+  for day in choice.dates {
+    offer = @routes.offer(id, day, turn) else panic("a chosen day has room")
+    choice.cost.money -= price_on(day, offer is not :new_visit(_))
+      else panic("a chosen day has a price")
+    match offer {
+      :join(person) | :new_visit(person) => @change(Change { id, day, person, is_added: true })
+      :take_over(person, from) => {
+        for other in copy @routes.jobs_of_visit(@site_of(id), day, from) {
+          @change(Change { id: other, day, person: from, is_added: false })
+          @change(Change { id: other, day, person, is_added: true })
+        }
+
+        @change(Change { id, day, person, is_added: true })
+      }
+    }
+  }
+
+  @total.overdue_days += choice.cost.overdue_days
+  @total.money += choice.cost.money
+  @placements[id] = choice
+}
+
+// Gives a lifted job its cheapest dates at true prices.
+pub fn Roster.place(edit self, id: Size, turn: Size) {
+  trip_money = @trip_money[@site_of(id)]
+  @place_by(id, turn, (_, has_visit) => if has_visit { 0 } else { trip_money })
+}
+
+// Removes these jobs, and any visit that leaves empty. Until the next call, `undo` can take the
+// roster back to how it was, provided that no other job gets new dates.
+pub fn Roster.lift(edit self, jobs: [Size]) -> Lifted {
+  @changes.clear()
+  total = @total
+  Lifted { total, placements: jobs.map(id => (id, @remove(id))) }
+}
+
+pub fn Roster.undo(edit self, take lifted: Lifted) {
+  while @changes.pop() is some(change) {
+    @apply(Change { ..change, is_added: not change.is_added })
+  }
+
+  @total = lifted.total
+  for (id, choice) in take lifted.placements { @placements[id] = choice }
+}
+
+fn Roster.remove(edit self, id: Size) -> Choice {
+  choice = replace(edit @placements[id], unplaced())
+  for day in choice.dates {
+    @change(Change { id, day, person: @routes.person_for(id, day), is_added: false })
+  }
+
+  @total.overdue_days -= choice.cost.overdue_days
+  @total.money -= choice.cost.money
+  choice
+}
+
+fn Roster.change(edit self, change: Change) {
+  @apply(change)
+  @changes.push(change)
+}
+
+fn Roster.apply(edit self, change: Change) {
+  trip_money = @trip_money[@site_of(change.id)]
+  if change.is_added {
+    if @routes.add(change.id, change.day, change.person) { @total.money += trip_money }
+  } else if @routes.remove(change.id, change.day, change.person) {
+    @total.money -= trip_money
+  }
+}
+
+// Places every job. Those that can move least go first, so that the others can join their visits.
+pub fn Roster.fill(edit self) {
+  for id in @ids().sorted_by(id => @job(id).early_limit) { @place(id, 0) }
+
+  @settle()
+}
+
+// Moves jobs one at a time, and only for a gain, until none can do better by itself.
+pub fn Roster.settle(edit self) {
+  loop {
+    before = @total
+    for id in 0..@placements.size {
+      lifted = @lift([id])
+      @place(id, 0)
+      if @total >= lifted.total { @undo(lifted) }
+    }
+
+    if @total == before { return }
+  }
+}

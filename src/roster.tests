@@ -1,0 +1,54 @@
+import random
+import ./made_up { Firm }
+import ./rota
+
+fn busy_firm(seed: Int) -> Firm {
+  made_up.firm(seed, max_sites: 5, max_jobs_at_site: 5, max_people: 4, days: 21)
+}
+
+test "a full roster keeps the rules, and no job is overdue when moving it would help" (seed: Int) {
+  firm = busy_firm(seed)
+  var roster = Roster(firm.sites, firm.staff, firm.period, 60)
+  roster.fill()
+  expect firm.needlessly_overdue(roster.routes.trips()) == []
+}
+
+// Works the total out again from the visits and the missed deadlines.
+fn recount(firm: Firm, roster: Roster) -> Total {
+  plans = rota.lay_out(firm.sites, firm.staff, firm.period, roster.routes.trips())
+  var total = Total {}
+  for work in roster.routes.jobs {
+    total.overdue_days += firm.overdue_days(work.site, plans[work.site].lapses[work.position])
+  }
+
+  for site, laid_out in plans {
+    for visit in laid_out.visits {
+      total.money += costs.trip_money(firm.sites[site].trip_cost, 60) + visit.tasks.sum(task => {
+        max(task.due - visit.day, 0)
+          * costs.money_per_early_day(firm.sites[site].jobs[task.job], 60)
+      })
+    }
+  }
+
+  total
+}
+
+test "the total stays true at any prices, and a move can be undone" (seed: Int) {
+  firm = busy_firm(seed)
+  var roster = Roster(firm.sites, firm.staff, firm.period, 60), rng = random.new(seed)
+  roster.fill()
+  for _ in 0..10 {
+    before = roster.routes.trips()
+    group = rng.sample(roster.ids(), min(3, roster.ids().size))
+    prices = List.filled_by(21, _ => rng.below(10_000_000))
+    lifted = roster.lift(group)
+    for id in group { roster.place_by(id, rng.below(4), (day, _) => prices[day]) }
+
+    if rng.chance(0.5) {
+      roster.undo(lifted)
+      expect roster.routes.trips() == before
+    }
+
+    expect roster.total == recount(firm, roster)
+  }
+}
