@@ -13,19 +13,25 @@ import ./sites { Price }
 // Plans a year of client visits, bundling recurring jobs where that saves more than it wastes.
 //
 // SITES is a CSV file with the columns site, trip_cost, hours and closed. JOBS is one with site,
-// job, last_done, every_days, early_days, minutes and skills.
+// job, last_done, every_days, early_days, minutes and skills. The staff file has person, skills,
+// hours and away, and with it SITES also needs travel_minutes.
 //
 // Exits with 1 if any job is overdue, 2 if the input is wrong and 3 if the output was lost.
 data Options {
   sites: cli.File,
   jobs: cli.File,
+  staff: cli.File?,   // plan for the people in this CSV file
   start: time.Date?,  // the plan's first day (default: today)
   rate: Price = 100,  // what an hour of labor costs
   csv: Bool,          // print CSV, with a row for each service
 }
 
 Options is cli.Cli {
-  sites as "SITES", jobs as "JOBS", start as "--start DATE", rate as "--rate AMOUNT"
+  sites as "SITES",
+  jobs as "JOBS",
+  staff as "--staff FILE",
+  start as "--start DATE",
+  rate as "--rate AMOUNT"
 }
 
 type BadInput { message: Text }
@@ -48,9 +54,14 @@ fn read_file<T: Owned>(file: cli.File, parse: fn(Str) -> T fails Mistake) -> T {
 fn plan_year(options: Options) -> Schedule {
   period = calendar.year_from(options.start else today())
     else fail BadInput { message: "the plan has to start before the year 9999" }
-  empty_sites = read_file(options.sites, text => input.read_sites(text))
+  empty_sites = read_file(
+    options.sites,
+    text => input.read_sites(text, needs_travel: options.staff is not none),
+  )
   all_sites = read_file(options.jobs, text => input.read_jobs(text, empty_sites, period.first))
-  Schedule(all_sites, period, options.rate)
+  staff_file = options.staff else return Schedule(all_sites, period, options.rate)
+  staff = read_file(staff_file, text => input.read_staff(text))
+  Schedule.with_staff(all_sites, staff, period, options.rate)
 }
 
 fn complain(exit_code: u8, message: Str) -> u8 {

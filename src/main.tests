@@ -1,5 +1,5 @@
 // These tests run the real main on a simulated machine.
-import server/scenarios { CommandResult, run_command }
+import server/scenarios { CommandResult, run_command, write_file }
 
 fn with_whole_files(sites_file: Str, jobs_file: Str, scene: fn()) {
   scenarios.run(main, autostart: false, files: [("sites", sites_file), ("jobs", jobs_file)], scene)
@@ -363,5 +363,198 @@ test "the CSV has every missed deadline, even of a job that gets no visit" with 
   with_files(closing_sites, overdue_jobs, () => {
     run = run_command("sites jobs --start 2027-01-07 --csv")
     expect run.stdout == expected and run.exit_code == 1
+  })
+}
+
+fn with_staff(site_rows: Str, job_rows: Str, staff_rows: Str, scene: fn()) {
+  sites_file = "site,trip_cost,hours,closed,travel_minutes\n{site_rows}"
+  jobs_file = "site,job,last_done,every_days,early_days,minutes,skills\n{job_rows}"
+  with_whole_files(sites_file, jobs_file, () => {
+    write_file("staff", "person,skills,hours,away\n{staff_rows}")
+    scene()
+  })
+}
+
+const staffed = "sites jobs --staff staff --start 2027-01-07"
+
+test "a person visits several sites in a day, in order of their midpoints" with scenarios {
+  sites = """
+    Night Clinic,50.00,Mon-Fri 14:00-16:30,,30
+    Harbor Dental,60.00,Mon-Fri 07:00-17:00,,20
+    Mill Bakery,40.00,Mon-Fri 09:00-12:00,,15
+    """
+  jobs = """
+    Night Clinic,Restore a backup,2026-03-10,365,2,150,backup
+    Harbor Dental,Test UPS batteries,2026-03-10,365,2,90,electrical
+    Mill Bakery,Check the alarm,2026-03-10,365,2,60,
+    """
+  staff = "Ann,Electrical; BACKUP,Mon-Fri 08:00-17:00,"
+  expected = """
+    Plan for 2027-01-07 to 2028-01-06
+
+    Nothing is overdue.
+
+    Wed 2027-03-10  09:00-10:00  Mill Bakery
+      Person: Ann, out 08:45-10:15
+      Skills: none
+      09:00  Check the alarm  60 min  due 2027-03-10  on the day
+
+    Wed 2027-03-10  10:35-12:05  Harbor Dental
+      Person: Ann, out 10:15-12:25
+      Skills: electrical
+      10:35  Test UPS batteries  90 min  due 2027-03-10  on the day
+
+    Wed 2027-03-10  14:00-16:30  Night Clinic
+      Person: Ann, out 13:30-17:00
+      Skills: backup
+      14:00  Restore a backup  150 min  due 2027-03-10  on the day
+
+    Site           Visits  Services  Travel  Waste   Total
+    Night Clinic        1         1   50.00   0.00   50.00
+    Harbor Dental       1         1   60.00   0.00   60.00
+    Mill Bakery         1         1   40.00   0.00   40.00
+    All sites           3         3  150.00   0.00  150.00
+    Waste is the labor lost by doing jobs early, at 100.00 an hour.
+
+    Person  Visits  Work min  Travel min
+    Ann          3       300         130
+
+    """
+  with_staff(sites, jobs, staff, () => {
+    expect run_command(staffed) == CommandResult { stdout: expected }
+  })
+}
+
+test "two people may be at a site at once, and the CSV names them" with scenarios {
+  sites = "Harbor Dental,60.00,Mon-Fri 09:00-12:00,,30"
+  jobs = """
+    Harbor Dental,Test UPS batteries,2026-03-10,365,3,120,electrical
+    Harbor Dental,Restore a backup,2026-03-10,365,3,90,backup
+    Harbor Dental,Inspect the mast,2026-06-01,365,3,60,heights
+    """
+  staff = """
+    Bo,backup,Mon-Fri 08:00-17:00,
+    Ann,electrical,Mon-Fri 08:00-17:00,
+    """
+  expected = """
+    date,site,starts,ends,job,due,status,visit_skills,person
+    ,Harbor Dental,,,Inspect the mast,2027-06-01,overdue,,
+    2027-03-10,Harbor Dental,09:00,10:30,Restore a backup,2027-03-10,on time,backup,Bo
+    2027-03-10,Harbor Dental,09:00,11:00,Test UPS batteries,2027-03-10,on time,electrical,Ann
+
+    """
+  with_staff(sites, jobs, staff, () => {
+    run = run_command("{staffed} --csv")
+    expect run.stdout == expected and run.exit_code == 1
+  })
+}
+
+test "a job with no service gets the first reason that's true" with scenarios {
+  sites = "Ridge Quarry,320.00,Mon-Fri 07:00-17:00,,45"
+  jobs = """
+    Ridge Quarry,Test UPS batteries,2026-03-10,365,2,60,electrical
+    Ridge Quarry,Inspect the radio link,2026-04-01,365,5,60,electrical; heights
+    Ridge Quarry,Rewire the cabinet,2026-05-03,365,5,451,electrical
+    Ridge Quarry,Survey the pit,2026-06-01,365,5,601,diving
+    Ridge Quarry,Check the mast,2026-12-20,365,2,60,heights
+    """
+  staff = """
+    Ann,electrical,Mon-Fri 08:00-17:00,2027-03-08..2027-03-12
+    Bo,heights,Mon-Fri 08:00-17:00,2027-12-13..2028-01-14
+    """
+  expected = """
+    Plan for 2027-01-07 to 2028-01-06
+
+    OVERDUE
+      Ridge Quarry  Test UPS batteries      due 2027-03-10  planned for 2027-03-15, 5 days late
+      Ridge Quarry  Inspect the radio link  due 2027-04-01  not planned: nobody has all its skills
+      Ridge Quarry  Rewire the cabinet      due 2027-05-03  not planned: nobody's hours fit it
+      Ridge Quarry  Survey the pit          due 2027-06-01  not planned: the site is never open for 601 min
+      Ridge Quarry  Check the mast          due 2027-12-20  not planned: no room in the rest of the year
+
+    Mon 2027-03-15  08:45-09:45  Ridge Quarry
+      Person: Ann, out 08:00-10:30
+      Skills: electrical
+      08:45  Test UPS batteries  60 min  due 2027-03-10  5 days late
+
+    Site          Visits  Services  Travel  Waste   Total
+    Ridge Quarry       1         1  320.00   0.00  320.00
+    All sites          1         1  320.00   0.00  320.00
+    Waste is the labor lost by doing jobs early, at 100.00 an hour.
+
+    Person  Visits  Work min  Travel min
+    Ann          1        60          90
+    Bo           0         0           0
+
+    """
+  with_staff(sites, jobs, staff, () => {
+    run = run_command(staffed)
+    expect run.stdout == expected and run.exit_code == 1
+  })
+}
+
+test "without staff, travel is ignored and visits may overlap" with scenarios {
+  sites = """
+    Harbor Dental,60.00,Mon-Fri 08:00-17:00,,30
+    Ridge Quarry,320.00,Mon-Fri 07:00-15:00,,far
+    """
+  jobs = """
+    Harbor Dental,Test UPS batteries,2026-03-10,365,7,180,electrical
+    Ridge Quarry,Test UPS batteries,2026-03-10,365,7,240,electrical
+    """
+  expected = """
+    Plan for 2027-01-07 to 2028-01-06
+
+    Nothing is overdue.
+
+    Wed 2027-03-10  07:00-11:00  Ridge Quarry
+      Skills: electrical
+      07:00  Test UPS batteries  240 min  due 2027-03-10  on the day
+
+    Wed 2027-03-10  08:00-11:00  Harbor Dental
+      Skills: electrical
+      08:00  Test UPS batteries  180 min  due 2027-03-10  on the day
+
+    Site           Visits  Services  Travel  Waste   Total
+    Harbor Dental       1         1   60.00   0.00   60.00
+    Ridge Quarry        1         1  320.00   0.00  320.00
+    All sites           2         2  380.00   0.00  380.00
+    Waste is the labor lost by doing jobs early, at 100.00 an hour.
+
+    """
+  with_staff(sites, jobs, "", () => {
+    expect run_command("sites jobs --start 2027-01-07") == CommandResult { stdout: expected }
+  })
+}
+
+test "a repeated person is refused, and so is a file with nobody" with scenarios {
+  (staff, message) = each(
+    (
+      "Ann,electrical,Mon-Fri 08:00-17:00,\n ann,backup,Mon-Fri 08:00-17:00,",
+      `staff:3: person is "ann", but it's listed twice`,
+    ),
+    ("", "staff:1: nobody is listed"),
+  )
+  with_staff("Harbor Dental,60.00,Mon-Fri 08:00-17:00,,30", "", staff, () => {
+    expect run_command(staffed) == CommandResult { exit_code: 2, stderr: "visits: {message}\n" }
+  })
+}
+
+test "with staff, the sites file needs travel times" with scenarios {
+  with_files(all_day_sites, twin_jobs, () => {
+    write_file("staff", "person,skills,hours,away\nAnn,electrical,Mon-Fri 08:00-17:00,\n")
+    expect run_command(staffed) == CommandResult {
+      exit_code: 2,
+      stderr: "visits: sites:1: the column travel_minutes is missing\n",
+    }
+  })
+}
+
+test "a person's name can't send control codes, add a line or run as a formula" with scenarios {
+  staff = "\"=A\u{1b}[2J\nB\",,Mon-Fri 08:00-17:00,"
+  with_staff("Mill,1,Mon 09:00-10:00,,5", "Mill,b,2026-03-01,365,0,5,", staff, () => {
+    shown = run_command(staffed).stdout
+    expect shown.count("=A\u{fffd}[2J\u{fffd}B") == 2 and not shown.contains("\u{1b}")
+    expect run_command("{staffed} --csv").stdout.contains("\"'=A")
   })
 }

@@ -3,14 +3,18 @@ import parallel
 import ./calendar { Period }
 import ./costs
 import ./deadlines { Lapse }
+import ./people { Person }
 import ./plan { Plan, Visit }
+import ./rota
 import ./search
 import ./sites { Job, Money, Price, Site }
+import ./staffing
 
 pub type Schedule {
   pub readonly period: Period,
   pub readonly hourly_rate: Price,
   pub readonly sites: List<PlannedSite>,
+  pub readonly staff: List<Person> = [],  // This is empty in a plan that's made without staff.
 }
   claim every planned in @sites { planned.plan.lapses.size == planned.site.jobs.size }
 
@@ -41,7 +45,23 @@ fn plan_site(site: Site, period: Period, hourly_rate: Price) -> PlannedSite {
   PlannedSite { site, plan: checked }
 }
 
-// Returns every visit, in order of its start.
+pub fn Schedule.with_staff(
+  all_sites: [Site],
+  take staff: List<Person>,
+  period: Period,
+  hourly_rate: Price,
+) -> Schedule {
+  trips = staffing.choose_trips(all_sites, staff, period, hourly_rate)
+  plans = rota.lay_out(all_sites, staff, period, trips) catch _ { panic("the search broke a rule") }
+  planned = List.filled_by(all_sites.size, index => PlannedSite {
+    site: all_sites[index],
+    plan: plans[index],
+  })
+
+  Schedule { period, hourly_rate, sites: planned, staff }
+}
+
+// Returns every visit, in order of its start, then of the sites, and then of the staff.
 pub fn Schedule.visits(self) -> List<SiteVisit> {
   claim result.size == @sites.sum(planned => planned.plan.visits.size)
   claim every planned in @sites {
