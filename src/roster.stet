@@ -5,6 +5,7 @@ import ./cheapest { Choice }
 import ./costs { Cost }
 import ./deadlines
 import ./people { Person }
+import ./plan { Dates }
 import ./routes { Routes }
 import ./sites { Job, Price, Site }
 
@@ -150,6 +151,18 @@ fn Roster.apply(edit self, change: Change) {
 // Places every job. Those that can move least go first, so that the others can join their visits.
 pub fn Roster.fill(edit self) {
   for id in @ids().sorted_by(id => @job(id).early_limit) { @place(id, 0) }
+
+  @settle()
+}
+
+// Places every job on the dates that are given for its site, as far as people have room. It only
+// leaves them otherwise if that saves more than its new trips cost.
+pub fn Roster.follow(edit self, dates_by_site: [Dates]) {
+  for id in @ids().sorted_by(id => @job(id).early_limit) {
+    dates = dates_by_site[@site_of(id)][@routes.jobs[id].position]
+    trip_money = @trip_money[@site_of(id)]
+    @place_by(id, 0, (day, _) => if dates.has(day) { 0 } else { trip_money })
+  }
 
   @settle()
 }
