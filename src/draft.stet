@@ -3,6 +3,7 @@ import ./calendar { Day, Period }
 import ./cheapest { Choice }
 import ./costs { Cost }
 import ./deadlines
+import ./moves { SiteView }
 import ./plan { Dates }
 import ./sites { Price, Site }
 
@@ -54,6 +55,16 @@ pub fn Draft.dates(self) -> Dates {
 
 pub fn Draft.dates_of(self, index: Size) -> [Day] {
   if @placements[index] is some(choice) { choice.dates } else { [] }
+}
+
+pub fn Draft.view(self) -> SiteView {
+  SiteView {
+    period: @period,
+    trip_money: @trip_money,
+    jobs: @possible_jobs,
+    placements: @placements,
+    has_overdue: @cost.overdue_days > 0,
+  }
 }
 
 pub fn Draft.overdue_days_of(self, index: Size) -> Int {
