@@ -377,6 +377,85 @@ fn with_staff(site_rows: Str, job_rows: Str, staff_rows: Str, scene: fn()) {
 
 const staffed = "sites jobs --staff staff --start 2027-01-07"
 
+test "when one person can't do both jobs on the day, the one that wastes less goes early"
+    with scenarios {
+  sites = """
+    Harbor Dental,60.00,Mon-Fri 08:00-17:00,,30
+    Ridge Quarry,320.00,Mon-Fri 07:00-15:00,,45
+    """
+  jobs = """
+    Harbor Dental,Test UPS batteries,2026-03-10,365,7,180,electrical
+    Ridge Quarry,Test UPS batteries,2026-03-10,365,7,240,electrical
+    """
+  staff = "Ann,electrical,Mon-Fri 08:00-17:00,"
+  expected = """
+    Plan for 2027-01-07 to 2028-01-06
+
+    Nothing is overdue.
+
+    Tue 2027-03-09  08:30-11:30  Harbor Dental
+      Person: Ann, out 08:00-12:00
+      Skills: electrical
+      08:30  Test UPS batteries  180 min  due 2027-03-10  1 day early
+
+    Wed 2027-03-10  08:45-12:45  Ridge Quarry
+      Person: Ann, out 08:00-13:30
+      Skills: electrical
+      08:45  Test UPS batteries  240 min  due 2027-03-10  on the day
+
+    Site           Visits  Services  Travel  Waste   Total
+    Harbor Dental       1         1   60.00   0.82   60.82
+    Ridge Quarry        1         1  320.00   0.00  320.00
+    All sites           2         2  380.00   0.82  380.82
+    Waste is the labor lost by doing jobs early, at 100.00 an hour.
+
+    Person  Visits  Work min  Travel min
+    Ann          2       420         150
+
+    """
+  with_staff(sites, jobs, staff, () => {
+    expect run_command(staffed) == CommandResult { stdout: expected }
+  })
+}
+
+test "jobs go early to share the visit of someone who has all their skills" with scenarios {
+  sites = "Ridge Quarry,320.00,Mon-Fri 07:00-15:00,,45"
+  jobs = """
+    Ridge Quarry,Test UPS batteries,2026-03-10,365,14,60,electrical
+    Ridge Quarry,Restore a backup,2026-03-12,365,14,120,backup
+    """
+  staff = """
+    Ann,electrical,Mon-Fri 08:00-17:00,
+    Bo,backup,Mon-Fri 08:00-17:00,
+    Cy,backup; electrical,Mon-Fri 08:00-17:00,2027-03-08..2027-03-19
+    """
+  expected = """
+    Plan for 2027-01-07 to 2028-01-06
+
+    Nothing is overdue.
+
+    Fri 2027-03-05  08:45-11:45  Ridge Quarry
+      Person: Cy, out 08:00-12:30
+      Skills: backup, electrical
+      08:45  Test UPS batteries   60 min  due 2027-03-10  5 days early
+      09:45  Restore a backup    120 min  due 2027-03-12  7 days early
+
+    Site          Visits  Services  Travel  Waste   Total
+    Ridge Quarry       1         2  320.00   5.21  325.21
+    All sites          1         2  320.00   5.21  325.21
+    Waste is the labor lost by doing jobs early, at 100.00 an hour.
+
+    Person  Visits  Work min  Travel min
+    Ann          0         0           0
+    Bo           0         0           0
+    Cy           1       180          90
+
+    """
+  with_staff(sites, jobs, staff, () => {
+    expect run_command(staffed) == CommandResult { stdout: expected }
+  })
+}
+
 test "a person visits several sites in a day, in order of their midpoints" with scenarios {
   sites = """
     Night Clinic,50.00,Mon-Fri 14:00-16:30,,30

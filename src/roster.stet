@@ -4,6 +4,7 @@ import ./calendar { Day, Period }
 import ./cheapest { Choice }
 import ./costs { Cost }
 import ./deadlines
+import ./moves { SiteView }
 import ./people { Person }
 import ./plan { Dates }
 import ./routes { Routes }
@@ -25,7 +26,8 @@ pub type Roster {
   // This covers the trips and the jobs that are placed.
   pub readonly total: Total = Total {},
 
-  placements: List<Choice>,    // By job. Its cost leaves out the trips.
+  ids_by_site: List<List<Size>>,
+  placements: List<Choice?>,   // By job. Its cost leaves out the trips.
   changes: List<Change> = [],  // What's been done to the routes since `lift` was last called.
 }
 
@@ -42,18 +44,20 @@ pub fn Roster.new(
   hourly_rate: Price,
 ) -> Roster {
   routes = Routes(all_sites, staff, period)
+  var ids_by_site = List.filled(all_sites.size, List<Size>())
+  for id, work in routes.jobs { ids_by_site[work.site].push(id) }
+
   Roster {
     all_sites,
     period,
     counted: all_sites.map(site => deadlines.counted_period(site.opening, period)),
     hourly_rate,
     trip_money: costs.trip_money_by_site(all_sites, hourly_rate),
-    placements: routes.jobs.map(_ => unplaced()),
+    ids_by_site,
+    placements: List.filled_by(routes.jobs.size, _ => none),
     routes,
   }
 }
-
-fn unplaced() -> Choice { Choice { dates: [], cost: Cost {} } }
 
 pub fn Roster.ids(self) -> List<Size> { List.filled_by(@placements.size, id => id) }
 
@@ -63,9 +67,26 @@ pub fn Roster.job(self, id: Size) -> read Job {
   @all_sites[@site_of(id)].jobs[@routes.jobs[id].position]
 }
 
-pub fn Roster.dates_of(self, id: Size) -> [Day] { @placements[id].dates }
+pub fn Roster.dates_of(self, id: Size) -> [Day] {
+  if @placements[id] is some(choice) { choice.dates } else { [] }
+}
 
-pub fn Roster.overdue_days_of(self, id: Size) -> Int { @placements[id].cost.overdue_days }
+pub fn Roster.overdue_days_of(self, id: Size) -> Int {
+  if @placements[id] is some(choice) { choice.cost.overdue_days } else { 0 }
+}
+
+pub fn Roster.view(self, site: Size) -> SiteView {
+  SiteView {
+    period: @period,
+    trip_money: @trip_money[site],
+    jobs: @ids_by_site[site],
+    placements: @placements,
+    has_overdue: @total.overdue_days > 0,
+  }
+}
+
+// A copy takes longer the more sites and people there are, and a round of a search doesn't.
+pub fn Roster.rounds_per_copy(self) -> Int { 1 + (@all_sites.size + @routes.staff_size()) / 10 }
 
 // Gives a lifted job the dates that are cheapest by `price_on`, among those on which somebody has
 // room. That's told whether the job could join a visit, and returns none to rule the day out. The
@@ -74,7 +95,9 @@ pub fn Roster.place_by(edit self, id: Size, turn: Size, price_on: fn(Day, Bool) 
   job = @job(id)
   per_early_day = costs.money_per_early_day(job, @hourly_rate)
   last_deadline = @counted[@site_of(id)].last
+  earliest = job.last_done + job.interval - job.early_limit
   var choice = cheapest.choose(job, @period, last_deadline, per_early_day, day => {
+    if day < earliest { return none }  // This only saves time.
     price_on(day, try @routes.offer(id, day, turn) is not :new_visit(_))
   })
 
@@ -124,7 +147,7 @@ pub fn Roster.undo(edit self, take lifted: Lifted) {
 }
 
 fn Roster.remove(edit self, id: Size) -> Choice {
-  choice = replace(edit @placements[id], unplaced())
+  choice = @placements[id].take() else panic("only a placed job is lifted")
   for day in choice.dates {
     @change(Change { id, day, person: @routes.person_for(id, day), is_added: false })
   }
@@ -148,15 +171,17 @@ fn Roster.apply(edit self, change: Change) {
   }
 }
 
-// Places every job. Those that can move least go first, so that the others can join their visits.
-pub fn Roster.fill(edit self) {
-  for id in @ids().sorted_by(id => @job(id).early_limit) { @place(id, 0) }
-
-  @settle()
+// Places each of these jobs again at true prices, which can't raise the total.
+pub fn Roster.improve(edit self, jobs: [Size], turn: Size) {
+  for id in jobs {
+    _ = @remove(id)
+    @place(id, turn)
+  }
 }
 
 // Places every job on the dates that are given for its site, as far as people have room. It only
-// leaves them otherwise if that saves more than its new trips cost.
+// leaves them otherwise if that saves more than its new trips cost. Those that can move least go
+// first.
 pub fn Roster.follow(edit self, dates_by_site: [Dates]) {
   for id in @ids().sorted_by(id => @job(id).early_limit) {
     dates = dates_by_site[@site_of(id)][@routes.jobs[id].position]

@@ -6,10 +6,12 @@ fn busy_firm(seed: Int) -> Firm {
   made_up.firm(seed, max_sites: 5, max_jobs_at_site: 5, max_people: 4, days: 21)
 }
 
+fn no_dates(firm: Firm) -> List<Dates> { firm.sites.map(site => site.jobs.map(_ => List<Day>())) }
+
 test "a full roster keeps the rules, and no job is overdue when moving it would help" (seed: Int) {
   firm = busy_firm(seed)
   var roster = Roster(firm.sites, firm.staff, firm.period, 60)
-  roster.fill()
+  roster.follow(no_dates(firm))
   expect firm.needlessly_overdue(roster.routes.trips()) == []
 }
 
@@ -36,7 +38,7 @@ fn recount(firm: Firm, roster: Roster) -> Total {
 test "the total stays true at any prices, and a move can be undone" (seed: Int) {
   firm = busy_firm(seed)
   var roster = Roster(firm.sites, firm.staff, firm.period, 60), rng = random.new(seed)
-  roster.fill()
+  roster.follow(no_dates(firm))
   for _ in 0..10 {
     before = roster.routes.trips()
     group = rng.sample(roster.ids(), min(3, roster.ids().size))

@@ -1,5 +1,6 @@
 // Where each person goes on each day, while a plan is being searched for. It knows who has room for
 // a job, and nothing of deadlines or costs.
+import random { Rng }
 import ./calendar { Day, Period }
 import ./opening { Hours }
 import ./people { Person }
@@ -138,6 +139,36 @@ pub fn Routes.person_for(self, id: Size, day: Day) -> Size {
 
 pub fn Routes.jobs_of_visit(self, site: Size, day: Day, person: Size) -> [Size] {
   @routes[day - @first_day][person].stop_at(site).jobs
+}
+
+pub fn Routes.staff_size(self) -> Size { @routes[0].size }
+
+// Returns jobs that take up the time of someone who could do this one, from `first` to `last`.
+// They come from up to `max_visits` visits, and are either one job of a visit or all of them.
+pub fn Routes.draw_rivals(
+  self,
+  id: Size,
+  first: Int,
+  last: Int,
+  max_visits: Int,
+  edit rng: Rng,
+) -> List<Size> {
+  var visits = List<[Size]>()
+  for step in max(first - @first_day, 0)..min(last - @first_day + 1, @routes.size) {
+    for person in @jobs[id].able {
+      for stop in @routes[step][person].stops { visits.push(stop.jobs) }
+    }
+  }
+
+  var rivals = List<Size>()
+  for _ in 0..rng.between(1, max_visits) {
+    jobs = rng.choice(visits) else break
+    for rival in rng.sample(jobs, if rng.chance(0.5) { 1 } else { jobs.size }) {
+      if rival != id { rivals.push_unique(rival) }
+    }
+  }
+
+  rivals
 }
 
 pub fn Routes.trips(self) -> List<Trip> {

@@ -2,6 +2,7 @@ import ./made_up { Firm }
 import ./opening { Opening }
 import ./plan { Plan }
 import ./rota
+import ./sites { Job }
 
 // The overdue days, and the money in units of 1/`scale` of a cent.
 type Score = (Int, Int)
@@ -44,4 +45,122 @@ test "where staff are never the limit, the plan is as good as the one without th
 
   // The search rounds each early day's price, which can add up to less than a cent.
   expect together < (apart.0, apart.1 + scale)
+}
+
+// A job's site, and its position there.
+type JobAt = (Size, Size)
+
+// Returns the least that trips could cost to do just these jobs on `day`, by trying every way to
+// share them out. It's none if they can't all be done.
+fn model_trips(firm: Firm, day: Day, jobs: [JobAt]) -> Int? {
+  var cheapest: Int? = none
+  for way in 0..firm.staff.size.pow(jobs.size) {
+    var work = List.filled(firm.staff.size, List.filled(firm.sites.size, List<Size>()))
+    for index, (site, position) in jobs {
+      work[way / firm.staff.size.pow(index) % firm.staff.size][site].push(position)
+    }
+
+    if not every person, theirs in work { firm.is_workable(person, day, theirs) } { continue }
+    var money = 0
+    for index, site in firm.sites {
+      money += site.trip_cost.units * scale * work.count(theirs => not theirs[index].is_empty())
+    }
+
+    cheapest = min(money, cheapest else money)
+  }
+
+  cheapest
+}
+
+// Returns the best score of any plan, by trying every set of jobs on each day. A score never falls,
+// so a plan is dropped as soon as it passes `bound`.
+fn model_best(firm: Firm, bound: Score) -> Score {
+  var places = List<JobAt>()
+  for index, site in firm.sites {
+    for position in 0..site.jobs.size { places.push((index, position)) }
+  }
+
+  jobs = places.map(((site, position)) => copy firm.sites[site].jobs[position])
+  indexes = List.filled_by(jobs.size, index => index)
+  var best = Map<List<Int>, Score>()  // By the jobs' deadlines.
+  best[jobs.map(job => job.last_done + job.interval)] = (0, 0)
+  for day in firm.period.first..=firm.period.last {
+    var next = Map<List<Int>, Score>()
+    for mask in 0..(1 << jobs.size) {
+      chosen = indexes.filter(index => ((mask >> index) & 1) == 1)
+      trips = model_trips(firm, day, chosen.map(index => places[index])) else continue
+      for dues, so_far in best {
+        if chosen.any(index => dues[index] - day > jobs[index].early_limit) { continue }
+        overdue = chosen.sum(index => max(day - dues[index], 0))
+        waste = chosen.sum(index => {
+          100 * jobs[index].minutes * max(dues[index] - day, 0) * scale / jobs[index].interval
+        })
+
+        score = (so_far.0 + overdue, so_far.1 + trips + waste)
+        if score > bound { continue }
+        var next_dues = copy dues
+        for index in chosen { next_dues[index] = day + jobs[index].interval }
+        edit known = next.get_or_insert(next_dues, score)
+        if score < known { known = score }
+      }
+    }
+
+    best = next
+  }
+
+  best
+      .map((dues, score) => {
+        undone = indexes.sum(index => max(firm.last_deadline(places[index].0) + 1 - dues[index], 0))
+        (score.0 + undone, score.1)
+      })
+      .min()
+    else panic("no plan is as good as the one that was found")
+}
+
+// The search isn't sure to find the best plan, so these firms are fixed and not generated.
+test "small firms get the best plan that there is, apart from three crowded ones" {
+  set_time_limit(120s)
+  var missed = List<Int>()
+  for seed in 0..700 {
+    firm = made_up.firm(seed, max_sites: 3, max_jobs_at_site: 2, max_people: 2, days: 14)
+    if firm.sites.sum(site => site.jobs.size) > 4 { continue }
+    found = score_of_trips(firm, choose_trips(firm.sites, firm.staff, firm.period, 60))
+    best = model_best(firm, found)
+    if found == best { continue }
+    expect best.0 > 0
+    missed.push(seed)
+  }
+
+  expect missed == [536, 684, 688]
+}
+
+// A very large firm gets only a few rounds for each job, as these do.
+test "no job is overdue when moving it would help, even if the search is cut short" (
+  seed: Int,
+  round_limit: u8,
+) {
+  set_time_limit(120s)
+  firm = made_up.firm(seed, max_sites: 5, max_jobs_at_site: 3, max_people: 3, days: 21)
+  trips = choose_trips(firm.sites, firm.staff, firm.period, 60, Int(round_limit))
+  expect firm.needlessly_overdue(trips) == []
+}
+
+test "when labor is free, the cheaper of two sites gets the extra trip" {
+  job = Job { name: "test", last_done: -10, interval: 20, early_limit: 0, minutes: 60 }
+  jobs: List<Job> = [job, Job { ..job, early_limit: 5 }]
+  open = Opening { week: opening.parse_week("Mon-Sun 09:00-12:00") }
+  costs = each([Price(0), Price(0.01)], [Price(999_999_999.99), Price(1_000_000_000)])
+  cheaper = each(0, 1)
+  all_sites = List.filled_by(2, index => {
+    Site {
+      name: "test",
+      trip_cost: costs[if index == cheaper { 0 } else { 1 }],
+      opening: open,
+      jobs,
+    }
+  })
+
+  ann = Person { name: "test", skills: [], working: open }
+  trips = choose_trips(all_sites, [ann], Period { first: 0, last: 13 }, 0)
+  expect trips.size == 3 and trips[0] == Trip { day: 9, person: 0, site: cheaper, jobs: [1] }
 }
