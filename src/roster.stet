@@ -85,27 +85,38 @@ pub fn Roster.view(self, site: Size) -> SiteView {
   }
 }
 
+// Returns about how long it takes to move these jobs, so that a search can last the same time for
+// any mix of jobs. Looking through the year is like booking twenty services.
+pub fn Roster.effort_for(self, jobs: [Size]) -> Int { jobs.sum(id => 20 + @dates_of(id).size) }
+
 // A copy takes longer the more sites and people there are, and a round of a search doesn't.
 pub fn Roster.rounds_per_copy(self) -> Int { 1 + (@all_sites.size + @routes.staff_size()) / 10 }
 
 // Gives a lifted job the dates that are cheapest by `price_on`, among those on which somebody has
-// room. That's told whether the job could join a visit, and returns none to rule the day out. The
-// prices only steer the choice, and the total stays true. `turn` decides who's asked first.
-pub fn Roster.place_by(edit self, id: Size, turn: Size, price_on: fn(Day, Bool) -> Int?) {
-  job = @job(id)
-  per_early_day = costs.money_per_early_day(job, @hourly_rate)
+// room. That's told whether the job could join a visit, and returns none to rule the day out. An
+// early day has its true price, unless one is given. The prices only steer the choice, and the
+// total stays true. `turn` decides who's asked first.
+pub fn Roster.place_by(
+  edit self,
+  id: Size,
+  turn: Size,
+  price_on: fn(Day, Bool) -> Int?,
+  per_early_day: Int? = none,
+) {
+  job = @all_sites[@site_of(id)].jobs[@routes.jobs[id].position]
+  true_price = costs.money_per_early_day(job, @hourly_rate)
   last_deadline = @counted[@site_of(id)].last
   earliest = job.last_done + job.interval - job.early_limit
-  var choice = cheapest.choose(job, @period, last_deadline, per_early_day, day => {
+  var choice = cheapest.choose(job, @period, last_deadline, per_early_day else true_price, day => {
     if day < earliest { return none }  // This only saves time.
     price_on(day, try @routes.offer(id, day, turn) is not :new_visit(_))
   })
 
-  for day in choice.dates {
-    offer = @routes.offer(id, day, turn) else panic("a chosen day has room")
-    choice.cost.money -= price_on(day, offer is not :new_visit(_))
-      else panic("a chosen day has a price")
-    match offer {
+  choice.cost.money = 0
+  for index, day in choice.dates {
+    due = deadlines.deadline(job, choice.dates, index)
+    choice.cost.money += costs.of_service(due, day, true_price).money
+    match @routes.offer(id, day, turn) else panic("a chosen day has room") {
       :join(person) | :new_visit(person) => @change(Change { id, day, person, is_added: true })
       :take_over(person, from) => {
         for other in copy @routes.jobs_of_visit(@site_of(id), day, from) {

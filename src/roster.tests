@@ -44,7 +44,9 @@ test "the total stays true at any prices, and a move can be undone" (seed: Int) 
     group = rng.sample(roster.ids(), min(3, roster.ids().size))
     prices = List.filled_by(21, _ => rng.below(10_000_000))
     lifted = roster.lift(group)
-    for id in group { roster.place_by(id, rng.below(4), (day, _) => prices[day]) }
+    for id in group {
+      roster.place_by(id, rng.below(4), (day, _) => prices[day], rng.below(500_000))
+    }
 
     if rng.chance(0.5) {
       roster.undo(lifted)

@@ -118,30 +118,24 @@ fn model_best(firm: Firm, bound: Score) -> Score {
 }
 
 // The search isn't sure to find the best plan, so these firms are fixed and not generated.
-test "small firms get the best plan that there is, apart from three crowded ones" {
+test "small firms get the best plan that there is" {
   set_time_limit(120s)
-  var missed = List<Int>()
   for seed in 0..700 {
     firm = made_up.firm(seed, max_sites: 3, max_jobs_at_site: 2, max_people: 2, days: 14)
     if firm.sites.sum(site => site.jobs.size) > 4 { continue }
     found = score_of_trips(firm, choose_trips(firm.sites, firm.staff, firm.period, 60))
-    best = model_best(firm, found)
-    if found == best { continue }
-    expect best.0 > 0
-    missed.push(seed)
+    expect found == model_best(firm, found)
   }
-
-  expect missed == [536, 684, 688]
 }
 
 // A very large firm gets only a few rounds for each job, as these do.
 test "no job is overdue when moving it would help, even if the search is cut short" (
   seed: Int,
-  round_limit: u8,
+  effort: u8,
 ) {
   set_time_limit(120s)
   firm = made_up.firm(seed, max_sites: 5, max_jobs_at_site: 3, max_people: 3, days: 21)
-  trips = choose_trips(firm.sites, firm.staff, firm.period, 60, Int(round_limit))
+  trips = choose_trips(firm.sites, firm.staff, firm.period, 60, 20 * Int(effort))
   expect firm.needlessly_overdue(trips) == []
 }
 

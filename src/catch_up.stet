@@ -1,0 +1,105 @@
+// Moves a roster's jobs for the fewest overdue days. It never looks at what a trip or an hour
+// costs.
+//
+// It works like `on_time`, but the jobs in the way may be at any site, and it prices each choice by
+// how much of people's time it uses up.
+import random { Rng }
+import ./deadlines
+import ./moves
+import ./roster { Roster }
+
+// These were tuned on generated firms that have barely enough people, or too few.
+const effort_per_job = 250_000
+const max_rival_visits = 4
+const max_reach_days = 15
+const starting_slack_in_days = 3.0
+
+// Prices here are in thousandths of a minute.
+const minute = 1000
+const noise = 30 * minute
+const early_work_weight = 3
+
+// Returns a roster with no more overdue days than the one that it's given. The seed is fixed.
+pub fn search(take roster: Roster, effort_limit: Int) -> Roster {
+  ids = roster.ids()
+  unavoidable = overdue_days_if_alone(roster)
+  var best = copy roster, rng = random.new(0), round = 0
+  effort = min(effort_per_job * ids.size, effort_limit)
+  var left = effort
+  while left > 0 {
+    // If no job is held up by the others, no plan has fewer overdue days.
+    held_up = ids.filter(id => roster.overdue_days_of(id) > unavoidable[id])
+    lead = rng.choice(held_up) else return roster
+    group = draw_group(roster, lead, edit rng)
+    slack = -(1.0 - rng.float()).ln() * starting_slack_in_days * F64(left) / F64(effort)
+    attempt(edit roster, group, slack, edit rng)
+
+    left -= roster.effort_for(group)
+    round += 1
+    if (left <= 0 or round % roster.rounds_per_copy() == 0)
+        and roster.total.overdue_days < best.total.overdue_days {
+      best = copy roster
+    }
+  }
+
+  best
+}
+
+// Returns each job's overdue days if nobody had any other work.
+fn overdue_days_if_alone(full: Roster) -> List<Int> {
+  var roster = copy full
+  _ = roster.lift(full.ids())
+  full.ids().map(id => {
+    roster.place_by(id, 0, (_, _) => 0, per_early_day: 1)
+    days = roster.overdue_days_of(id)
+    _ = roster.lift([id])
+    days
+  })
+}
+
+// Returns an overdue job and some that compete with it for people, in a random order.
+fn draw_group(roster: Roster, lead: Size, edit rng: Rng) -> List<Size> {
+  job = roster.job(lead)
+  period = roster.period
+  lapses = deadlines.lapses(job, roster.dates_of(lead), roster.counted[roster.site_of(lead)])
+  missed = rng.choice(lapses) else panic("the job is overdue")
+
+  // A missed deadline may come from where the job was put in another cycle.
+  day = if rng.chance(0.7) {
+    max(missed.due, period.first)
+  } else {
+    rng.between(period.first, period.last)
+  }
+
+  reach = rng.between(0, max_reach_days)
+  first = day - job.early_limit - reach
+  last = day + rng.between(0, reach)
+  var group = roster.routes.draw_rivals(lead, first, last, max_rival_visits, edit rng)
+  moves.line_up(edit group, edit rng)
+  group.insert(rng.between(0, group.size), lead)
+  group
+}
+
+// Places a group again, and undoes that if it adds more than `slack` overdue days.
+fn attempt(edit roster: Roster, group: [Size], slack: F64, edit rng: Rng) {
+  first_day = roster.period.first
+  prices = List.filled_by(roster.period.size(), _ => rng.below(noise))
+
+  // The best plan may have each job give way a little, so some days are kept for the last one.
+  dates = if rng.chance(0.1) { roster.dates_of(group[rng.below(group.size)]) } else { [] }
+  reserved = rng.sample(dates, min(rng.between(1, 4), dates.size))
+
+  lifted = roster.lift(group)
+  for position, id in group {
+    travel = 2 * roster.all_sites[roster.site_of(id)].travel_minutes * minute
+    per_early_day =
+      max(early_work_weight * roster.job(id).minutes * minute / roster.job(id).interval, 1)
+    turn = rng.below(roster.routes.staff_size())
+    roster.place_by(id, turn, (day, has_visit) => {
+      if position < group.size - 1 and reserved.has(day) { return none }
+      prices[day - first_day] + if has_visit { 0 } else { travel }
+    }, per_early_day)
+  }
+
+  if F64(roster.total.overdue_days - lifted.total.overdue_days) > slack { roster.undo(lifted) }
+}
