@@ -24,7 +24,7 @@ pub data Plan {
 pub type Refusal = dates_not_allowed | outside_open_hours
 
 // The jobs get their full length, one after another, while the site is open.
-spec fn fits_open_hours(site: Site, day: Day, tasks: [Task]) -> Bool {
+pub spec fn fits_open_hours(site: Site, day: Day, tasks: [Task]) -> Bool {
   every index, task in tasks {
     task.job < site.jobs.size
       and task.ends - task.starts == site.jobs[task.job].minutes
@@ -36,7 +36,7 @@ spec fn fits_open_hours(site: Site, day: Day, tasks: [Task]) -> Bool {
 }
 
 // Each job's deadline is counted from its previous service, and it isn't too far ahead.
-spec fn keeps_deadlines(site: Site, dates: Dates, day: Day, tasks: [Task]) -> Bool {
+pub spec fn keeps_deadlines(site: Site, dates: Dates, day: Day, tasks: [Task]) -> Bool {
   every task in tasks {
     task.job < site.jobs.size
       and task.job < dates.size
@@ -65,14 +65,14 @@ spec fn is_lined_up(site: Site, day: Day, tasks: [Task]) -> Bool {
   }
 }
 
-spec fn lists_skills(site: Site, tasks: [Task], skills: [Text]) -> Bool {
+pub spec fn lists_skills(site: Site, tasks: [Task], skills: [Text]) -> Bool {
   every task in tasks {
     task.job < site.jobs.size and every skill in site.jobs[task.job].skills { skills.has(skill) }
   }
 }
 
 // Each skill is listed once, and only if one of the jobs needs it.
-spec fn has_no_spare_skills(site: Site, tasks: [Task], skills: [Text]) -> Bool {
+pub spec fn has_no_spare_skills(site: Site, tasks: [Task], skills: [Text]) -> Bool {
   every skill in skills {
     skills.count_of(skill) == 1 and any task in tasks {
       task.job < site.jobs.size and site.jobs[task.job].skills.has(skill)
@@ -98,6 +98,38 @@ spec fn stays_shut_until(site: Site, period: Period, day: Int) -> Bool {
   every earlier in period.last + 1..day {
     Day.of(earlier) is some(shut) and site.opening.hours_on(shut) is none
   }
+}
+
+pub spec fn reports_overdue_jobs(
+  site: Site,
+  period: Period,
+  dates: Dates,
+  lapses: [List<Lapse>],
+) -> Bool {
+  counted_days = deadlines.counted_period(site.opening, period)
+  lapses.size == site.jobs.size
+    and dates.size == site.jobs.size
+    // A job is reported overdue on exactly the days when it has gone too long.
+    and every index, job in site.jobs {
+      every day in job.last_done + 1..=counted_days.last + 1 {
+        deadlines.is_reported(lapses[index], counted_days, day)
+          == not deadlines.is_current(job, dates[index], day)
+      }
+    }
+    and every index, job in site.jobs {
+      deadlines.are_reported_once(job, dates[index], counted_days, lapses[index])
+    }
+    // No job goes overdue unreported before the site next opens, even 90 days after the plan.
+    and every index, job in site.jobs {
+      every day in job.last_done + 1..=period.last + 91 {
+        if stays_shut_until(site, period, day)
+            and not deadlines.is_current(job, dates[index], day) {
+          any lapse in lapses[index] {
+            lapse.due < day and if lapse.done is some(done) { day <= done }
+          }
+        }
+      }
+    }
 }
 
 pub fn are_allowed(site: Site, period: Period, dates: Dates) -> Bool {
@@ -144,38 +176,7 @@ pub fn lay_out(site: Site, period: Period, dates: Dates) -> Plan {
     every index in 1..result.visits.size { result.visits[index - 1].day < result.visits[index].day }
   }
 
-  // A job is reported overdue on exactly the days when it has gone too long.
-  spec counted_days = deadlines.counted_period(site.opening, period)
-  claim if succeeds {
-    result.lapses.size == site.jobs.size
-      and dates.size == site.jobs.size
-      and every index, job in site.jobs {
-        every day in job.last_done + 1..=counted_days.last + 1 {
-          deadlines.is_reported(result.lapses[index], counted_days, day)
-            == not deadlines.is_current(job, dates[index], day)
-        }
-      }
-  }
-
-  claim if succeeds {
-    every index, job in site.jobs {
-      deadlines.are_reported_once(job, dates[index], counted_days, result.lapses[index])
-    }
-  }
-
-  // No job goes overdue unreported before the site next opens, even 90 days after the plan.
-  claim if succeeds {
-    every index, job in site.jobs {
-      every day in job.last_done + 1..=period.last + 91 {
-        if stays_shut_until(site, period, day)
-            and not deadlines.is_current(job, dates[index], day) {
-          any lapse in result.lapses[index] {
-            lapse.due < day and if lapse.done is some(done) { day <= done }
-          }
-        }
-      }
-    }
-  }
+  claim if succeeds { reports_overdue_jobs(site, period, dates, result.lapses) }
 
   if not are_allowed(site, period, dates) { fail Refusal.dates_not_allowed }
 
@@ -198,6 +199,7 @@ pub fn lay_out(site: Site, period: Period, dates: Dates) -> Plan {
 // Returns each job's missed deadlines.
 pub fn lapses_at(site: Site, period: Period, dates: Dates) -> List<List<Lapse>> {
   proved require are_allowed(site, period, dates)
+  claim reports_overdue_jobs(site, period, dates, result)
 
   counted = deadlines.counted_period(site.opening, period)
   var lapses = List<List<Lapse>>()

@@ -99,6 +99,7 @@ test "a trip that breaks another rule is refused" {
   expect times(one, staff, [trip(0, [0]), trip(0, [1])]) fails :repeated_visit
   expect times(one, staff, [trip(0), trip(0, person: 1)]) fails :dates_not_allowed
   expect times(one, staff, [trip(0, day: each(4, 11))]) fails :dates_not_allowed
-  muddled = each(trip(0, []), trip(0, [0, 0]), trip(0, [1, 0]))
+  expect times(one, staff, [trip(0, [0, 0])]) fails :dates_not_allowed
+  muddled = each(trip(0, []), trip(0, [1, 0]))
   expect times(one, staff, [muddled]) fails :jobs_not_lined_up
 }

@@ -51,6 +51,17 @@ pub fn Schedule.with_staff(
   period: Period,
   hourly_rate: Price,
 ) -> Schedule {
+  claim result.period == period and result.hourly_rate == hourly_rate and result.staff == old staff
+
+  // The plans are those that `lay_out` made for these sites and people, so all of its claims apply.
+  claim result.sites.map(planned => planned.site) == all_sites
+  claim result.sites.map(planned => planned.plan) == rota.lay_out(
+    all_sites,
+    old staff,
+    period,
+    staffing.choose_trips(all_sites, old staff, period, hourly_rate),
+  )
+
   trips = staffing.choose_trips(all_sites, staff, period, hourly_rate)
   plans = rota.lay_out(all_sites, staff, period, trips) catch _ { panic("the search broke a rule") }
   planned = List.filled_by(all_sites.size, index => PlannedSite {
