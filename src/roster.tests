@@ -1,5 +1,6 @@
 import random
 import ./made_up { Firm }
+import ./opening { Opening }
 import ./rota
 
 fn busy_firm(seed: Int) -> Firm {
@@ -55,4 +56,16 @@ test "the total stays true at any prices, and a move can be undone" (seed: Int) 
 
     expect roster.total == recount(firm, roster)
   }
+}
+
+test "the total of many sites may be too large for an Int" {
+  always = Opening { week: opening.parse_week("Mon-Sun 00:00-24:00") }
+  daily = Job { name: "test", last_done: -1, interval: 1, early_limit: 0, minutes: 60 }
+  site = Site { name: "test", trip_cost: 1_000_000_000, opening: always, jobs: [daily] }
+  all_sites = List.filled(260, site)
+  staff = List.filled(11, Person { name: "test", skills: [], working: always })
+  var roster = Roster(all_sites, staff, Period { first: 0, last: 364 }, 100)
+  for id in roster.ids() { roster.place(id, id) }
+
+  expect roster.total.overdue_days == 0 and roster.total.money > Int.max_value()
 }

@@ -92,7 +92,7 @@ def check_visit(site, day, rows):
         free_from = minute_of(row["ends"])
 
 
-def check_csv(sites, rows):
+def check_jobs(sites, rows):
     by_job = defaultdict(list)
     for row in rows:
         by_job[row["site"], row["job"]].append(row)
@@ -102,6 +102,10 @@ def check_csv(sites, rows):
             check_job(site, job, by_job.pop((site.name, job.name), []))
 
     assert not by_job, by_job
+
+
+def check_csv(sites, rows):
+    check_jobs(sites, rows)
     for site, day, visit_rows in visits_of(sites, rows):
         check_visit(site, day, visit_rows)
 
@@ -146,7 +150,7 @@ def outcome(site, job, row):
     return f"not planned: the site is never open for {job.minutes} min"
 
 
-def overdue_lines(sites, rows):
+def overdue_lines(sites, rows, outcome=outcome):
     overdue = [row for row in rows if row["status"] == "overdue"]
     lines = [
         [site.name, job.name, f"due {row['due']}", outcome(site, job, row)]
@@ -186,12 +190,22 @@ def report_lines(sites, rows, rate):
     for visit in visits:
         lines += [*visit_lines(*visit), [""]]
 
-    lines.append(["Site", "Visits", "Services", "Travel", "Waste", "Total"])
+    return lines + totals_lines(sites, visits, rate)
+
+
+def totals_lines(sites, visits, rate):
+    lines = [["Site", "Visits", "Services", "Travel", "Waste", "Total"]]
     for site in sites:
         lines.append(totals_line(site.name, [visit for visit in visits if visit[0] is site], rate))
 
     lines.append(totals_line("All sites", visits, rate))
     return lines + [[f"Waste is the labor lost by doing jobs early, at {rate} an hour."]]
+
+
+def check_report(text, expected_lines):
+    printed = [re.split("  +", line.strip()) for line in text.splitlines()]
+    for line, expected in zip_longest(printed, expected_lines):
+        assert line == expected, f"the report has {line} in place of {expected}"
 
 
 def audit(sites, rate):
@@ -200,10 +214,7 @@ def audit(sites, rate):
     report = run(sites, "--rate", rate, exit_code=1)
     rows = list(csv.DictReader(io.StringIO(export.stdout)))
     check_csv(sites, rows)
-
-    printed = [re.split("  +", line.strip()) for line in report.stdout.splitlines()]
-    for line, expected in zip_longest(printed, report_lines(sites, rows, rate)):
-        assert line == expected, f"the report has {line} in place of {expected}"
+    check_report(report.stdout, report_lines(sites, rows, rate))
 
     missed = sum(row["status"] == "overdue" for row in rows)
     assert export.stderr == report.stderr == f"visits: the plan misses {missed:,} deadlines\n"
@@ -222,9 +233,10 @@ def check_independence(sites, rows, rate):
         assert before == after, f"{site.name} has a different plan"
 
 
-site_count = int(sys.argv[1]) if len(sys.argv) > 1 else 60
-ordinary = [make_site(f"site {n}", rng.randint(0, 14)) for n in range(site_count)]
-check_independence(ordinary, audit(ordinary, "100.00"), "100.00")
-audit([extreme_site(), make_site("small", 8)], "87.35")
-audit([extreme_site()], "1000000000.00")
-audit([site_shut_at_year_end(f"site {n}") for n in range(30)], "100.00")
+if __name__ == "__main__":
+    site_count = int(sys.argv[1]) if len(sys.argv) > 1 else 60
+    ordinary = [make_site(f"site {n}", rng.randint(0, 14)) for n in range(site_count)]
+    check_independence(ordinary, audit(ordinary, "100.00"), "100.00")
+    audit([extreme_site(), make_site("small", 8)], "87.35")
+    audit([extreme_site()], "1000000000.00")
+    audit([site_shut_at_year_end(f"site {n}") for n in range(30)], "100.00")

@@ -10,7 +10,8 @@ FIRST, LAST = date(2027, 6, 1), date(2028, 5, 31)  # This year has a leap day.
 DAYS = [FIRST + timedelta(step) for step in range(366)]
 WEEKDAYS = ["Mon", "Tue", "Wed", "Thu", "Fri", "Sat", "Sun"]
 
-Site = namedtuple("Site", "name trip_cost hours closed jobs")
+Site = namedtuple("Site", "name trip_cost hours closed jobs travel", defaults=[0])
+Person = namedtuple("Person", "name skills hours closed")  # `closed` is when they're away.
 Job = namedtuple("Job", "name last_done every early minutes skills")
 
 
@@ -33,17 +34,29 @@ def last_deadline(site):
     return day
 
 
-def run(sites, *options, exit_code):
+def opening_cells(place):
+    hours = ";".join(
+        f"{WEEKDAYS[weekday]} {clock(opens)}-{clock(closes)}"
+        for weekday, (opens, closes) in place.hours.items()
+    )
+    return [hours, f"{place.closed[0]}..{place.closed[1]}"]
+
+
+def run(sites, *options, exit_code, staff=None):
+    if staff:
+        options = ["--staff", "staff.csv", *options]
+        with open("staff.csv", "w") as staff_file:
+            print("person,skills,hours,away", file=staff_file)
+            for person in staff:
+                cells = [person.name, ";".join(person.skills), *opening_cells(person)]
+                csv.writer(staff_file).writerow(cells)
+
     with open("sites.csv", "w") as sites_file, open("jobs.csv", "w") as jobs_file:
-        print("site,trip_cost,hours,closed", file=sites_file)
+        print("site,trip_cost,hours,closed,travel_minutes", file=sites_file)
         print("site,job,last_done,every_days,early_days,minutes,skills", file=jobs_file)
         for site in sites:
-            hours = ";".join(
-                f"{WEEKDAYS[weekday]} {clock(opens)}-{clock(closes)}"
-                for weekday, (opens, closes) in site.hours.items()
-            )
-            closed = f"{site.closed[0]}..{site.closed[1]}"
-            csv.writer(sites_file).writerow([site.name, site.trip_cost, hours, closed])
+            cells = [site.name, site.trip_cost, *opening_cells(site), site.travel]
+            csv.writer(sites_file).writerow(cells)
 
         # The sites' jobs are mixed together in the file.
         for jobs in zip_longest(*(site.jobs for site in sites)):
