@@ -1,9 +1,10 @@
-"""Makes up sites that are known to have room for all of their jobs."""
+"""Makes up sites that are known to have room for all of their jobs, and firms with staff."""
 from datetime import date, timedelta
 
-from program import DAYS, FIRST, Job, Site, last_deadline, open_minutes
+from program import DAYS, FIRST, Job, Person, Site, last_deadline, open_minutes
 
 CHRISTMAS = (date(2027, 12, 24), date(2028, 1, 2))
+SKILLS = ["backup", "heights", "network", "power"]
 
 
 def weekday_site(name, trip_cost, minutes_a_day, days_a_week=5):
@@ -39,3 +40,55 @@ def site_with_room(rng, name, job_count, minutes_a_day, days_a_week=5):
         if book_on_time(rng, site, job, room):
             site.jobs.append(job)
     return site
+
+
+def ordinary_sites(rng, count, jobs_each, lengths=(30, 45, 60, 90, 120)):
+    sites = []
+    for number in range(count):
+        site = weekday_site(f"site {number}", rng.randint(40, 320), rng.choice([360, 480]))
+        for job in range(jobs_each):
+            every = rng.choice([30, 60, 90, 90, 180, 365])
+            last_done = FIRST - timedelta(rng.randint(1, every - 3))
+            early, skills = rng.randint(every // 6, every // 3), rng.sample(SKILLS, rng.randint(0, 2))
+            site.jobs.append(Job(f"job {job}", last_done, every, early, rng.choice(lengths), skills))
+        sites.append(site._replace(travel=rng.choice([15, 20, 30, 45, 60])))
+    return sites
+
+
+def ordinary_staff(rng, count):
+    """Every fourth person has all the skills, and each is away for two weeks."""
+    staff = []
+    for number in range(count):
+        skills = SKILLS if number % 4 == 0 else rng.sample(SKILLS, rng.randint(2, 3))
+        leaves = FIRST + timedelta(rng.randint(20, 330))
+        hours = dict.fromkeys(range(5), (480, 1020))
+        staff.append(Person(f"person {number}", skills, hours, (leaves, leaves + timedelta(13))))
+    return staff
+
+
+def firm_with_room(rng, site_count, job_count):
+    """Returns sites, and two people who work Monday mornings and can keep every deadline.
+
+    Only the first has every skill. The plan that they're built around gives each job its own trip.
+    """
+    sites = [
+        weekday_site(f"site {n}", rng.randint(50, 400), 480)._replace(travel=rng.choice([10, 20]))
+        for n in range(site_count)
+    ]
+    staff = [
+        Person(name, skills, {0: (540, 840)}, CHRISTMAS)
+        for name, skills in [("Ann", SKILLS), ("Bo", SKILLS[:2])]
+    ]
+    rooms = [[open_minutes(person, day) for day in DAYS] for person in staff]
+    booked = 0
+    while booked < job_count:
+        site, who = rng.choice(sites), rng.randrange(2)
+        every = rng.choice([14, 30, 30, 60, 90, 90, 180, 365])
+        last_done = FIRST - timedelta(rng.randint(1, every))
+        early, minutes = rng.randint(2, every // 3), rng.choice([60, 90, 120, 180])
+        skills = rng.sample(staff[who].skills, 1)
+        job = Job(f"job {booked}", last_done, every, early, minutes, skills)
+        if book_on_time(rng, site, job._replace(minutes=minutes + 2 * site.travel), rooms[who]):
+            site.jobs.append(job)
+            booked += 1
+    return sites, staff

@@ -1,0 +1,35 @@
+#!/usr/bin/env python3
+"""Checks how good the built program's plans for people are, at firms too large to try every plan."""
+import random
+import re
+from decimal import Decimal
+
+from made_up import CHRISTMAS, SKILLS, firm_with_room, ordinary_sites, ordinary_staff
+from program import Person, run
+
+
+def total_cost(sites, staff, *options):
+    """Fails if the plan misses any deadline."""
+    report = run(sites, *options, exit_code=0, staff=staff).stdout
+    return Decimal(re.search(r"^All sites .* (\S+)$", report, re.MULTILINE)[1])
+
+
+rng = random.Random(0)
+sites = ordinary_sites(rng, 40, 6)
+apart = total_cost(sites, None)
+
+# Those who come first in the file can't do every visit, but somebody always can.
+plenty = ordinary_staff(rng, 4)
+plenty += [Person(f"extra {n}", SKILLS, dict.fromkeys(range(5), (420, 1140)), CHRISTMAS) for n in range(12)]
+cost = total_cost(sites, plenty)
+assert cost <= apart * Decimal("1.01"), f"a year costs {cost} with people to spare, and {apart} without"
+
+# As in search.py, the ceiling is 1% above what the search found when this was written.
+cost = total_cost(sites, plenty[:4])
+assert cost <= 104_170, f"a year with four people costs {cost}"
+
+# The search isn't sure to find room at every such firm, so the seed is fixed.
+for job_count in [30, 36, 42]:
+    sites, staff = firm_with_room(rng, 8, job_count)
+    for rate in ["0", "100", "1000"]:
+        total_cost(sites, staff, "--rate", rate)
