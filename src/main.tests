@@ -637,3 +637,15 @@ test "a person's name can't send control codes, add a line or run as a formula" 
     expect run_command("{staffed} --csv").stdout.contains("\"'=A")
   })
 }
+
+test "people are listed even if there's nothing that they could do" with scenarios {
+  (sites, jobs) = each(("", ""), ("Mill,1,Mon 09:00-10:00,,1440", "Mill,b,2026-03-01,365,0,5,"))
+  with_staff(sites, jobs, "Ann,,Mon-Sun 00:00-24:00,", () => {
+    run = run_command(staffed)
+    expect run.stdout.ends_with(
+      "\n\nPerson  Visits  Work min  Travel min\nAnn          0         0           0\n"
+    )
+    expect run.stdout.contains("nobody's hours fit it") == (run.exit_code == 1)
+    expect run.exit_code == if jobs.is_empty() { 0 } else { 1 }
+  })
+}

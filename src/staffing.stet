@@ -18,7 +18,7 @@ import ./sites { Price, Site }
 // `Roster.effort_for`.
 const effort_per_job = 50_000
 const usual_max_effort = 2_000_000
-const usual_max_sites = 80  // With more sites, the limit grows in proportion.
+const usual_max_jobs = 500  // With more jobs, the limit grows in proportion.
 
 // `catch_up` places each job once in a round and not twice, so it may make more effort.
 const catch_up_effort_ratio = 2
@@ -39,7 +39,7 @@ pub fn choose_trips(
   var roster = Roster(all_sites, staff, period, hourly_rate)
   roster.follow(apart)
 
-  limit = effort_limit * max(all_sites.size, usual_max_sites) / usual_max_sites
+  limit = effort_limit * max(roster.routes.jobs.size, usual_max_jobs) / usual_max_jobs
   timely = catch_up.search(roster, catch_up_effort_ratio * limit)
   anneal(timely, limit).routes.trips()
 }
