@@ -41,8 +41,8 @@ There are none.
 - A job may be done on its deadline without being overdue.
 - A job that misses a deadline is reported once for it, however many cycles pass before it's done.
 - A job may be late once if that spares it, or the site's other jobs, more overdue days later.
-- Without `--staff`, a site has at most one visit a day, which starts when it opens, and skills don't
-  limit which jobs share it. In any visit, jobs go in the file's order.
+- Without `--staff`, a site has at most one visit a day, which starts when it opens, and skills
+  don't limit which jobs share it. In any visit, jobs go in the file's order.
 - A day has one opening period, which ends by 24:00. A job is never split across days, so one that's
   longer than every open day is reported overdue.
 - If an extra trip costs the same as the waste that it avoids, the jobs share a visit.
@@ -59,18 +59,15 @@ There are none.
 - A file with no rows is refused for a stray quote if two lines of its header each have enough
   commas for the needed columns, even though no one cell has. Rule 7 needs that.
 - The first mistake in the input stops the run, and no plan is printed.
-- The same files, start and rate always give the same plan. Without `--staff`, one site never affects
-  another's.
+- The same files, start and rate always give the same plan. Without `--staff`, one site never
+  affects another's.
 
 With `--staff`:
-- A visit has one person, who has all its jobs' skills and isn't away. It's a round trip from the
-  office. The work fits the site's hours, and the work and both journeys fit the person's.
-- A person visits a site at most once a day. They go to sites in order of the midpoint of each one's
-  hours that day, then the sites file's order, and each visit starts as early as it can.
 - A person waits at the office, so they leave just in time for a visit's first job.
-- Several people may visit a site on one day, even at once, and each visit costs a trip. Travel time
-  costs nothing more.
+- Travel time costs nothing beyond the trip's price.
 - People's hours and days away don't change which deadlines count.
+- The search that ignores prices starts from each site's own plan, which was chosen with them.
+- When labor is free, a dearer trip is still saved before a cheaper one.
 - Nothing evens out the work between people.
 - Where staff are never the limit, an ordinary year costs at most 1% more than without `--staff`.
 - Planning 40 sites, 240 jobs and 4 people takes under half a minute.

@@ -18,20 +18,35 @@ The plan lists what's overdue, then each visit, and then each site's costs. Here
 
 | Option | Meaning |
 |-|-|
+| `--staff FILE` | Plan for the people in this file. Without it, each site is planned by itself. |
 | `--start DATE` | The plan's first day. The default is today. |
 | `--rate AMOUNT` | What an hour of labor costs, which prices early work. The default is 100. |
-| `--csv` | Print a row for each service. An overdue job that gets no service has a row with no date. |
+| `--csv` | Print a row for each service. An overdue job that gets no service has a row with no date. With `--staff`, the last column is `person`. |
 
 It exits with 0 if every deadline is met, 1 if the plan has overdue jobs, 2 if the input is wrong
 and 3 if the output couldn't be written.
 
+With `--staff example/staff.csv`, each visit has a line such as `Person: Ann, out 08:00-12:00`, from
+leaving the office to getting back. The report then ends with each person's visits, work and travel.
+
+An overdue job that gets no service is given the first of these reasons that's true:
+1. `the site is never open for N min`.
+2. `nobody has all its skills`, if no one person does.
+3. `nobody's hours fit it`, if nobody with those skills could do it on any day, even with no other
+   work.
+4. `no room in the rest of the year`.
+
 ## Input
-Both files are CSV with a header. Every column below has to be there, and others are ignored.
+The files are CSV with a header. Every column below has to be there, and others are ignored.
 
 A quoted cell may have several lines. But two stray quotes, such as ditto marks, would join the rows
 between them. So a cell is refused if it holds a line break and enough commas to hide a row, which
 is at least one fewer than the header has cells: 4 or more in a file of 5 columns. That goes for
-both files, for ignored columns and for the header.
+every file, for ignored columns and for the header.
+
+Counting commas has two limits, where the result looks just like a real address or heading and is
+read as one. The row between two stray quotes is lost if it's also short of cells. And rows can be
+lost if stray quotes join the header and every other row, all to the same wrong width.
 
 | Sites | Meaning |
 |-|-|
@@ -39,6 +54,7 @@ both files, for ignored columns and for the header.
 | `trip_cost` | The cost of one visit's travel, such as `85.50`. |
 | `hours` | When it's open, such as `Mon-Fri 09:00-17:00; Sat 09:00-12:00`. |
 | `closed` | Dates when it's shut, such as `2027-05-03; 2027-12-24..2027-12-31`. It may be blank. |
+| `travel_minutes` | The time each way, from 0 to 1440. It's only needed with `--staff`, and is ignored otherwise. |
 
 | Jobs | Meaning |
 |-|-|
@@ -49,8 +65,15 @@ both files, for ignored columns and for the header.
 | `minutes` | How long it takes. |
 | `skills` | The skills it needs, such as `network; heights`. It may be blank. |
 
+| Staff | Meaning |
+|-|-|
+| `person` | Their name. The file needs at least one person, and nobody may be there twice. |
+| `skills` | The skills they have, written like a job's. It may be blank. |
+| `hours` | When they work, written like a site's hours. |
+| `away` | Dates when they don't, written like a site's closures. It may be blank. |
+
 ## How plans are chosen
-Each site gets the plan with the fewest overdue days that the search finds, and among those the
+Without `--staff`, each site gets the plan with the fewest overdue days that the search finds, and among those the
 cheapest in travel plus waste. If anything is overdue, a second search that ignores prices looks for
 fewer overdue days. A job done early wastes the share of its labor that matches the share of its
 interval thrown away. The search isn't sure to find the very best plan, least of all at a site with
@@ -64,29 +87,50 @@ deadline on the day that the site opens again, or later, doesn't count, however 
 On four cores, 500 sites with 3,500 jobs take about 25 seconds, and one site with 5,000 jobs takes
 15 to 40.
 
+### With `--staff`
+A visit is one person's round trip from the office, and they need all of its jobs' skills. The work
+fits the site's hours, and the work and both journeys fit the person's. A person may visit several
+sites in a day, each once, in order of the midpoint of each site's hours and then of the sites file.
+Each visit starts as early as it can. Several people may visit a site on one day, even at once, and
+each visit costs a trip.
+
+Overdue days and costs are added up over all the sites. The search starts from the plan that each
+site would get by itself, and fits it to the people. If jobs hold each other up, it looks for fewer
+overdue days while ignoring prices, and then for a lower cost that adds none.
+
+On four cores, 40 sites with 240 jobs and 4 people take 7 to 15 seconds, or about 25 if most of the
+jobs are at one site. 500 sites with 3,500 jobs take about a minute and a half with 50 people, and
+three minutes with 10, who are too few. One site with 5,000 jobs takes two minutes. slow/times.py
+times the ordinary cases.
+
 ## What's proved and what's tested
 The proofs start from the sites as they were read, and stop where the plan is turned into text. They
 cover each run that gets as far as a plan.
 
-**Proved** of each site's plan, whatever dates the search proposes:
+**Proved** of each site's plan, with or without `--staff`, whatever the search proposes:
 - A job is reported overdue on exactly the days when it has gone longer than its allowed days, until
   its site next opens after the year, up to 90 days on. Each missed deadline is reported once, and
   runs up to the job's next service.
 - Each deadline is one interval after the job's previous service, planned or past.
-- Each planned date has one visit, and no visit is empty or outside the plan's year.
-- A visit lists just that day's jobs, once each and in the file's order. It starts when the site
-  opens, and has no gaps. It lists just the skills that those jobs need, once each.
-- A date's open hours are those of its weekday, unless a closure covers it.
+- Each of a job's planned dates has a visit that does it, and no visit is empty or outside the
+  plan's year. A visit lists just the skills that its jobs need, once each.
+- A date's open or working hours are those of its weekday, unless a closure or time away covers it.
 - A site's travel is its trip cost for each visit. Its waste is the sum over its early services,
   each rounded to the nearest cent. A late service wastes nothing.
-- A site's plan depends only on that site, the first day and the rate.
 - The lists that the report and the CSV are printed from have every site's visits and missed
   deadlines, and no others.
+- Without `--staff`, each planned date has one visit. It lists just that day's jobs, once each and
+  in the file's order, starts when the site opens, and has no gaps. A site's plan depends only on
+  that site, the first day and the rate.
+- With `--staff`, nobody is out on two visits at the same time.
 
-**Checked on every run,** by code that's proved to let no plan through that breaks them, and to
-accept any dates in the year that keep them. If the check failed, the run would stop with no plan.
+**Checked on every run,** by code that's proved to let no plan through that breaks them. Without
+`--staff`, it's also proved to accept any dates in the year that keep them. If the check failed, the
+run would stop with no plan.
 - A visit's jobs get their full length, one after another, within that day's open hours.
 - No job is pulled forward beyond its limit.
+- With `--staff`, a visit's person has every skill that its jobs need and isn't away. They're out
+  for long enough to do the work and both journeys, and only within their hours.
 
 **Only tested:**
 - Reading the files, printing, the order of the lists, the totals for all sites, and the exit code.
@@ -94,7 +138,7 @@ accept any dates in the year that keep them. If the check failed, the run would 
   the report against the CSV. It also checks that a site's rows don't change with the other sites.
 - That stray quotes don't make a row vanish, if each row has all of its cells. That's tried with two
   quotes anywhere in a small file, and with any number below the header. NOTES.md has what's left.
-- That the search's dates pass the check.
+- That the search's dates and trips pass the check.
 - That no job is left overdue to save money. At crowded sites of up to 30 jobs, no job could be less
   overdue by moving it alone, and no prices give more overdue days than a search that ignores them.
   At sites of 6 to 110 jobs that are known to have room for everything, nothing is overdue for a
@@ -106,3 +150,17 @@ accept any dates in the year that keep them. If the check failed, the run would 
   them all. The other four are too crowded to meet every deadline. Up to 150 jobs that could all
   share one visit get just one. For other sites the best plan isn't known, so test/search.py and
   test/backlog.py only check that costs stay within about 1% of recorded ones.
+
+**Only tested,** with `--staff`:
+- The order of a person's visits, that each starts as early as it can with its jobs lined up, that
+  nobody goes to a site twice in a day, the reason that a job isn't planned, and the table of
+  people. test/staff_audit.py works those out again for made-up firms, and checks every line that's
+  printed.
+- That no job is left overdue to save money. At firms of up to 15 jobs, no job could be less overdue
+  by moving it alone to other days or people. At three firms that have barely enough people, nothing
+  is overdue at any of three rates.
+- That plans are cheap. The tests' firms of up to 4 jobs, about 600 of them, all get the same score
+  as the best plan found by trying them all. In a trial of about 3,300, all got the fewest overdue
+  days, and six missed the lowest cost. With people to spare, a year at 40 sites costs at most 1%
+  more than without `--staff`. With four people, test/staff_search.py checks it against a recorded
+  cost.
