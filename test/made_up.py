@@ -49,8 +49,9 @@ def ordinary_sites(rng, count, jobs_each, lengths=(30, 45, 60, 90, 120)):
         for job in range(jobs_each):
             every = rng.choice([30, 60, 90, 90, 180, 365])
             last_done = FIRST - timedelta(rng.randint(1, every - 3))
-            early, skills = rng.randint(every // 6, every // 3), rng.sample(SKILLS, rng.randint(0, 2))
-            site.jobs.append(Job(f"job {job}", last_done, every, early, rng.choice(lengths), skills))
+            early = rng.randint(every // 6, every // 3)
+            skills, minutes = rng.sample(SKILLS, rng.randint(0, 2)), rng.choice(lengths)
+            site.jobs.append(Job(f"job {job}", last_done, every, early, minutes, skills))
         sites.append(site._replace(travel=rng.choice([15, 20, 30, 45, 60])))
     return sites
 

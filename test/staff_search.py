@@ -20,9 +20,10 @@ apart = total_cost(sites, None)
 
 # Those who come first in the file can't do every visit, but somebody always can.
 plenty = ordinary_staff(rng, 4)
-plenty += [Person(f"extra {n}", SKILLS, dict.fromkeys(range(5), (420, 1140)), CHRISTMAS) for n in range(12)]
+long_days = dict.fromkeys(range(5), (420, 1140))
+plenty += [Person(f"extra {n}", SKILLS, long_days, CHRISTMAS) for n in range(12)]
 cost = total_cost(sites, plenty)
-assert cost <= apart * Decimal("1.01"), f"a year costs {cost} with people to spare, and {apart} without"
+assert cost <= apart * Decimal("1.01"), f"people to spare raise the cost from {apart} to {cost}"
 
 # As in search.py, the ceiling is 1% above what the search found when this was written.
 cost = total_cost(sites, plenty[:4])
