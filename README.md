@@ -73,11 +73,11 @@ lost if stray quotes join the header and every other row, all to the same wrong 
 | `away` | Dates when they don't, written like a site's closures. It may be blank. |
 
 ## How plans are chosen
-Without `--staff`, each site gets the plan with the fewest overdue days that the search finds, and among those the
-cheapest in travel plus waste. If anything is overdue, a second search that ignores prices looks for
-fewer overdue days. A job done early wastes the share of its labor that matches the share of its
-interval thrown away. The search isn't sure to find the very best plan, least of all at a site with
-many jobs or too few open hours.
+Without `--staff`, each site gets the plan with the fewest overdue days that the search finds, and
+among those the cheapest in travel plus waste. If anything is overdue, a second search that ignores
+prices looks for fewer overdue days. A job done early wastes the share of its labor that matches the
+share of its interval thrown away. The search isn't sure to find the very best plan, least of all at
+a site with many jobs or too few open hours.
 
 If a site is shut on the day after the plan's last day, by a closure or by its weekly hours, its
 deadlines count up to the day before it next opens, and for 90 days past the plan's last day at
