@@ -1,7 +1,12 @@
 # Notes
 
 ## Open questions
-There are none.
+- Should a job get as much of the margin as it can, even if its services then lack more days in all?
+  The ticket asks for as much as it can, and also compares plans by the days lacked, added up. Those
+  differ when a job can't have the whole margin, since going early means more services, and each
+  lacks some. The sum decides for now. So a weekly job that may be 3 days early is done 3 days early
+  with a margin of 5, but on its deadlines with a margin of 14, or any other above its interval. A
+  job may also give up a few days so that its last service falls into next year.
 
 ## Rules that must always hold
 1. No job goes longer than its allowed days without being reported overdue, and no job is reported
@@ -19,6 +24,8 @@ There are none.
 9. Being short of people never hides a missed deadline, pulls a job beyond its limit, or puts work
    outside a site's hours.
 10. Without `--staff`, people play no part in the plan, and add nothing to the time that it takes.
+11. No job is left short of the margin to save money, if moving it alone would give a better plan.
+12. Without `--margin`, or with 0, the report has no line for it, and it changes no answer.
 
 ## Other rules
 - Doing a job early throws away that share of its interval, so it wastes the same share of its
@@ -26,8 +33,10 @@ There are none.
   turns that into money.
 - Each job states how many days early it may be done. There is no default, since a guess could break
   a warranty or a regulation.
-- The fewest overdue days come first. Cost only decides between plans that are equal in that. Both
-  are added up over a site's jobs, or with `--staff` over all sites.
+- The fewest overdue days come first, and then the fewest days that services lack of the margin.
+  Cost only decides between plans that are equal in both. All three are added up over a site's jobs,
+  or with `--staff` over all sites.
+- Only a planned service lacks days. A job that's left undone is overdue, and lacks none.
 - A job is never left overdue if moving it alone, to other days or people, would help, at whatever
   cost. Moving several together is left to a search of fixed length that ignores prices, and no plan
   has more overdue days than that one finds. Where a site or the staff is nearly full it can miss a
@@ -59,8 +68,8 @@ There are none.
 - A file with no rows is refused for a stray quote if two lines of its header each have enough
   commas for the needed columns, even though no one cell has. Rule 7 needs that.
 - The first mistake in the input stops the run, and no plan is printed.
-- The same files, start and rate always give the same plan. Without `--staff`, one site never
-  affects another's.
+- The same files, start, rate and margin always give the same plan. Without `--staff`, one site
+  never affects another's.
 
 With `--staff`:
 - A person waits at the office, so they leave just in time for a visit's first job.
