@@ -1,17 +1,26 @@
 // Finds the cheapest dates for one job, given what each day would cost it.
 //
 // This is a shortest path through the days, on which each step is a service. A step can come from
-// any earlier service whose window is open, or whose deadline has passed. In either group, the
-// costs all change at the same rate from day to day, so the best of a group stays the best while
-// it's there. That lets the search take constant time for each day.
+// an earlier service whose deadline leaves the whole margin, leaves less, or has passed. In each
+// group, the costs all change at the same rate from day to day, so the best of a group stays the
+// best while it's there. That lets the search take constant time for each day.
 import ./calendar { Day, Period }
 import ./costs { Cost }
-import ./sites { Job }
+import ./sites { Job, Margin }
 
 pub data Choice { dates: List<Day>, cost: Cost }
 
 // A service, with the cheapest way to reach it. The first step is the service before the plan.
 data Step { day: Day, due: Int, cost: Cost, previous: Size }
+
+// The steps whose deadline is from `least` to `most` days ahead.
+data Window {
+  least: Int,
+  most: Int,
+  per_day: Cost,                 // What each day further ahead adds to a service's cost.
+  queue: Deque<Size> = Deque(),  // Those that may yet be the cheapest, with the cheapest first.
+  seen: Size = 0,                // How many steps have come as near as `most`.
+}
 
 // The dates are in `period`, and deadlines count up to `last_deadline`, which may be after it.
 // `price_on` returns the price of using a day, or none if the job can't be done then.
@@ -20,6 +29,7 @@ pub fn choose(
   period: Period,
   last_deadline: Day,
   per_early_day: Int,
+  margin: Margin,
   price_on: fn(Day) -> Int?,
 ) -> Choice {
   var steps = List<Step>()
@@ -31,58 +41,73 @@ pub fn choose(
     previous: 0,
   })
 
-  var on_time = Deque<Size>()              // Steps whose window is open, with the cheapest first.
-  var late: Size? = none                   // The cheapest step whose deadline has passed.
-  var opened: Size = 0, expired: Size = 0  // How many steps have reached each of those points.
+  var in_hand = Window {
+    least: margin,
+    most: job.early_limit,
+    per_day: Cost { money: per_early_day },
+  }
+
+  var short = Window {
+    least: 0,
+    most: min(margin - 1, job.early_limit),
+    per_day: Cost { lacking_days: -1, money: per_early_day },
+  }
+
+  var late: Size? = none  // The cheapest step whose deadline has passed.
+  var expired: Size = 0   // How many steps have a deadline that's passed.
 
   for day in period.first..=period.last {
     while expired < steps.size and steps[expired].due < day {
-      if on_time.first() == expired { _ = on_time.pop_front() }
-      late = cheaper(steps, late, expired, day, per_early_day)
+      stays = late is some(rival) and steps[rival].beats(steps[expired], Cost { overdue_days: -1 })
+      if not stays { late = expired }
       expired += 1
     }
 
-    opened = max(opened, expired)
-    while opened < steps.size and steps[opened].due - job.early_limit <= day {
-      while on_time.last() is some(rival)
-          and cheaper(steps, rival, opened, day, per_early_day) == opened {
-        _ = on_time.pop_back()
-      }
-
-      on_time.push_back(opened)
-      opened += 1
-    }
-
     price = price_on(day) else continue
-    previous = if on_time.first() is some(first) {
-      cheaper(steps, late, first, day, per_early_day)
-    } else {
-      late else continue
+    cheapest_short = if margin > 0 { short.cheapest_on(day, steps) } else { none }
+    var best: Step? = none
+    for found in [late, cheapest_short, in_hand.cheapest_on(day, steps)] {
+      previous = found else continue
+      service = costs.of_service(steps[previous].due, day, per_early_day, margin)
+      cost = steps[previous].cost.plus(service).plus(Cost { money: price })
+      if best is some(rival) and rival.cost < cost { continue }
+      best = Step { day, due: day + job.interval, cost, previous }
     }
 
-    cost = steps[previous].cost_on(day, per_early_day).plus(Cost { money: price })
-    steps.push(Step { day, due: day + job.interval, cost, previous })
+    if best is some(step) { steps.push(step) }
   }
 
   trace_back(steps, last_deadline)
 }
 
-// Returns the cost so far if this step's next service is on `day`.
-fn Step.cost_on(self, day: Day, per_early_day: Int) -> Cost {
-  @cost.plus(costs.of_service(@due, day, per_early_day))
+// Moves the window on to `day`, and returns its cheapest step.
+inline fn Window.cheapest_on(edit self, day: Day, steps: [Step]) -> Size? {
+  while @seen < steps.size and steps[@seen].due - @most <= day {
+    while @queue.last() is some(rival) and not steps[rival].beats(steps[@seen], @per_day) {
+      _ = @queue.pop_back()
+    }
+
+    @queue.push_back(@seen)
+    @seen += 1
+  }
+
+  while @queue.first() is some(first) {
+    if steps[first].due - @least >= day { return first }
+    _ = @queue.pop_front()
+  }
+
+  none
+}
+
+// Whether this is better to come from than a later step of its group, in which each day of a later
+// deadline adds `per_day`. A tie goes to the later one, which puts off early work.
+inline fn Step.beats(self, later: Step, per_day: Cost) -> Bool {
+  @cost < later.cost.plus(per_day.times(later.day - @day))
 }
 
 // Returns the whole cost if this step is the last.
 fn Step.final_cost(self, last_deadline: Day) -> Cost {
   @cost.plus(Cost { overdue_days: max(last_deadline + 1 - @due, 0) })
-}
-
-// Returns the better step to come from on `day`. A tie goes to the later one, which puts off early
-// work for as long as possible.
-fn cheaper(steps: [Step], earlier: Size?, later: Size, day: Day, per_early_day: Int) -> Size {
-  rival = earlier else return later
-  is_cheaper = steps[rival].cost_on(day, per_early_day) < steps[later].cost_on(day, per_early_day)
-  if is_cheaper { rival } else { later }
 }
 
 fn trace_back(steps: [Step], last_deadline: Day) -> Choice {

@@ -5,26 +5,54 @@ fn job(last_done: Day, interval: Int, early_limit: Int) -> Job {
 const month = Period { first: 0, last: 29 }
 
 test "with every day alike, a job is done on its deadlines" {
-  expect choose(job(0, 10, 3), month, month.last, 1, _ => 50)
+  expect choose(job(0, 10, 3), month, month.last, 1, 0, _ => 50)
     == Choice { dates: [10, 20], cost: Cost { money: 100 } }
 }
 
 test "a cheap day is used only if it saves more than it wastes" {
-  expect choose(job(0, 20, 5), month, month.last, 9, day => if day == 15 { 0 } else { 50 }).dates
+  expect choose(job(0, 20, 5), month, month.last, 9, 0, day => if day == 15 { 0 } else { 50 }).dates
     == [15]
-  expect choose(job(0, 20, 5), month, month.last, 11, day => if day == 15 { 0 } else { 50 }).dates
-    == [20]
+  expect choose(job(0, 20, 5), month, month.last, 11, 0, day => if day == 15 {
+    0
+  } else {
+    50
+  }).dates == [20]
 }
 
 test "a cheap day is passed over if it would bring another service into the plan" {
-  expect choose(job(0, 15, 5), month, month.last, 1, day => if day == 14 { 0 } else { 50 }).dates
+  expect choose(job(0, 15, 5), month, month.last, 1, 0, day => if day == 14 { 0 } else { 50 }).dates
     == [15]
 }
 
 test "a job moves ahead over several cycles to get around a long closure" {
   choice =
-    choose(job(0, 10, 3), month, month.last, 1, day => if 15 <= day <= 23 { none } else { 0 })
+    choose(job(0, 10, 3), month, month.last, 1, 0, day => if 15 <= day <= 23 { none } else { 0 })
   expect choice.dates == [7, 14, 24]
+}
+
+test "no price is worth a day of the margin, and no margin is worth an overdue day" {
+  expect choose(job(0, 20, 5), month, month.last, 9, 3, day => if day < 18 { 999 } else { 0 }).dates
+    == [17]
+  expect choose(job(0, 10, 3), month, 19, 1, 3, day => if day is 7 | 10 | 20 {
+    0
+  } else {
+    none
+  }).dates == [10]
+}
+
+test "a job gets as much of the margin as its limit allows" {
+  expect choose(job(0, 20, 2), month, month.last, 1, 5, _ => 0)
+    == Choice { dates: [18], cost: Cost { lacking_days: 3, money: 2 } }
+}
+
+// See the open question in NOTES.md.
+test "with a margin above its interval, a job lacks least in all if it's done on its deadlines" {
+  expect choose(job(0, 7, 3), month, month.last, 1, 5, _ => 0).dates == [4, 8, 12, 16, 20, 24]
+  expect choose(job(2, 7, 3), month, month.last, 1, 14, _ => 0).dates == [9, 16, 23]
+}
+
+test "a job gives up a day of the margin if that spares it a service that lacks two" {
+  expect choose(job(2, 7, 3), month, month.last, 1, 5, _ => 0).cost.lacking_days == 5 * 2 + 1
 }
 
 type Small = Int where 0 <= it <= 5
@@ -34,18 +62,20 @@ fn model_cost(
   job: Job,
   dates: [Day],
   per_early_day: Int,
+  margin: Int,
   prices: [Small?],
   days_after: Int,
-) -> (Int, Int)? {
-  var due = job.last_done + job.interval, overdue = 0, money = 0
+) -> (Int, Int, Int)? {
+  var due = job.last_done + job.interval, overdue = 0, lacking = 0, money = 0
   for date in dates {
     if date < due - job.early_limit { return none }
     overdue += max(date - due, 0)
+    lacking += margin - (due - date).clamp(0, margin)
     money += max(due - date, 0) * per_early_day + try prices[date]
     due = date + job.interval
   }
 
-  (overdue + max(prices.size + days_after - due, 0), money)
+  (overdue + max(prices.size + days_after - due, 0), lacking, money)
 }
 
 test "no set of dates is cheaper" (
@@ -53,14 +83,21 @@ test "no set of dates is cheaper" (
   early_limit: Small,
   spare_days: Small,
   per_early_day: Small,
+  margin: Small,
   prices: [Small?; 10],
   days_after: Small,
 ) {
   tried = job(-days_ago, early_limit + spare_days + 1, early_limit)
-  choice =
-    choose(tried, Period { first: 0, last: 9 }, 9 + days_after, per_early_day, day => prices[day])
-  cost = (choice.cost.overdue_days, choice.cost.money)
-  expect model_cost(tried, choice.dates, per_early_day, prices, days_after) == cost
+  choice = choose(
+    tried,
+    Period { first: 0, last: 9 },
+    9 + days_after,
+    per_early_day,
+    margin,
+    day => prices[day],
+  )
+  cost = (choice.cost.overdue_days, choice.cost.lacking_days, choice.cost.money)
+  expect model_cost(tried, choice.dates, per_early_day, margin, prices, days_after) == cost
 
   for mask in 0..1024 {
     var dates = List<Day>()
@@ -68,7 +105,7 @@ test "no set of dates is cheaper" (
       if ((mask >> day) & 1) == 1 { dates.push(day) }
     }
 
-    if model_cost(tried, dates, per_early_day, prices, days_after) is some(other) {
+    if model_cost(tried, dates, per_early_day, margin, prices, days_after) is some(other) {
       expect cost <= other
     }
   }

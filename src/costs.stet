@@ -1,20 +1,37 @@
 // What a trip and early work cost, so that one can be weighed against the other.
-import ./sites { Job, Money, Price, Site }
+import ./sites { Job, Margin, Money, Price, Site }
 
-// Costs compare by their overdue days first, so no saving can justify a late job. `money` is in
-// thousandths of a cent, since one day of a long cycle may be worth less than a cent.
-pub data Cost { overdue_days: Int = 0, money: Int = 0 }
+// Costs compare by their overdue days first, and then by the days that services lack of the margin,
+// so no saving can justify either. `money` is in thousandths of a cent, since one day of a long
+// cycle may be worth less than a cent.
+pub data Cost { overdue_days: Int = 0, lacking_days: Int = 0, money: Int = 0 }
 
 pub Cost is Ordered
 
 const units_per_cent = 1000
 
 pub fn Cost.plus(self, other: Cost) -> Cost {
-  Cost { overdue_days: @overdue_days + other.overdue_days, money: @money + other.money }
+  Cost {
+    overdue_days: @overdue_days + other.overdue_days,
+    lacking_days: @lacking_days + other.lacking_days,
+    money: @money + other.money,
+  }
 }
 
 pub fn Cost.minus(self, other: Cost) -> Cost {
-  Cost { overdue_days: @overdue_days - other.overdue_days, money: @money - other.money }
+  Cost {
+    overdue_days: @overdue_days - other.overdue_days,
+    lacking_days: @lacking_days - other.lacking_days,
+    money: @money - other.money,
+  }
+}
+
+pub fn Cost.times(self, count: Int) -> Cost {
+  Cost {
+    overdue_days: @overdue_days * count,
+    lacking_days: @lacking_days * count,
+    money: @money * count,
+  }
 }
 
 // This is more than all of a year's early days add up to, at one unit each.
@@ -47,12 +64,22 @@ pub fn money_per_early_day(job: Job, hourly_rate: Price) -> Int {
   max(hourly_rate.units * units_per_cent * job.minutes / (60 * job.interval), 1)
 }
 
+// Returns how many days a service on `day` lacks of the margin.
+pub fn lacking_days(due: Int, day: Int, margin: Margin) -> Int {
+  claim if day >= due { result == margin }
+  claim if day <= due - margin { result == 0 }
+  claim if due - margin <= day <= due { day - result == due - margin }
+
+  if day > due { margin } else { max(margin - (due - day), 0) }
+}
+
 // Returns the cost of doing a job on `day`, apart from the trip.
-pub fn of_service(due: Int, day: Int, per_early_day: Int) -> Cost {
+pub fn of_service(due: Int, day: Int, per_early_day: Int, margin: Margin) -> Cost {
+  lacking = lacking_days(due, day, margin)
   if day > due {
-    Cost { overdue_days: day - due }
+    Cost { overdue_days: day - due, lacking_days: lacking }
   } else {
-    Cost { money: (due - day) * per_early_day }
+    Cost { lacking_days: lacking, money: (due - day) * per_early_day }
   }
 }
 
@@ -76,7 +103,8 @@ test "waste is the share of the interval that's thrown away" {
   expect waste(job, 100, 90, 100) == 20
   expect waste(job, 100, 100, 100) == 0
   expect waste(job, 100, 110, 100) == 0
-  expect of_service(100, 90, money_per_early_day(job, 100)) == Cost { money: 2000 * units_per_cent }
+  expect of_service(100, 90, money_per_early_day(job, 100), 0)
+    == Cost { money: 2000 * units_per_cent }
 }
 
 test "waste is rounded to the nearest cent, and half a cent goes up" {
@@ -85,4 +113,6 @@ test "waste is rounded to the nearest cent, and half a cent goes up" {
   expect waste(job, 100, 50, 0.01) == 0.01
 }
 
-expect Cost { money: Int.max_value() } < Cost { overdue_days: 1 }
+expect [96, 97, 99, 100, 101].map(day => lacking_days(100, day, 3)) == [0, 0, 2, 3, 3]
+expect Cost { money: Int.max_value() } < Cost { lacking_days: 1 }
+expect Cost { lacking_days: Int.max_value(), money: Int.max_value() } < Cost { overdue_days: 1 }

@@ -86,7 +86,7 @@ pub fn Draft.place(edit self, index: Size, reserved: [Day], trip_price: fn(Day) 
 pub fn Draft.place_by(edit self, index: Size, price_on: fn(Day, Bool) -> Int?) {
   job = @site.jobs[index]
   per_early_day = costs.money_per_early_day(job, @hourly_rate)
-  var choice = cheapest.choose(job, @period, @counted.last, per_early_day, day => {
+  var choice = cheapest.choose(job, @period, @counted.last, per_early_day, 0, day => {
     slot = @slots[day - @period.first]
     if job.minutes > slot.open_minutes - slot.used_minutes { return none }
     price_on(day, slot.used_minutes > 0)

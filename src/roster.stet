@@ -107,15 +107,22 @@ pub fn Roster.place_by(
   true_price = costs.money_per_early_day(job, @hourly_rate)
   last_deadline = @counted[@site_of(id)].last
   earliest = job.last_done + job.interval - job.early_limit
-  var choice = cheapest.choose(job, @period, last_deadline, per_early_day else true_price, day => {
-    if day < earliest { return none }  // This only saves time.
-    price_on(day, try @routes.offer(id, day, turn) is not :new_visit(_))
-  })
+  var choice = cheapest.choose(
+    job,
+    @period,
+    last_deadline,
+    per_early_day else true_price,
+    0,
+    day => {
+      if day < earliest { return none }  // This only saves time.
+      price_on(day, try @routes.offer(id, day, turn) is not :new_visit(_))
+    },
+  )
 
   choice.cost.money = 0
   for index, day in choice.dates {
     due = deadlines.deadline(job, choice.dates, index)
-    choice.cost.money += costs.of_service(due, day, true_price).money
+    choice.cost.money += costs.of_service(due, day, true_price, 0).money
     match @routes.offer(id, day, turn) else panic("a chosen day has room") {
       :join(person) | :new_visit(person) => @change(Change { id, day, person, is_added: true })
       :take_over(person, from) => {

@@ -7,6 +7,9 @@ pub type Money = Decimal(2)
 // The limit keeps a year's totals exact.
 pub type Price = Money where 0 <= it <= 1_000_000_000
 
+// How many days before its deadline each service should be.
+pub type Margin = Int where 0 <= it <= 90
+
 // The calendar, which runs from the year 0 to 9999, has no longer gap than this.
 const longest_gap = 3_652_424
 
