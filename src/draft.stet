@@ -5,13 +5,14 @@ import ./costs { Cost }
 import ./deadlines
 import ./moves { SiteView }
 import ./plan { Dates }
-import ./sites { Price, Site }
+import ./sites { Margin, Price, Site }
 
 pub type Draft {
   pub readonly site: read Site,
   pub readonly period: Period,
   pub readonly counted: Period,  // Deadlines count on these days, which may run past the period.
   pub readonly hourly_rate: Price,
+  pub readonly margin: Margin,
   pub readonly trip_money: Int,
 
   // The positions of the jobs that fit in at least one of the site's days.
@@ -27,7 +28,7 @@ pub type Draft {
 data Slot { open_minutes: Int, used_minutes: Int = 0 }
 
 // Returns a draft with no job placed.
-pub fn Draft.new(site: Site, period: Period, hourly_rate: Price) -> Draft {
+pub fn Draft.new(site: Site, period: Period, hourly_rate: Price, margin: Margin) -> Draft {
   slots = List.filled_by(period.size(), step => Slot {
     open_minutes: site.opening.minutes_on(period.first + step),
   })
@@ -42,6 +43,7 @@ pub fn Draft.new(site: Site, period: Period, hourly_rate: Price) -> Draft {
     period,
     counted: deadlines.counted_period(site.opening, period),
     hourly_rate,
+    margin,
     trip_money: costs.trip_money(site.trip_cost, hourly_rate),
     possible_jobs,
     slots,
@@ -63,7 +65,7 @@ pub fn Draft.view(self) -> SiteView {
     trip_money: @trip_money,
     jobs: @possible_jobs,
     placements: @placements,
-    has_overdue: @cost.overdue_days > 0,
+    falls_short: @cost.overdue_days > 0 or @cost.lacking_days > 0,
   }
 }
 
@@ -86,7 +88,7 @@ pub fn Draft.place(edit self, index: Size, reserved: [Day], trip_price: fn(Day) 
 pub fn Draft.place_by(edit self, index: Size, price_on: fn(Day, Bool) -> Int?) {
   job = @site.jobs[index]
   per_early_day = costs.money_per_early_day(job, @hourly_rate)
-  var choice = cheapest.choose(job, @period, @counted.last, per_early_day, 0, day => {
+  var choice = cheapest.choose(job, @period, @counted.last, per_early_day, @margin, day => {
     slot = @slots[day - @period.first]
     if job.minutes > slot.open_minutes - slot.used_minutes { return none }
     price_on(day, slot.used_minutes > 0)

@@ -16,7 +16,7 @@ pub data SiteView {
   trip_money: Int,
   jobs: [Size],
   placements: [Choice?],
-  has_overdue: Bool,
+  falls_short: Bool,  // Whether anything is overdue, or lacks some of the margin.
 }
 
 fn SiteView.dates_of(self, index: Size) -> [Day] {
@@ -34,7 +34,7 @@ pub fn draw(site: SiteView, edit rng: Rng) -> Move {
 
   // Where jobs compete for open hours, the best plan may have each of them give way a little, and
   // no price would make them do that.
-  if site.has_overdue and rng.chance(0.5) {
+  if site.falls_short and rng.chance(0.5) {
     taken = site.dates_of(rng.choice(move.jobs) else panic("every move has a job"))
     move.reserved = rng.sample(taken, min(rng.between(1, 4), taken.size))
   }
@@ -85,7 +85,7 @@ pub fn draw_slack(
   days = (scale * slack_in_days).to_int() else panic("the slack is a few days")
   money = (scale * starting_slack_in_trips * F64(trip_money)).to_int()
     else panic("the slack is a few trips")
-  Cost { overdue_days: days, money }
+  Cost { overdue_days: days, lacking_days: days, money }
 }
 
 // Puts a group in a random order, and usually cuts a large one short.

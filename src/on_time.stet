@@ -25,7 +25,7 @@ const noise_in_trips = 3
 // The seed is fixed, so the same jobs and hours always get the same dates.
 pub fn choose_dates(jobs: List<Job>, opening: Opening, period: Period, round_limit: Int) -> Dates {
   site = Site { name: "", trip_cost: nominal_trip_cost, opening, jobs }
-  var draft = Draft(site, period, nominal_rate)
+  var draft = Draft(site, period, nominal_rate, margin: 0)
   unavoidable = overdue_days_if_alone(draft)
   draft.fill()
 

@@ -81,7 +81,7 @@ pub fn Roster.view(self, site: Size) -> SiteView {
     trip_money: @trip_money[site],
     jobs: @ids_by_site[site],
     placements: @placements,
-    has_overdue: @total.overdue_days > 0,
+    falls_short: @total.overdue_days > 0,
   }
 }
 

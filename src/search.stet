@@ -1,4 +1,5 @@
-// Chooses the dates of all of a site's jobs, for the fewest overdue days and then the lowest cost.
+// Chooses the dates of all of a site's jobs, for the fewest overdue days, then the fewest days that
+// they lack of the margin, and then the lowest cost.
 //
 // One job can be placed exactly, but jobs that share a visit hold each other there, even when they
 // would all be better off elsewhere. So the search keeps lifting out a group of jobs and placing
@@ -11,7 +12,7 @@ import ./draft { Draft }
 import ./moves { Move }
 import ./on_time
 import ./plan { Dates }
-import ./sites { Price, Site }
+import ./sites { Margin, Price, Site }
 
 // These were tuned on generated sites. On those of up to a dozen jobs, ten times the rounds saved
 // less than 1% on average.
@@ -26,15 +27,16 @@ pub fn choose_dates(
   period: Period,
   hourly_rate: Price,
   round_limit: Int = max_rounds,
+  margin: Margin = 0,
 ) -> Dates {
-  var first = Draft(site, period, hourly_rate)
+  var first = Draft(site, period, hourly_rate, margin)
   first.fill()
   cheap = anneal(first, round_limit, starting_slack_in_days)
   if cheap.cost.overdue_days == 0 { return cheap.dates() }
 
   // Prices can lead the search away from plans with fewer overdue days, so look again without them.
   dates = on_time.choose_dates(site.jobs, site.opening, period, on_time_round_ratio * round_limit)
-  var timely = Draft(site, period, hourly_rate)
+  var timely = Draft(site, period, hourly_rate, margin)
   for index in cheap.possible_jobs {
     timely.place_by(index, (day, _) => if dates[index].has(day) { 0 } else { none })
   }
@@ -78,11 +80,13 @@ fn attempt(edit draft: Draft, take move: Move, slack: Cost, edit rng: Rng) {
   if not is_within(draft.cost.minus(before), slack) { draft.undo(move.jobs, lifted) }
 }
 
-// Money only counts when the overdue days are unchanged.
+// Only the first part of the cost that has changed counts.
 fn is_within(rise: Cost, slack: Cost) -> Bool {
-  if rise.overdue_days == 0 {
-    rise.money <= slack.money
-  } else {
+  if rise.overdue_days != 0 {
     rise.overdue_days <= slack.overdue_days
+  } else if rise.lacking_days != 0 {
+    rise.lacking_days <= slack.lacking_days
+  } else {
+    rise.money <= slack.money
   }
 }

@@ -13,8 +13,8 @@ fn job(due: Int, interval: Int, early_limit: Int, minutes: Int = 60) -> Job {
   Job { name: "test", last_done: due - interval, interval, early_limit, minutes }
 }
 
-fn dates_for(site: Site, days: Int) -> Dates {
-  choose_dates(site, Period { first: 0, last: days - 1 }, 100)
+fn dates_for(site: Site, days: Int, margin: Margin = 0) -> Dates {
+  choose_dates(site, Period { first: 0, last: days - 1 }, 100, margin: margin)
 }
 
 test "jobs share a visit only if the trip costs at least as much as the waste" {
@@ -93,26 +93,43 @@ test "a job moves ahead over several cycles to meet one that can't move" {
   expect dates_for(site(500, [job(10, 10, 1), job(27, 100, 0)]), 35) == [[9, 18, 27], [27]]
 }
 
-// The overdue days, and the money in units of 1/`scale` of a cent.
-type Score = (Int, Int)
+test "no trip is dear enough to leave a job short of the margin" {
+  dear = site(1_000_000_000, [job(10, 100, 5), job(14, 100, 5)])
+  expect dates_for(dear, 30, margin: 1) == [[9], [9]]
+  expect dates_for(dear, 30, margin: 2) == [[8], [12]]
+}
+
+test "a job that's due too soon for the margin is done on the first day" {
+  expect dates_for(site(50, [job(2, 100, 20)]), 30, margin: 90) == [[0]]
+}
+
+test "a job goes without the margin if another needs the day to be on time" {
+  jobs: List<Job> = [job(10, 100, 3, 480), job(7, 100, 0, 480)]
+  expect dates_for(site(50, jobs), 30, margin: 3) == [[8], [7]]
+}
+
+// The overdue days, the days that services lack of the margin, and the money in units of 1/`scale`
+// of a cent.
+type Score = (Int, Int, Int)
 
 // Every interval in these tests divides this, so the model's waste is exact.
 const scale = 2520
 
 // Returns the score of doing these jobs on `day`, at 60.00 an hour, or none if that's not allowed.
-fn model_visit(site: Site, day: Day, dues: [Int], chosen: [Int]) -> Score? {
+fn model_visit(site: Site, margin: Int, day: Day, dues: [Int], chosen: [Int]) -> Score? {
   if chosen.sum(index => site.jobs[index].minutes) > site.opening.minutes_on(day) { return none }
-  var money = if chosen.is_empty() { 0 } else { site.trip_cost.units * scale }
+  var money = if chosen.is_empty() { 0 } else { site.trip_cost.units * scale }, lacking = 0
   for index in chosen {
     done = site.jobs[index]
     days_early = max(dues[index] - day, 0)
     if days_early > done.early_limit { return none }
+    if days_early < margin { lacking += margin - days_early }
     money += 100 * done.minutes * days_early * scale / done.interval
   }
 
   // These jobs will be overdue tomorrow.
   overdue = indexes(dues.size).count(index => dues[index] <= day and not chosen.has(index))
-  (overdue, money)
+  (overdue, lacking, money)
 }
 
 fn indexes(count: Size) -> List<Int> { List.filled_by(count, index => index) }
@@ -124,17 +141,23 @@ fn model_last_deadline(site: Site, last: Day) -> Int {
 
 // Returns the best score of any plan, by trying on each day every set of jobs that `may_do` allows.
 // A score never falls, so a plan is dropped as soon as it passes `bound`.
-fn model_best(site: Site, days: Int, bound: Score?, may_do: fn(Day, [Int]) -> Bool) -> Score {
+fn model_best(
+  site: Site,
+  days: Int,
+  margin: Int,
+  bound: Score?,
+  may_do: fn(Day, [Int]) -> Bool,
+) -> Score {
   var best = Map<List<Int>, Score>()  // By the jobs' deadlines.
-  best[site.jobs.map(each_job => each_job.last_done + each_job.interval)] = (0, 0)
+  best[site.jobs.map(each_job => each_job.last_done + each_job.interval)] = (0, 0, 0)
   for day in 0..=model_last_deadline(site, days - 1) {
     var next = Map<List<Int>, Score>()
     for mask in 0..(1 << site.jobs.size) {
       chosen = indexes(site.jobs.size).filter(index => ((mask >> index) & 1) == 1)
       if not may_do(day, chosen) { continue }
       for dues, so_far in best {
-        added = model_visit(site, day, dues, chosen) else continue
-        score = (so_far.0 + added.0, so_far.1 + added.1)
+        added = model_visit(site, margin, day, dues, chosen) else continue
+        score = (so_far.0 + added.0, so_far.1 + added.1, so_far.2 + added.2)
         if bound is some(worst) and score > worst { continue }
 
         var next_dues = copy dues
@@ -150,8 +173,8 @@ fn model_best(site: Site, days: Int, bound: Score?, may_do: fn(Day, [Int]) -> Bo
   best.values().min() else panic("the dates break a rule")
 }
 
-fn model_score(site: Site, days: Int, dates: Dates) -> Score {
-  model_best(site, days, none, (day, chosen) => {
+fn model_score(site: Site, days: Int, margin: Int, dates: Dates) -> Score {
+  model_best(site, days, margin, none, (day, chosen) => {
     chosen == indexes(dates.size).filter(index => dates[index].has(day))
   })
 }
@@ -178,8 +201,8 @@ test "small sites get the best plan that there is, apart from four crowded ones"
   var missed = List<Int>()
   for seed in 0..200 {
     small = small_site(seed)
-    found = model_score(small, 21, choose_dates(small, three_weeks, 60))
-    best = model_best(small, 21, found, (_, _) => true)
+    found = model_score(small, 21, 0, choose_dates(small, three_weeks, 60))
+    best = model_best(small, 21, 0, found, (_, _) => true)
     if found == best { continue }
     expect best.0 > 0
     missed.push(seed)
@@ -188,17 +211,33 @@ test "small sites get the best plan that there is, apart from four crowded ones"
   expect missed == [34, 59, 93, 165]
 }
 
-fn expect_none_better_moved_alone(small: Site) {
-  dates = choose_dates(small, three_weeks, 60)
+test "with a margin, small sites get the best plan that there is, apart from one of those four" {
+  set_time_limit(120s)
+  var missed = List<Int>()
+  for seed in 0..100 {
+    small = small_site(seed)
+    margin = 1 + seed % 4
+    found = model_score(small, 21, margin, choose_dates(small, three_weeks, 60, margin: margin))
+    best = model_best(small, 21, margin, found, (_, _) => true)
+    if found == best { continue }
+    expect best.0 > 0
+    missed.push(seed)
+  }
+
+  expect missed == [34]
+}
+
+fn expect_none_better_moved_alone(small: Site, margin: Margin = 0, round_limit: Int = max_rounds) {
+  dates = choose_dates(small, three_weeks, 60, round_limit, margin)
   _ = plan.lay_out(small, three_weeks, dates)
 
-  found = model_score(small, 21, dates)
+  found = model_score(small, 21, margin, dates)
   for moved in 0..dates.size {
-    best = model_best(small, 21, found, (day, chosen) => {
+    best = model_best(small, 21, margin, found, (day, chosen) => {
       indexes(dates.size).all(index => index == moved or chosen.has(index) == dates[index].has(day))
     })
 
-    expect best.0 == found.0
+    expect best.0 == found.0 and best.1 == found.1
   }
 }
 
@@ -217,6 +256,15 @@ test "no job is overdue when moving it would help, at a site that's shut as the 
   first = 22 - Int(shuts % 8)
   small.opening.closed.push(Period { first, last: first + Int(length % 128) })
   expect_none_better_moved_alone(small)
+}
+
+test "no job is short of the margin when moving it would help, even if the search is cut short" (
+  seed: Int,
+  margin: Margin,
+  round_limit: u8,
+) {
+  set_time_limit(120s)
+  expect_none_better_moved_alone(small_site(seed), each(margin, 1 + margin % 5), round_limit % 32)
 }
 
 const two_months = Period { first: 0, last: 59 }
