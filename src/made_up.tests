@@ -117,36 +117,50 @@ pub fn Firm.overdue_days(self, site: Size, lapses: [Lapse]) -> Int {
   lapses.sum(lapse => (lapse.done.map(day => Int(day)) else @last_deadline(site) + 1) - lapse.due)
 }
 
-// Returns the fewest overdue days that a job could have, if it alone moved to any days and people.
-fn Firm.fewest_overdue_days(self, trips: [Trip], site: Size, position: Size) -> Int {
+pub fn lacking_days(due: Int, day: Int, margin: Int) -> Int {
+  margin - (due - day).clamp(0, margin)
+}
+
+// Returns the fewest overdue days that a job could have, and then the fewest that it could lack of
+// the margin, if it alone moved to any days and people.
+fn Firm.fewest_days(self, trips: [Trip], site: Size, position: Size, margin: Int) -> (Int, Int) {
   moved = @sites[site].jobs[position]
   others = trips.map(trip => {
     Trip { ..trip, jobs: trip.jobs.filter(job => trip.site != site or job != position) }
   })
 
-  // A deadline, and the days so far.
-  var ways: List<(Int, Int)> = [(moved.last_done + moved.interval, 0)]
+  // A deadline, and the days of each kind so far.
+  var ways: List<(Int, (Int, Int))> = [(moved.last_done + moved.interval, (0, 0))]
   for day in @period.first..=@period.last {
     if not any person in 0..@staff.size { @has_room(others, person, day, site, position) } {
       continue
     }
 
     allowed = ways.filter(((due, _)) => due - day <= moved.early_limit)
-    fewest = allowed.map(((due, days)) => days + max(day - due, 0)).min() else continue
+    reached = allowed.map(((due, days)) => {
+      (days.0 + max(day - due, 0), days.1 + lacking_days(due, day, margin))
+    })
+
+    fewest = reached.min() else continue
     ways.push((day + moved.interval, fewest))
   }
 
   last = @last_deadline(site)
-  ways.map(((due, days)) => days + max(last + 1 - due, 0)).min() else panic("there's a way")
+  ways.map(((due, days)) => (days.0 + max(last + 1 - due, 0), days.1)).min()
+    else panic("there's a way")
 }
 
-// Returns the site and position of each job that would be overdue for fewer days if it moved alone.
-// Fails if the trips break a rule.
-pub fn Firm.needlessly_overdue(self, trips: [Trip]) -> List<(Size, Size)> {
+// Returns the site and position of each job that would be overdue for fewer days if it moved alone,
+// or else lack fewer of the margin. Fails if the trips break a rule.
+pub fn Firm.better_moved_alone(self, trips: [Trip], margin: Int = 0) -> List<(Size, Size)> {
   var found = List<(Size, Size)>()
   for site, laid_out in rota.lay_out(@sites, @staff, @period, trips) {
     for position, lapses in laid_out.lapses {
-      if @overdue_days(site, lapses) != @fewest_overdue_days(trips, site, position) {
+      lacking = laid_out.visits.sum(visit => visit.tasks.sum(task => {
+        if task.job == position { lacking_days(task.due, visit.day, margin) } else { 0 }
+      }))
+
+      if (@overdue_days(site, lapses), lacking) != @fewest_days(trips, site, position, margin) {
         found.push((site, position))
       }
     }

@@ -8,10 +8,10 @@ import ./moves { SiteView }
 import ./people { Person }
 import ./plan { Dates }
 import ./routes { Routes }
-import ./sites { Job, Price, Site }
+import ./sites { Job, Margin, Price, Site }
 
 // This is like a `Cost`, but the money of all the sites together may not fit in an Int.
-pub data Total { overdue_days: Int = 0, money: i128 = 0 }
+pub data Total { overdue_days: Int = 0, lacking_days: Int = 0, money: i128 = 0 }
 
 pub Total is Ordered
 
@@ -20,6 +20,7 @@ pub type Roster {
   pub readonly period: Period,
   pub readonly counted: List<Period>,  // By site. Deadlines count on these days.
   pub readonly hourly_rate: Price,
+  pub readonly margin: Margin,
   pub readonly trip_money: List<Int>,  // By site.
   pub readonly routes: Routes,
 
@@ -42,6 +43,7 @@ pub fn Roster.new(
   staff: [Person],
   period: Period,
   hourly_rate: Price,
+  margin: Margin = 0,
 ) -> Roster {
   routes = Routes(all_sites, staff, period)
   var ids_by_site = List.filled(all_sites.size, List<Size>())
@@ -52,6 +54,7 @@ pub fn Roster.new(
     period,
     counted: all_sites.map(site => deadlines.counted_period(site.opening, period)),
     hourly_rate,
+    margin,
     trip_money: costs.trip_money_by_site(all_sites, hourly_rate),
     ids_by_site,
     placements: List.filled_by(routes.jobs.size, _ => none),
@@ -81,7 +84,7 @@ pub fn Roster.view(self, site: Size) -> SiteView {
     trip_money: @trip_money[site],
     jobs: @ids_by_site[site],
     placements: @placements,
-    falls_short: @total.overdue_days > 0,
+    falls_short: @total.overdue_days > 0 or @total.lacking_days > 0,
   }
 }
 
@@ -112,7 +115,7 @@ pub fn Roster.place_by(
     @period,
     last_deadline,
     per_early_day else true_price,
-    0,
+    @margin,
     day => {
       if day < earliest { return none }  // This only saves time.
       price_on(day, try @routes.offer(id, day, turn) is not :new_visit(_))
@@ -122,7 +125,7 @@ pub fn Roster.place_by(
   choice.cost.money = 0
   for index, day in choice.dates {
     due = deadlines.deadline(job, choice.dates, index)
-    choice.cost.money += costs.of_service(due, day, true_price, 0).money
+    choice.cost.money += costs.of_service(due, day, true_price, @margin).money
     match @routes.offer(id, day, turn) else panic("a chosen day has room") {
       :join(person) | :new_visit(person) => @change(Change { id, day, person, is_added: true })
       :take_over(person, from) => {
@@ -137,6 +140,7 @@ pub fn Roster.place_by(
   }
 
   @total.overdue_days += choice.cost.overdue_days
+  @total.lacking_days += choice.cost.lacking_days
   @total.money += choice.cost.money
   @placements[id] = choice
 }
@@ -171,6 +175,7 @@ fn Roster.remove(edit self, id: Size) -> Choice {
   }
 
   @total.overdue_days -= choice.cost.overdue_days
+  @total.lacking_days -= choice.cost.lacking_days
   @total.money -= choice.cost.money
   choice
 }

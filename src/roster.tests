@@ -13,7 +13,7 @@ test "a full roster keeps the rules, and no job is overdue when moving it would 
   firm = busy_firm(seed)
   var roster = Roster(firm.sites, firm.staff, firm.period, 60)
   roster.follow(no_dates(firm))
-  expect firm.needlessly_overdue(roster.routes.trips()) == []
+  expect firm.better_moved_alone(roster.routes.trips()) == []
 }
 
 // Works the total out again from the visits and the missed deadlines.
@@ -26,6 +26,9 @@ fn recount(firm: Firm, roster: Roster) -> Total {
 
   for site, laid_out in plans {
     for visit in laid_out.visits {
+      total.lacking_days += visit.tasks.sum(
+        task => made_up.lacking_days(task.due, visit.day, roster.margin)
+      )
       total.money += costs.trip_money(firm.sites[site].trip_cost, 60) + visit.tasks.sum(task => {
         max(task.due - visit.day, 0)
           * costs.money_per_early_day(firm.sites[site].jobs[task.job], 60)
@@ -38,7 +41,7 @@ fn recount(firm: Firm, roster: Roster) -> Total {
 
 test "the total stays true at any prices, and a move can be undone" (seed: Int) {
   firm = busy_firm(seed)
-  var roster = Roster(firm.sites, firm.staff, firm.period, 60), rng = random.new(seed)
+  var roster = Roster(firm.sites, firm.staff, firm.period, 60, each(0, 3)), rng = random.new(seed)
   roster.follow(no_dates(firm))
   for _ in 0..10 {
     before = roster.routes.trips()

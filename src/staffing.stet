@@ -1,4 +1,5 @@
-// Chooses the trips of all the people, for the fewest overdue days and then the lowest cost.
+// Chooses the trips of all the people, for the fewest overdue days, then the fewest days that
+// services lack of the margin, and then the lowest cost.
 //
 // It anneals as `search` does, with the same moves at one site at a time. But a move may also lift
 // the jobs of other sites that are in its way, and those are placed again after its own. Before
@@ -12,7 +13,7 @@ import ./people { Person }
 import ./roster { Roster, Total }
 import ./rota { Trip }
 import ./search
-import ./sites { Price, Site }
+import ./sites { Margin, Price, Site }
 
 // These were tuned on generated firms of 40 sites and 4 people. Effort is as in
 // `Roster.effort_for`.
@@ -33,10 +34,12 @@ pub fn choose_trips(
   period: Period,
   hourly_rate: Price,
   effort_limit: Int = usual_max_effort,
+  margin: Margin = 0,
 ) -> List<Trip> {
   // Where there are people enough, this start is already as good as the plan without staff.
-  apart = parallel.map(all_sites, site => search.choose_dates(site, period, hourly_rate))
-  var roster = Roster(all_sites, staff, period, hourly_rate)
+  apart =
+    parallel.map(all_sites, site => search.choose_dates(site, period, hourly_rate, margin: margin))
+  var roster = Roster(all_sites, staff, period, hourly_rate, margin)
   roster.follow(apart)
 
   limit = effort_limit * max(roster.routes.jobs.size, usual_max_jobs) / usual_max_jobs
@@ -69,7 +72,8 @@ fn anneal(take roster: Roster, effort_limit: Int) -> Roster {
   best
 }
 
-// Makes a move, and undoes it if it adds overdue days, or only adds more money than `slack`.
+// Makes a move, and undoes it if it adds overdue or lacking days, or only adds more money than
+// `slack`.
 fn attempt(edit roster: Roster, move: Move, rivals: [Size], slack: Int, turn: Size) {
   first_day = roster.period.first
   group = move.jobs + rivals

@@ -4,18 +4,20 @@ import ./plan { Plan }
 import ./rota
 import ./sites { Job }
 
-// The overdue days, and the money in units of 1/`scale` of a cent.
-type Score = (Int, Int)
+// The overdue days, the days that services lack of the margin, and the money in units of 1/`scale`
+// of a cent.
+type Score = (Int, Int, Int)
 
 // Every interval of a made-up firm divides this, so the waste is exact.
 const scale = 2520
 
 // At 60.00 an hour, a minute costs 100 cents.
-fn score_of(firm: Firm, plans: [Plan]) -> Score {
-  var overdue = 0, money = 0
+fn score_of(firm: Firm, plans: [Plan], margin: Int) -> Score {
+  var overdue = 0, lacking = 0, money = 0
   for index, site in firm.sites {
     overdue += plans[index].lapses.sum(lapses => firm.overdue_days(index, lapses))
     for visit in plans[index].visits {
+      lacking += visit.tasks.sum(task => made_up.lacking_days(task.due, visit.day, margin))
       money += site.trip_cost.units * scale + visit.tasks.sum(task => {
         job = site.jobs[task.job]
         100 * job.minutes * max(task.due - visit.day, 0) * scale / job.interval
@@ -23,11 +25,12 @@ fn score_of(firm: Firm, plans: [Plan]) -> Score {
     }
   }
 
-  (overdue, money)
+  (overdue, lacking, money)
 }
 
-fn score_of_trips(firm: Firm, trips: [Trip]) -> Score {
-  score_of(firm, rota.lay_out(firm.sites, firm.staff, firm.period, trips))
+fn score_of_search(firm: Firm, margin: Margin) -> Score {
+  trips = choose_trips(firm.sites, firm.staff, firm.period, 60, margin: margin)
+  score_of(firm, rota.lay_out(firm.sites, firm.staff, firm.period, trips), margin)
 }
 
 test "where staff are never the limit, the plan is as good as the one without them" (seed: Int) {
@@ -37,14 +40,16 @@ test "where staff are never the limit, the plan is as good as the one without th
   firm.staff =
     List.filled(12, Person { name: "test", skills: ["backup", "power"], working: always_in })
 
-  apart = score_of(firm, firm.sites.map(site => {
-    plan.lay_out(site, firm.period, search.choose_dates(site, firm.period, 60))
-  }))
+  margin = each(0, 2)
+  plans = firm.sites.map(site => {
+    plan.lay_out(site, firm.period, search.choose_dates(site, firm.period, 60, margin: margin))
+  })
 
-  together = score_of_trips(firm, choose_trips(firm.sites, firm.staff, firm.period, 60))
+  apart = score_of(firm, plans, margin)
+  together = score_of_search(firm, margin)
 
   // The search rounds each early day's price, which can add up to less than a cent.
-  expect together < (apart.0, apart.1 + scale)
+  expect together < (apart.0, apart.1, apart.2 + scale)
 }
 
 // A job's site, and its position there.
@@ -74,7 +79,7 @@ fn model_trips(firm: Firm, day: Day, jobs: [JobAt]) -> Int? {
 
 // Returns the best score of any plan, by trying every set of jobs on each day. A score never falls,
 // so a plan is dropped as soon as it passes `bound`.
-fn model_best(firm: Firm, bound: Score) -> Score {
+fn model_best(firm: Firm, margin: Int, bound: Score) -> Score {
   var places = List<JobAt>()
   for index, site in firm.sites {
     for position in 0..site.jobs.size { places.push((index, position)) }
@@ -83,7 +88,7 @@ fn model_best(firm: Firm, bound: Score) -> Score {
   jobs = places.map(((site, position)) => copy firm.sites[site].jobs[position])
   indexes = List.filled_by(jobs.size, index => index)
   var best = Map<List<Int>, Score>()  // By the jobs' deadlines.
-  best[jobs.map(job => job.last_done + job.interval)] = (0, 0)
+  best[jobs.map(job => job.last_done + job.interval)] = (0, 0, 0)
   for day in firm.period.first..=firm.period.last {
     var next = Map<List<Int>, Score>()
     for mask in 0..(1 << jobs.size) {
@@ -92,11 +97,12 @@ fn model_best(firm: Firm, bound: Score) -> Score {
       for dues, so_far in best {
         if chosen.any(index => dues[index] - day > jobs[index].early_limit) { continue }
         overdue = chosen.sum(index => max(day - dues[index], 0))
+        lacking = chosen.sum(index => made_up.lacking_days(dues[index], day, margin))
         waste = chosen.sum(index => {
           100 * jobs[index].minutes * max(dues[index] - day, 0) * scale / jobs[index].interval
         })
 
-        score = (so_far.0 + overdue, so_far.1 + trips + waste)
+        score = (so_far.0 + overdue, so_far.1 + lacking, so_far.2 + trips + waste)
         if score > bound { continue }
         var next_dues = copy dues
         for index in chosen { next_dues[index] = day + jobs[index].interval }
@@ -111,21 +117,28 @@ fn model_best(firm: Firm, bound: Score) -> Score {
   best
       .map((dues, score) => {
         undone = indexes.sum(index => max(firm.last_deadline(places[index].0) + 1 - dues[index], 0))
-        (score.0 + undone, score.1)
+        (score.0 + undone, score.1, score.2)
       })
       .min()
     else panic("no plan is as good as the one that was found")
 }
 
+fn expect_best_plan_if_small(seed: Int, margin: Margin) {
+  firm = made_up.firm(seed, max_sites: 3, max_jobs_at_site: 2, max_people: 2, days: 14)
+  if firm.sites.sum(site => site.jobs.size) > 4 { return }
+  found = score_of_search(firm, margin)
+  expect found == model_best(firm, margin, found)
+}
+
 // The search isn't sure to find the best plan, so these firms are fixed and not generated.
 test "small firms get the best plan that there is" {
   set_time_limit(120s)
-  for seed in 0..700 {
-    firm = made_up.firm(seed, max_sites: 3, max_jobs_at_site: 2, max_people: 2, days: 14)
-    if firm.sites.sum(site => site.jobs.size) > 4 { continue }
-    found = score_of_trips(firm, choose_trips(firm.sites, firm.staff, firm.period, 60))
-    expect found == model_best(firm, found)
-  }
+  for seed in 0..700 { expect_best_plan_if_small(seed, 0) }
+}
+
+test "with a margin, small firms get the best plan that there is" {
+  set_time_limit(120s)
+  for seed in 0..350 { expect_best_plan_if_small(seed, 1 + seed % 4) }
 }
 
 // A very large firm gets only a few rounds for each job, as these do.
@@ -136,7 +149,19 @@ test "no job is overdue when moving it would help, even if the search is cut sho
   set_time_limit(120s)
   firm = made_up.firm(seed, max_sites: 5, max_jobs_at_site: 3, max_people: 3, days: 21)
   trips = choose_trips(firm.sites, firm.staff, firm.period, 60, 20 * Int(effort))
-  expect firm.needlessly_overdue(trips) == []
+  expect firm.better_moved_alone(trips) == []
+}
+
+test "no job is short of the margin when moving it would help, even if the search is cut short" (
+  seed: Int,
+  effort: u8,
+  any_margin: Margin,
+) {
+  set_time_limit(120s)
+  margin = each(any_margin, 1 + any_margin % 5)
+  firm = made_up.firm(seed, max_sites: 5, max_jobs_at_site: 3, max_people: 3, days: 21)
+  trips = choose_trips(firm.sites, firm.staff, firm.period, 60, 20 * Int(effort), margin)
+  expect firm.better_moved_alone(trips, margin) == []
 }
 
 test "when labor is free, the cheaper of two sites gets the extra trip" {
