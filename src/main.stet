@@ -8,7 +8,7 @@ import ./export
 import ./input { Mistake }
 import ./report
 import ./schedule { Schedule }
-import ./sites { Price }
+import ./sites { Margin, Price }
 
 // Plans a year of client visits, bundling recurring jobs where that saves more than it wastes.
 //
@@ -20,10 +20,11 @@ import ./sites { Price }
 data Options {
   sites: cli.File,
   jobs: cli.File,
-  staff: cli.File?,   // plan for the people in this CSV file
-  start: time.Date?,  // the plan's first day (default: today)
-  rate: Price = 100,  // what an hour of labor costs
-  csv: Bool,          // print CSV, with a row for each service
+  staff: cli.File?,    // plan for the people in this CSV file
+  start: time.Date?,   // the plan's first day (default: today)
+  rate: Price = 100,   // what an hour of labor costs
+  margin: Margin = 0,  // plan each service this many days before its deadline, if it can be
+  csv: Bool,           // print CSV, with a row for each service
 }
 
 Options is cli.Cli {
@@ -31,7 +32,8 @@ Options is cli.Cli {
   jobs as "JOBS",
   staff as "--staff FILE",
   start as "--start DATE",
-  rate as "--rate AMOUNT"
+  rate as "--rate AMOUNT",
+  margin as "--margin DAYS"
 }
 
 type BadInput { message: Text }
@@ -59,9 +61,9 @@ fn plan_year(options: Options) -> Schedule {
     text => input.read_sites(text, needs_travel: options.staff is not none),
   )
   all_sites = read_file(options.jobs, text => input.read_jobs(text, empty_sites, period.first))
-  staff_file = options.staff else return Schedule(all_sites, period, options.rate)
+  staff_file = options.staff else return Schedule(all_sites, period, options.rate, options.margin)
   staff = read_file(staff_file, text => input.read_staff(text))
-  Schedule.with_staff(all_sites, staff, period, options.rate)
+  Schedule.with_staff(all_sites, staff, period, options.rate, options.margin)
 }
 
 fn complain(exit_code: u8, message: Str) -> u8 {

@@ -649,3 +649,213 @@ test "people are listed even if there's nothing that they could do" with scenari
     expect run.exit_code == if jobs.is_empty() { 0 } else { 1 }
   })
 }
+
+const harbor = "Harbor Dental,80.00,Mon-Fri 09:00-17:00,"
+const harbor_and_quarry = "{harbor}\nRidge Quarry,150.00,Mon-Fri 09:00-17:00,"
+
+const harbor_jobs = """
+  Harbor Dental,Test UPS batteries,2026-03-11,365,20,45,electrical
+  Harbor Dental,Restore a backup,2026-03-17,365,20,90,backup
+  """
+
+test "a margin brings a shared visit forward, and the report has a line for it" with scenarios {
+  expected = """
+    Plan for 2027-01-07 to 2028-01-06
+    Margin: 3 days. Services with less: 0.
+
+    Nothing is overdue.
+
+    Mon 2027-03-08  09:00-11:15  Harbor Dental
+      Skills: backup, electrical
+      09:00  Test UPS batteries  45 min  due 2027-03-11  3 days early
+      09:45  Restore a backup    90 min  due 2027-03-17  9 days early
+
+    Site           Visits  Services  Travel  Waste  Total
+    Harbor Dental       1         2   80.00   4.32  84.32
+    All sites           1         2   80.00   4.32  84.32
+    Waste is the labor lost by doing jobs early, at 100.00 an hour.
+
+    """
+  with_files(harbor, harbor_jobs, () => {
+    expect run_command("sites jobs --start 2027-01-07 --margin 3")
+      == CommandResult { stdout: expected }
+  })
+}
+
+test "the margin is in calendar days, and each deadline still follows the last service"
+    with scenarios {
+  jobs = "Harbor Dental,Restore a backup,2026-09-12,178,10,90,backup"
+  expected = """
+    date,site,starts,ends,job,due,status,visit_skills
+    2027-03-05,Harbor Dental,09:00,10:30,Restore a backup,2027-03-09,early,backup
+    2027-08-27,Harbor Dental,09:00,10:30,Restore a backup,2027-08-30,early,backup
+
+    """
+  with_files(harbor, jobs, () => {
+    expect run_command("sites jobs --start 2027-01-07 --margin 3 --csv")
+      == CommandResult { stdout: expected }
+  })
+}
+
+test "a job goes before a closure to keep a margin of one day" with scenarios {
+  jobs = "Harbor Dental,Test UPS batteries,2026-03-15,365,30,45,electrical"
+  expected = """
+    Plan for 2027-01-07 to 2028-01-06
+    Margin: 1 day. Services with less: 0.
+
+    Nothing is overdue.
+
+    Fri 2027-02-26  09:00-09:45  Harbor Dental
+      Skills: electrical
+      09:00  Test UPS batteries  45 min  due 2027-03-15  17 days early
+
+    Site           Visits  Services  Travel  Waste  Total
+    Harbor Dental       1         1   80.00   3.49  83.49
+    All sites           1         1   80.00   3.49  83.49
+    Waste is the labor lost by doing jobs early, at 100.00 an hour.
+
+    """
+  with_files("{harbor}2027-03-01..2027-03-14", jobs, () => {
+    expect run_command("sites jobs --start 2027-01-07 --margin 1")
+      == CommandResult { stdout: expected }
+  })
+}
+
+test "a service that's late, or due too soon, is counted as having less" with scenarios {
+  jobs = """
+    Harbor Dental,Test UPS batteries,2025-11-30,400,10,45,electrical
+    Ridge Quarry,Inspect the radio link,2025-12-07,400,10,150,heights
+    """
+  expected = """
+    Plan for 2027-01-07 to 2028-01-06
+    Margin: 5 days. Services with less: 2.
+
+    OVERDUE
+      Harbor Dental  Test UPS batteries  due 2027-01-04  planned for 2027-01-07, 3 days late
+
+    Thu 2027-01-07  09:00-09:45  Harbor Dental
+      Skills: electrical
+      09:00  Test UPS batteries  45 min  due 2027-01-04  3 days late
+
+    Thu 2027-01-07  09:00-11:30  Ridge Quarry
+      Skills: heights
+      09:00  Inspect the radio link  150 min  due 2027-01-11  4 days early
+
+    Site           Visits  Services  Travel  Waste   Total
+    Harbor Dental       1         1   80.00   0.00   80.00
+    Ridge Quarry        1         1  150.00   2.50  152.50
+    All sites           2         2  230.00   2.50  232.50
+    Waste is the labor lost by doing jobs early, at 100.00 an hour.
+
+    """
+  with_files(harbor_and_quarry, jobs, () => {
+    run = run_command("sites jobs --start 2027-01-07 --margin 5")
+    expect run.stdout == expected and run.exit_code == 1
+  })
+}
+
+test "a job keeps the margin by going before its person is away" with scenarios {
+  jobs = "Harbor Dental,Test UPS batteries,2026-03-12,365,14,45,electrical"
+  staff = """
+    Ann,electrical,Mon-Fri 08:00-17:00,2027-03-09..2027-03-11
+    Bo,backup,Mon-Fri 08:00-17:00,
+    """
+  expected = """
+    Plan for 2027-01-07 to 2028-01-06
+    Margin: 2 days. Services with less: 0.
+
+    Nothing is overdue.
+
+    Mon 2027-03-08  09:00-09:45  Harbor Dental
+      Person: Ann, out 08:30-10:15
+      Skills: electrical
+      09:00  Test UPS batteries  45 min  due 2027-03-12  4 days early
+
+    Site           Visits  Services  Travel  Waste  Total
+    Harbor Dental       1         1   80.00   0.82  80.82
+    All sites           1         1   80.00   0.82  80.82
+    Waste is the labor lost by doing jobs early, at 100.00 an hour.
+
+    Person  Visits  Work min  Travel min
+    Ann          1        45          60
+    Bo           0         0           0
+
+    """
+  with_staff("{harbor},30", jobs, staff, () => {
+    expect run_command("{staffed} --margin 2") == CommandResult { stdout: expected }
+  })
+}
+
+test "a margin brings no later deadline into the year" with scenarios {
+  jobs = """
+    Harbor Dental,Restore a backup,2026-12-02,400,10,90,backup
+    Ridge Quarry,Inspect the radio link,2026-12-03,400,10,150,heights
+    """
+  expected = """
+    Plan for 2027-01-07 to 2028-01-06
+    Margin: 3 days. Services with less: 0.
+
+    Nothing is overdue.
+
+    Mon 2028-01-03  09:00-10:30  Harbor Dental
+      Skills: backup
+      09:00  Restore a backup  90 min  due 2028-01-06  3 days early
+
+    Site           Visits  Services  Travel  Waste  Total
+    Harbor Dental       1         1   80.00   1.13  81.13
+    Ridge Quarry        0         0    0.00   0.00   0.00
+    All sites           1         1   80.00   1.13  81.13
+    Waste is the labor lost by doing jobs early, at 100.00 an hour.
+
+    """
+  with_files(harbor_and_quarry, jobs, () => {
+    expect run_command("sites jobs --start 2027-01-07 --margin 3")
+      == CommandResult { stdout: expected }
+  })
+}
+
+test "a margin of 0 is the same as none" with scenarios {
+  expected = """
+    Plan for 2027-01-07 to 2028-01-06
+
+    Nothing is overdue.
+
+    Thu 2027-03-11  09:00-11:15  Harbor Dental
+      Skills: backup, electrical
+      09:00  Test UPS batteries  45 min  due 2027-03-11  on the day
+      09:45  Restore a backup    90 min  due 2027-03-17  6 days early
+
+    Site           Visits  Services  Travel  Waste  Total
+    Harbor Dental       1         2   80.00   2.47  82.47
+    All sites           1         2   80.00   2.47  82.47
+    Waste is the labor lost by doing jobs early, at 100.00 an hour.
+
+    """
+  with_files(harbor, harbor_jobs, () => {
+    option = each("", " --margin 0")
+    expect run_command("sites jobs --start 2027-01-07{option}")
+      == CommandResult { stdout: expected }
+  })
+}
+
+test "having less than the margin doesn't change the exit code" with scenarios {
+  with_files(harbor, harbor_jobs, () => {
+    run = run_command("sites jobs --start 2027-01-07 --margin 90")
+    expect run.stdout.lines()[1] == "Margin: 90 days. Services with less: 2."
+    expect run.exit_code == 0 and run.stderr == ""
+  })
+}
+
+test "a job that gets no service isn't counted as having less than the margin" with scenarios {
+  with_files(harbor, "Harbor Dental,Rewire,2026-05-01,365,30,481,", () => {
+    run = run_command("sites jobs --start 2027-01-07 --margin 3")
+    expect run.stdout.lines()[1] == "Margin: 3 days. Services with less: 0." and run.exit_code == 1
+  })
+}
+
+test "a margin that isn't a whole number from 0 to 90 is refused" with scenarios {
+  with_files(harbor, harbor_jobs, () => {
+    run = run_command("sites jobs --start 2027-01-07 --margin {each("91", "-1", "1.5", "3d", "")}")
+    expect run.exit_code == 2 and run.stdout == "" and run.stderr.starts_with("visits: --margin ")
+  })
+}

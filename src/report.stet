@@ -10,7 +10,7 @@ import ./sites { Job, Price, Site }
 // What's overdue comes first, where it can't be missed.
 pub fn text(year: Schedule) -> Text {
   var sections: List<Text> = [
-    "Plan for {date_of(year.period.first)} to {date_of(year.period.last)}\n",
+    "Plan for {date_of(year.period.first)} to {date_of(year.period.last)}\n{margin_line(year)}",
     overdue_section(year),
   ]
   for entry in year.visits() { sections.push(visit_section(entry, year.staff)) }
@@ -18,6 +18,12 @@ pub fn text(year: Schedule) -> Text {
   sections.push(totals_section(year))
   if not year.staff.is_empty() { sections.push(staff_section(year)) }
   sections.join("\n")
+}
+
+fn margin_line(year: Schedule) -> Text {
+  if year.margin == 0 { return "" }
+  days = year.margin.with_noun("day", "days")
+  "Margin: {days}. Services with less: {year.short_service_count()}.\n"
 }
 
 fn overdue_section(year: Schedule) -> Text {

@@ -7,12 +7,13 @@ import ./people { Person }
 import ./plan { Plan, Visit }
 import ./rota
 import ./search
-import ./sites { Job, Money, Price, Site }
+import ./sites { Job, Margin, Money, Price, Site }
 import ./staffing
 
 pub type Schedule {
   pub readonly period: Period,
   pub readonly hourly_rate: Price,
+  pub readonly margin: Margin,
   pub readonly sites: List<PlannedSite>,
   pub readonly staff: List<Person> = [],  // This is empty in a plan that's made without staff.
 }
@@ -22,25 +23,31 @@ pub data PlannedSite { site: Site, plan: Plan }
 pub data SiteVisit { site: read Site, visit: read Visit }
 pub data Overdue { site: read Site, job: read Job, lapse: Lapse }
 
-pub fn Schedule.new(all_sites: [Site], period: Period, hourly_rate: Price) -> Schedule {
-  claim result.period == period and result.hourly_rate == hourly_rate
+pub fn Schedule.new(
+  all_sites: [Site],
+  period: Period,
+  hourly_rate: Price,
+  margin: Margin,
+) -> Schedule {
+  claim result.period == period and result.hourly_rate == hourly_rate and result.margin == margin
 
   // Each site gets the plan that it would get by itself.
   claim result.sites.size == all_sites.size
   claim every index, site in all_sites {
-    result.sites[index] == plan_site(site, period, hourly_rate)
+    result.sites[index] == plan_site(site, period, hourly_rate, margin)
   }
 
-  planned = parallel.map(all_sites, site => plan_site(site, period, hourly_rate))
-  Schedule { period, hourly_rate, sites: planned }
+  planned = parallel.map(all_sites, site => plan_site(site, period, hourly_rate, margin))
+  Schedule { period, hourly_rate, margin, sites: planned }
 }
 
-fn plan_site(site: Site, period: Period, hourly_rate: Price) -> PlannedSite {
+fn plan_site(site: Site, period: Period, hourly_rate: Price, margin: Margin) -> PlannedSite {
   // The plan is one that `lay_out` made for this site, so all of its claims apply.
   claim result.site == site
-  claim result.plan == plan.lay_out(site, period, search.choose_dates(site, period, hourly_rate))
+  claim result.plan
+    == plan.lay_out(site, period, search.choose_dates(site, period, hourly_rate, margin: margin))
 
-  dates = search.choose_dates(site, period, hourly_rate)
+  dates = search.choose_dates(site, period, hourly_rate, margin: margin)
   checked = plan.lay_out(site, period, dates) catch _ { panic("the search broke a rule") }
   PlannedSite { site, plan: checked }
 }
@@ -50,8 +57,10 @@ pub fn Schedule.with_staff(
   take staff: List<Person>,
   period: Period,
   hourly_rate: Price,
+  margin: Margin,
 ) -> Schedule {
-  claim result.period == period and result.hourly_rate == hourly_rate and result.staff == old staff
+  claim result.period == period and result.hourly_rate == hourly_rate and result.margin == margin
+  claim result.staff == old staff
 
   // The plans are those that `lay_out` made for these sites and people, so all of its claims apply.
   claim result.sites.map(planned => planned.site) == all_sites
@@ -59,17 +68,17 @@ pub fn Schedule.with_staff(
     all_sites,
     old staff,
     period,
-    staffing.choose_trips(all_sites, old staff, period, hourly_rate),
+    staffing.choose_trips(all_sites, old staff, period, hourly_rate, margin: margin),
   )
 
-  trips = staffing.choose_trips(all_sites, staff, period, hourly_rate)
+  trips = staffing.choose_trips(all_sites, staff, period, hourly_rate, margin: margin)
   plans = rota.lay_out(all_sites, staff, period, trips) catch _ { panic("the search broke a rule") }
   planned = List.filled_by(all_sites.size, index => PlannedSite {
     site: all_sites[index],
     plan: plans[index],
   })
 
-  Schedule { period, hourly_rate, sites: planned, staff }
+  Schedule { period, hourly_rate, margin, sites: planned, staff }
 }
 
 // Returns every visit, in order of its start, then of the sites, and then of the staff.
@@ -116,6 +125,19 @@ pub fn Schedule.overdue(self) -> List<Overdue> {
 
   found.sort_by(entry => entry.lapse.due)
   found
+}
+
+// Returns how many planned services have less than the margin.
+pub fn Schedule.short_service_count(self) -> Int {
+  claim if @margin > 0 {
+    result == @sites.sum(planned => planned.plan.visits.sum(visit => {
+      visit.tasks.count(task => visit.day + @margin > task.due)
+    }))
+  }
+
+  @sites.sum(planned => planned.plan.visits.sum(visit => {
+    visit.tasks.count(task => costs.lacking_days(task.due, visit.day, @margin) > 0)
+  }))
 }
 
 pub fn PlannedSite.service_count(self) -> Int { @plan.visits.sum(visit => visit.tasks.size) }
