@@ -36,6 +36,10 @@
 - The fewest overdue days come first, and then the fewest days that services lack of the margin.
   Cost only decides between plans that are equal in both. All three are added up over a site's jobs,
   or with `--staff` over all sites.
+- A margin never gives more overdue days than the same run has without it.
+- Moving several jobs together, to lack fewer days of the margin, is left to a search of fixed
+  length. Where a site or the staff is nearly full it can miss the fewest, and there the days lacked
+  can differ between prices.
 - Only a planned service lacks days. A job that's left undone is overdue, and lacks none.
 - A job is never left overdue if moving it alone, to other days or people, would help, at whatever
   cost. Moving several together is left to a search of fixed length that ignores prices, and no plan
@@ -79,5 +83,5 @@ With `--staff`:
 - When labor is free, a dearer trip is still saved before a cheaper one.
 - Nothing evens out the work between people.
 - Where staff are never the limit, an ordinary year costs at most 1% more than without `--staff`.
-- Planning 40 sites, 240 jobs and 4 people takes under half a minute.
+- Planning 40 sites, 240 jobs and 4 people takes under half a minute, with or without a margin.
 - The staff file is read last, so a mistake in another file is reported first.

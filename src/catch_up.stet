@@ -1,9 +1,10 @@
-// Moves a roster's jobs for the fewest overdue days. It never looks at what a trip or an hour
-// costs.
+// Moves a roster's jobs for the fewest overdue days, and then the fewest that they lack of its
+// margin. It never looks at what a trip or an hour costs.
 //
 // It works like `on_time`, but the jobs in the way may be at any site, and it prices each choice by
 // how much of people's time it uses up.
 import random { Rng }
+import ./costs { Shortfall }
 import ./deadlines
 import ./moves
 import ./roster { Roster }
@@ -19,16 +20,16 @@ const minute = 1000
 const noise = 30 * minute
 const early_work_weight = 3
 
-// Returns a roster with no more overdue days than the one that it's given. The seed is fixed.
+// Returns a roster that falls no further short than the one that it's given. The seed is fixed.
 pub fn search(take roster: Roster, effort_limit: Int) -> Roster {
   ids = roster.ids()
-  unavoidable = overdue_days_if_alone(roster)
+  unavoidable = shortfalls_if_alone(roster)
   var best = copy roster, rng = random.new(0), round = 0
   effort = min(effort_per_job * ids.size, effort_limit)
   var left = effort
   while left > 0 {
-    // If no job is held up by the others, no plan has fewer overdue days.
-    held_up = ids.filter(id => roster.overdue_days_of(id) > unavoidable[id])
+    // If no job is held up by the others, no plan falls less short.
+    held_up = ids.filter(id => roster.shortfall_of(id) > unavoidable[id])
     lead = rng.choice(held_up) else return roster
     group = draw_group(roster, lead, edit rng)
     slack = -(1.0 - rng.float()).ln() * starting_slack_in_days * F64(left) / F64(effort)
@@ -37,7 +38,7 @@ pub fn search(take roster: Roster, effort_limit: Int) -> Roster {
     left -= roster.effort_for(group)
     round += 1
     if (left <= 0 or round % roster.rounds_per_copy() == 0)
-        and roster.total.overdue_days < best.total.overdue_days {
+        and roster.total.shortfall() < best.total.shortfall() {
       best = copy roster
     }
   }
@@ -45,28 +46,34 @@ pub fn search(take roster: Roster, effort_limit: Int) -> Roster {
   best
 }
 
-// Returns each job's overdue days if nobody had any other work.
-fn overdue_days_if_alone(full: Roster) -> List<Int> {
+// If this is false, no plan has fewer overdue days.
+pub fn may_be_less_overdue(roster: Roster) -> Bool {
+  roster.total.overdue_days > shortfalls_if_alone(roster).sum(alone => alone.overdue_days)
+}
+
+// Returns each job's shortfall if nobody had any other work.
+fn shortfalls_if_alone(full: Roster) -> List<Shortfall> {
   var roster = copy full
   _ = roster.lift(full.ids())
   full.ids().map(id => {
     roster.place_by(id, 0, (_, _) => 0, per_early_day: 1)
-    days = roster.overdue_days_of(id)
+    shortfall = roster.shortfall_of(id)
     _ = roster.lift([id])
-    days
+    shortfall
   })
 }
 
-// Returns an overdue job and some that compete with it for people, in a random order.
+// Returns a job that falls short and some that compete with it for people, in a random order.
 fn draw_group(roster: Roster, lead: Size, edit rng: Rng) -> List<Size> {
   job = roster.job(lead)
   period = roster.period
-  lapses = deadlines.lapses(job, roster.dates_of(lead), roster.counted[roster.site_of(lead)])
-  missed = rng.choice(lapses) else panic("the job is overdue")
+  counted = roster.counted[roster.site_of(lead)]
+  at_risk = deadlines.at_risk(job, roster.dates_of(lead), counted, roster.margin)
+  due = rng.choice(at_risk) else panic("the job falls short")
 
   // A missed deadline may come from where the job was put in another cycle.
   day = if rng.chance(0.7) {
-    max(missed.due, period.first)
+    max(due, period.first)
   } else {
     rng.between(period.first, period.last)
   }
@@ -80,7 +87,7 @@ fn draw_group(roster: Roster, lead: Size, edit rng: Rng) -> List<Size> {
   group
 }
 
-// Places a group again, and undoes that if it adds more than `slack` overdue days.
+// Places a group again, and undoes that if it adds more than `slack` days to the shortfall.
 fn attempt(edit roster: Roster, group: [Size], slack: F64, edit rng: Rng) {
   first_day = roster.period.first
   prices = List.filled_by(roster.period.size(), _ => rng.below(noise))
@@ -101,5 +108,7 @@ fn attempt(edit roster: Roster, group: [Size], slack: F64, edit rng: Rng) {
     }, per_early_day)
   }
 
-  if F64(roster.total.overdue_days - lifted.total.overdue_days) > slack { roster.undo(lifted) }
+  if not roster.total.shortfall().is_within(lifted.total.shortfall(), slack, roster.margin) {
+    roster.undo(lifted)
+  }
 }

@@ -8,6 +8,23 @@ pub data Cost { overdue_days: Int = 0, lacking_days: Int = 0, money: Int = 0 }
 
 pub Cost is Ordered
 
+// What a cost holds apart from money.
+pub data Shortfall { overdue_days: Int = 0, lacking_days: Int = 0 }
+
+pub Shortfall is Ordered
+
+pub fn Cost.shortfall(self) -> Shortfall {
+  Shortfall { overdue_days: @overdue_days, lacking_days: @lacking_days }
+}
+
+// Whether a search that ignores prices may go to this from `before`. With a margin, the slack is
+// only for the days that services lack.
+pub fn Shortfall.is_within(self, before: Shortfall, slack: F64, margin: Margin) -> Bool {
+  if margin == 0 { return F64(@overdue_days - before.overdue_days) <= slack }
+  if @overdue_days != before.overdue_days { return @overdue_days < before.overdue_days }
+  F64(@lacking_days - before.lacking_days) <= slack
+}
+
 const units_per_cent = 1000
 
 pub fn Cost.plus(self, other: Cost) -> Cost {

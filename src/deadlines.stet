@@ -1,7 +1,7 @@
 // When one job falls due and when it's overdue, given the dates that are planned for it.
 import ./calendar { Day, Period }
 import ./opening { Opening }
-import ./sites { Job }
+import ./sites { Job, Margin }
 
 const max_days_past_plan = 90
 
@@ -120,6 +120,24 @@ pub fn lapses(job: Job, dates: [Day], period: Period) -> List<Lapse> {
   last_due = deadline(job, dates, dates.size)
   if last_due <= period.last { missed.push(Lapse { due: last_due, done: none }) }
   missed
+}
+
+// Returns each deadline up to the end of the period that's missed, or met with less than the
+// margin.
+pub fn at_risk(job: Job, dates: [Day], period: Period, margin: Margin) -> List<Int> {
+  var found = List<Int>()
+  for count in 0..=dates.size {
+    due = deadline(job, dates, count)
+    is_at_risk = if dates.get(count) is some(date) {
+      due - date < margin
+    } else {
+      due <= period.last
+    }
+
+    if is_at_risk { found.push(due) }
+  }
+
+  found
 }
 
 proof fn dates_rise(job: Job, dates: [Day], period: Period, count: Size) {

@@ -33,6 +33,11 @@ test "dates that are too early, out of order or outside the period aren't allowe
   expect not are_allowed(ten_day_job(-50), [-1], period)
 }
 
+test "a deadline is at risk if it's missed, or met with less than the margin" {
+  expect at_risk(ten_day_job(0), [8, 19], period, 0) == [18, 29]
+  expect at_risk(ten_day_job(0), [8, 17, 25], period, 2) == [18]
+}
+
 // Day 29 is a Friday.
 fn last_counted(hours: Str, closed: List<Period> = []) -> Day {
   counted_period(Opening { week: opening.parse_week(hours), closed }, period).last

@@ -1,7 +1,7 @@
 // One site's plan while it's being searched for. Jobs can be lifted out of it and placed again.
 import ./calendar { Day, Period }
 import ./cheapest { Choice }
-import ./costs { Cost }
+import ./costs { Cost, Shortfall }
 import ./deadlines
 import ./moves { SiteView }
 import ./plan { Dates }
@@ -69,8 +69,8 @@ pub fn Draft.view(self) -> SiteView {
   }
 }
 
-pub fn Draft.overdue_days_of(self, index: Size) -> Int {
-  if @placements[index] is some(choice) { choice.cost.overdue_days } else { 0 }
+pub fn Draft.shortfall_of(self, index: Size) -> Shortfall {
+  if @placements[index] is some(choice) { choice.cost.shortfall() } else { Shortfall {} }
 }
 
 // Gives a job its cheapest dates beside the jobs that are already placed. It rides along free on
@@ -109,6 +109,13 @@ pub fn Draft.fill(edit self) {
   for index in jobs { @place(index, [], _ => trip_money) }
 
   @settle(jobs)
+}
+
+// Places every job on the dates that are given for it, apart from any that it's better off without.
+pub fn Draft.follow(edit self, dates: Dates) {
+  for index in copy @possible_jobs {
+    @place_by(index, (day, _) => if dates[index].has(day) { 0 } else { none })
+  }
 }
 
 // Moves these jobs back to where they were lifted from.

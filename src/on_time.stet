@@ -1,10 +1,11 @@
-// Looks for the dates with the fewest overdue days. It isn't told what a trip or an hour costs, so
-// no price can sway it.
+// Looks for the dates with the fewest overdue days, or that lack the fewest of a margin. It doesn't
+// look at what a trip or an hour costs.
 //
-// It keeps lifting out an overdue job and a few that are in its way, and placing them again with a
-// random price on each day. Like the search for a cheap plan, it grows stricter as it goes.
+// It keeps lifting out a job that falls short and a few that are in its way, and placing them again
+// with a random price on each day. Like the search for a cheap plan, it grows stricter as it goes.
 import random { Rng }
 import ./calendar { Period }
+import ./costs { Shortfall }
 import ./deadlines
 import ./draft { Draft }
 import ./opening { Opening }
@@ -26,45 +27,62 @@ const noise_in_trips = 3
 pub fn choose_dates(jobs: List<Job>, opening: Opening, period: Period, round_limit: Int) -> Dates {
   site = Site { name: "", trip_cost: nominal_trip_cost, opening, jobs }
   var draft = Draft(site, period, nominal_rate, margin: 0)
-  unavoidable = overdue_days_if_alone(draft)
   draft.fill()
+  search(draft, round_limit)
+}
 
+// Returns dates that are no more overdue than the draft's, and may lack less of its margin.
+pub fn leave_margin(given: Draft, round_limit: Int) -> Dates {
+  site = Site { ..given.site, trip_cost: nominal_trip_cost }
+  var draft = Draft(site, given.period, nominal_rate, given.margin)
+  draft.follow(given.dates())
+  search(draft, round_limit)
+}
+
+fn search(take draft: Draft, round_limit: Int) -> Dates {
+  unavoidable = shortfalls_if_alone(draft)
   var best = copy draft, rng = random.new(0)
   rounds = min(rounds_per_job * draft.possible_jobs.size, round_limit)
   for round in 0..rounds {
-    // If no job is held up by the others, no plan has fewer overdue days.
-    held_up = draft.possible_jobs.filter(index => draft.overdue_days_of(index) > unavoidable[index])
+    // If no job is held up by the others, no plan falls less short.
+    held_up = draft.possible_jobs.filter(index => draft.shortfall_of(index) > unavoidable[index])
     lead = rng.choice(held_up) else break
     group = draw_group(draft, lead, edit rng)
     slack = -(1.0 - rng.float()).ln() * starting_slack_in_days * F64(rounds - round) / F64(rounds)
     attempt(edit draft, group, slack, edit rng)
-    if draft.cost.overdue_days < best.cost.overdue_days { best = copy draft }
+    if draft.cost.shortfall() < best.cost.shortfall() { best = copy draft }
   }
 
   best.dates()
 }
 
-// Returns each job's overdue days if it had the site to itself.
-fn overdue_days_if_alone(empty: Draft) -> List<Int> {
-  var draft = copy empty, days = List.filled(empty.site.jobs.size, 0)
-  for index in empty.possible_jobs {
-    draft.place(index, [], _ => 0)
-    days[index] = draft.lift(index).cost.overdue_days
-  }
-
-  days
+// If this is false, no plan has fewer overdue days.
+pub fn may_be_less_overdue(draft: Draft) -> Bool {
+  draft.cost.overdue_days > shortfalls_if_alone(draft).sum(alone => alone.overdue_days)
 }
 
-// Returns an overdue job and some that compete with it for days, in a random order.
+// Returns each job's shortfall if it had the site to itself.
+fn shortfalls_if_alone(given: Draft) -> List<Shortfall> {
+  var draft = Draft(given.site, given.period, nominal_rate, given.margin)
+  var shortfalls = List.filled(given.site.jobs.size, Shortfall {})
+  for index in given.possible_jobs {
+    draft.place(index, [], _ => 0)
+    shortfalls[index] = draft.lift(index).cost.shortfall()
+  }
+
+  shortfalls
+}
+
+// Returns a job that falls short and some that compete with it for days, in a random order.
 fn draw_group(draft: Draft, lead: Size, edit rng: Rng) -> List<Size> {
   job = draft.site.jobs[lead]
   period = draft.period
-  lapses = deadlines.lapses(job, draft.dates_of(lead), draft.counted)
-  missed = rng.choice(lapses) else panic("the job is overdue")
+  at_risk = deadlines.at_risk(job, draft.dates_of(lead), draft.counted, draft.margin)
+  due = rng.choice(at_risk) else panic("the job falls short")
 
   // A missed deadline may come from where the job was put in another cycle.
   day = if rng.chance(0.7) {
-    max(missed.due, period.first)
+    max(due, period.first)
   } else {
     rng.between(period.first, period.last)
   }
@@ -82,14 +100,14 @@ fn draw_group(draft: Draft, lead: Size, edit rng: Rng) -> List<Size> {
   group
 }
 
-// Places a group again, and undoes that if it adds more than `slack` overdue days.
+// Places a group again, and undoes that if it adds more than `slack` days to the shortfall.
 fn attempt(edit draft: Draft, group: [Size], slack: F64, edit rng: Rng) {
-  before = draft.cost.overdue_days
+  before = draft.cost.shortfall()
   first_day = draft.period.first
   prices = List.filled_by(draft.period.size(), _ => rng.below(noise_in_trips * draft.trip_money))
 
   lifted = group.map(index => draft.lift(index))
   for index in group { draft.place_by(index, (day, _) => prices[day - first_day]) }
 
-  if F64(draft.cost.overdue_days - before) > slack { draft.undo(group, lifted) }
+  if not draft.cost.shortfall().is_within(before, slack, draft.margin) { draft.undo(group, lifted) }
 }

@@ -2,7 +2,7 @@
 // lifted out of it and placed again. A job is known by its id in `Routes.jobs`.
 import ./calendar { Day, Period }
 import ./cheapest { Choice }
-import ./costs { Cost }
+import ./costs { Cost, Shortfall }
 import ./deadlines
 import ./moves { SiteView }
 import ./people { Person }
@@ -14,6 +14,10 @@ import ./sites { Job, Margin, Price, Site }
 pub data Total { overdue_days: Int = 0, lacking_days: Int = 0, money: i128 = 0 }
 
 pub Total is Ordered
+
+pub fn Total.shortfall(self) -> Shortfall {
+  Shortfall { overdue_days: @overdue_days, lacking_days: @lacking_days }
+}
 
 pub type Roster {
   pub readonly all_sites: [Site],
@@ -74,8 +78,8 @@ pub fn Roster.dates_of(self, id: Size) -> [Day] {
   if @placements[id] is some(choice) { choice.dates } else { [] }
 }
 
-pub fn Roster.overdue_days_of(self, id: Size) -> Int {
-  if @placements[id] is some(choice) { choice.cost.overdue_days } else { 0 }
+pub fn Roster.shortfall_of(self, id: Size) -> Shortfall {
+  if @placements[id] is some(choice) { choice.cost.shortfall() } else { Shortfall {} }
 }
 
 pub fn Roster.view(self, site: Size) -> SiteView {
@@ -210,6 +214,25 @@ pub fn Roster.follow(edit self, dates_by_site: [Dates]) {
     dates = dates_by_site[@site_of(id)][@routes.jobs[id].position]
     trip_money = @trip_money[@site_of(id)]
     @place_by(id, 0, (day, _) => if dates.has(day) { 0 } else { trip_money })
+  }
+
+  @settle()
+}
+
+// Weighs the same trips by another margin, and then settles them.
+pub fn Roster.change_margin(edit self, margin: Margin) {
+  @margin = margin
+  for id in 0..@placements.size {
+    job = @all_sites[@site_of(id)].jobs[@routes.jobs[id].position]
+    edit choice = @placements[id] else panic("every job is placed")
+    @total.lacking_days -= choice.cost.lacking_days
+    choice.cost.lacking_days = 0
+    for index, day in choice.dates {
+      due = deadlines.deadline(job, choice.dates, index)
+      choice.cost.lacking_days += costs.lacking_days(due, day, margin)
+    }
+
+    @total.lacking_days += choice.cost.lacking_days
   }
 
   @settle()

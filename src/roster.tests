@@ -61,6 +61,14 @@ test "the total stays true at any prices, and a move can be undone" (seed: Int) 
   }
 }
 
+test "the total stays true when the margin changes" (seed: Int, before: Margin, after: Margin) {
+  firm = busy_firm(seed)
+  var roster = Roster(firm.sites, firm.staff, firm.period, 60, before)
+  roster.follow(no_dates(firm))
+  roster.change_margin(after)
+  expect roster.margin == after and roster.total == recount(firm, roster)
+}
+
 test "the total of many sites may be too large for an Int" {
   always = Opening { week: opening.parse_week("Mon-Sun 00:00-24:00") }
   daily = Job { name: "test", last_done: -1, interval: 1, early_limit: 0, minutes: 60 }

@@ -7,7 +7,7 @@
 // it grows stricter as it goes (simulated annealing).
 import random { Rng }
 import ./calendar { Day, Period }
-import ./costs { Cost }
+import ./costs { Cost, Shortfall }
 import ./draft { Draft }
 import ./moves { Move }
 import ./on_time
@@ -19,6 +19,7 @@ import ./sites { Margin, Price, Site }
 const rounds_per_job = 300
 const max_rounds = 30_000
 const on_time_round_ratio = 3  // The rounds of `on_time` are quicker, so it may have more.
+const margin_round_ratio = 3   // With a margin, rounds are slower and more searches may run.
 const starting_slack_in_days = 2.0
 
 // The seed is fixed, so the same site always gets the same dates.
@@ -31,20 +32,32 @@ pub fn choose_dates(
 ) -> Dates {
   var first = Draft(site, period, hourly_rate, margin)
   first.fill()
-  cheap = anneal(first, round_limit, starting_slack_in_days)
-  if cheap.cost.overdue_days == 0 { return cheap.dates() }
+  limit = if margin == 0 { round_limit } else { round_limit / margin_round_ratio }
+  cheap = anneal(first, limit, starting_slack_in_days)
+  if cheap.cost.shortfall() == Shortfall {} { return cheap.dates() }
 
-  // Prices can lead the search away from plans with fewer overdue days, so look again without them.
-  dates = on_time.choose_dates(site.jobs, site.opening, period, on_time_round_ratio * round_limit)
-  var timely = Draft(site, period, hourly_rate, margin)
-  for index in cheap.possible_jobs {
-    timely.place_by(index, (day, _) => if dates[index].has(day) { 0 } else { none })
+  // Prices can lead the search away from plans that fall less short, so look again without them.
+  dates = if margin == 0 {
+    on_time.choose_dates(site.jobs, site.opening, period, on_time_round_ratio * limit)
+  } else {
+    on_time.leave_margin(least_overdue(cheap, round_limit), on_time_round_ratio * limit)
   }
 
-  if timely.cost.overdue_days >= cheap.cost.overdue_days { return cheap.dates() }
+  var timely = Draft(site, period, hourly_rate, margin)
+  timely.follow(dates)
+  if timely.cost.shortfall() >= cheap.cost.shortfall() { return cheap.dates() }
 
   // With any slack in days, the search might never get back to so few, and so save nothing.
-  anneal(timely, round_limit, 0.0).dates()
+  anneal(timely, limit, 0.0).dates()
+}
+
+// A margin can lead the search away from plans with fewer overdue days. So this returns the plan
+// that the site gets without one, if that's better than the draft.
+fn least_overdue(draft: Draft, round_limit: Int) -> Draft {
+  if not on_time.may_be_less_overdue(draft) { return draft }
+  var plain = Draft(draft.site, draft.period, draft.hourly_rate, draft.margin)
+  plain.follow(choose_dates(draft.site, draft.period, draft.hourly_rate, round_limit))
+  if plain.cost < draft.cost { plain } else { draft }
 }
 
 // Returns the best plan that it comes across, which is never worse than the one that it's given.

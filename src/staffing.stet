@@ -3,7 +3,7 @@
 //
 // It anneals as `search` does, with the same moves at one site at a time. But a move may also lift
 // the jobs of other sites that are in its way, and those are placed again after its own. Before
-// that, `catch_up` has done what it can about overdue days.
+// that, `catch_up` has done what it can about overdue and lacking days.
 import parallel
 import random { Rng }
 import ./calendar { Day, Period }
@@ -21,7 +21,8 @@ const effort_per_job = 50_000
 const usual_max_effort = 2_000_000
 const usual_max_jobs = 500  // With more jobs, the limit grows in proportion.
 
-// `catch_up` places each job once in a round and not twice, so it may make more effort.
+// `catch_up` places each job once in a round and not twice, so it may make more effort. With a
+// margin it doesn't, since it may have to run twice.
 const catch_up_effort_ratio = 2
 
 const max_rival_visits = 3
@@ -36,6 +37,17 @@ pub fn choose_trips(
   effort_limit: Int = usual_max_effort,
   margin: Margin = 0,
 ) -> List<Trip> {
+  choose_roster(all_sites, staff, period, hourly_rate, effort_limit, margin).routes.trips()
+}
+
+fn choose_roster(
+  all_sites: [Site],
+  staff: [Person],
+  period: Period,
+  hourly_rate: Price,
+  effort_limit: Int,
+  margin: Margin,
+) -> Roster {
   // Where there are people enough, this start is already as good as the plan without staff.
   apart =
     parallel.map(all_sites, site => search.choose_dates(site, period, hourly_rate, margin: margin))
@@ -43,11 +55,20 @@ pub fn choose_trips(
   roster.follow(apart)
 
   limit = effort_limit * max(roster.routes.jobs.size, usual_max_jobs) / usual_max_jobs
-  timely = catch_up.search(roster, catch_up_effort_ratio * limit)
-  anneal(timely, limit).routes.trips()
+  catch_up_limit = if margin == 0 { catch_up_effort_ratio * limit } else { limit }
+  var timely = catch_up.search(roster, catch_up_limit)
+
+  // A margin can lead the search away from plans with fewer overdue days, so look again without it.
+  if margin > 0 and catch_up.may_be_less_overdue(timely) {
+    var plain = choose_roster(all_sites, staff, period, hourly_rate, effort_limit, margin: 0)
+    plain.change_margin(margin)
+    if plain.total < timely.total { timely = catch_up.search(plain, catch_up_limit) }
+  }
+
+  anneal(timely, limit)
 }
 
-// Returns the best plan that it comes across. It never accepts more overdue days.
+// Returns the best plan that it comes across. It never accepts more overdue or lacking days.
 fn anneal(take roster: Roster, effort_limit: Int) -> Roster {
   var best = copy roster, rng = random.new(0), round = 0
   effort = min(effort_per_job * roster.routes.jobs.size, effort_limit)

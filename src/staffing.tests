@@ -164,6 +164,21 @@ test "no job is short of the margin when moving it would help, even if the searc
   expect firm.better_moved_alone(trips, margin) == []
 }
 
+test "no margin gives more overdue days than the plan without one" (
+  seed: Int,
+  effort: u8,
+  margin: Margin,
+) {
+  set_time_limit(120s)
+  firm = made_up.firm(seed, max_sites: 5, max_jobs_at_site: 3, max_people: 3, days: 21)
+  overdue_days = [margin, 0].map(tried => {
+    trips = choose_trips(firm.sites, firm.staff, firm.period, 60, 20 * Int(effort), tried)
+    score_of(firm, rota.lay_out(firm.sites, firm.staff, firm.period, trips), tried).0
+  })
+
+  expect overdue_days[0] <= overdue_days[1]
+}
+
 test "when labor is free, the cheaper of two sites gets the extra trip" {
   job = Job { name: "test", last_done: -10, interval: 20, early_limit: 0, minutes: 60 }
   jobs: List<Job> = [job, Job { ..job, early_limit: 5 }]
