@@ -19,8 +19,9 @@ for name, site_count, jobs_each, people, options, exit_code, max_seconds in [
 ]:
     rng = random.Random(0)
     sites, staff = ordinary_sites(rng, site_count, jobs_each, **options), ordinary_staff(rng, people)
-    began = time.monotonic()
-    run(sites, exit_code=exit_code, staff=staff)
-    seconds = time.monotonic() - began
-    print(f"{name}: {seconds:.0f} s", flush=True)
-    assert max_seconds is None or seconds < max_seconds
+    for margin in ["0", "14"]:
+        began = time.monotonic()
+        run(sites, "--margin", margin, exit_code=exit_code, staff=staff)
+        seconds = time.monotonic() - began
+        print(f"{name}, margin {margin}: {seconds:.0f} s", flush=True)
+        assert max_seconds is None or seconds < max_seconds

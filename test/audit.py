@@ -183,10 +183,28 @@ def totals_line(name, visits, rate):
     return [name, str(len(visits)), str(len(services)), *amounts]
 
 
-def report_lines(sites, rows, rate):
+def heading_lines(rows, margin):
+    lines = [[f"Plan for {FIRST} to {LAST}"]]
+    if margin:
+        short = sum(days_early(row) < margin for row in rows if row["date"])
+        lines.append([f"Margin: {margin} day{'s' * (margin > 1)}. Services with less: {short}."])
+    return lines + [[""]]
+
+
+def margin_options(margin):
+    return ["--margin", str(margin)] if margin else []
+
+
+def overdue_days(sites, rows):
+    ends = {site.name: str(last_deadline(site) + timedelta(1)) for site in sites}
+    overdue = [row for row in rows if row["status"] == "overdue"]
+    return -sum(days_early({**row, "date": row["date"] or ends[row["site"]]}) for row in overdue)
+
+
+def report_lines(sites, rows, rate, margin):
     """Returns the cells of each line of the report that goes with these rows of the CSV."""
     visits = visits_of(sites, rows)
-    lines = [[f"Plan for {FIRST} to {LAST}"], [""], *overdue_lines(sites, rows), [""]]
+    lines = [*heading_lines(rows, margin), *overdue_lines(sites, rows), [""]]
     for visit in visits:
         lines += [*visit_lines(*visit), [""]]
 
@@ -208,13 +226,14 @@ def check_report(text, expected_lines):
         assert line == expected, f"the report has {line} in place of {expected}"
 
 
-def audit(sites, rate):
+def audit(sites, rate, margin=0):
     """Checks the CSV against the rules, and then every line of the report against the CSV."""
-    export = run(sites, "--rate", rate, "--csv", exit_code=1)  # Some jobs have to be overdue.
-    report = run(sites, "--rate", rate, exit_code=1)
+    options = ["--rate", rate, *margin_options(margin)]
+    export = run(sites, *options, "--csv", exit_code=1)  # Some jobs have to be overdue.
+    report = run(sites, *options, exit_code=1)
     rows = list(csv.DictReader(io.StringIO(export.stdout)))
     check_csv(sites, rows)
-    check_report(report.stdout, report_lines(sites, rows, rate))
+    check_report(report.stdout, report_lines(sites, rows, rate, margin))
 
     missed = sum(row["status"] == "overdue" for row in rows)
     assert export.stderr == report.stderr == f"visits: the plan misses {missed:,} deadlines\n"
@@ -239,4 +258,8 @@ if __name__ == "__main__":
     check_independence(ordinary, audit(ordinary, "100.00"), "100.00")
     audit([extreme_site(), make_site("small", 8)], "87.35")
     audit([extreme_site()], "1000000000.00")
-    audit([site_shut_at_year_end(f"site {n}") for n in range(30)], "100.00")
+    audit([extreme_site()], "1000000000.00", margin=90)
+    shut = [site_shut_at_year_end(f"site {n}") for n in range(30)]
+    without_margin = overdue_days(shut, audit(shut, "100.00"))
+    assert overdue_days(shut, audit(shut, "100.00", margin=5)) <= without_margin
+    audit(ordinary[:12], "100.00", margin=1)

@@ -93,9 +93,9 @@ def outcome(staff, site, job, row):
     return text
 
 
-def report_lines(sites, staff, rows, visits, rate):
+def report_lines(sites, staff, rows, visits, rate, margin):
     overdue = audit.overdue_lines(sites, rows, lambda *missed: outcome(staff, *missed))
-    lines = [[f"Plan for {FIRST} to {LAST}"], [""], *overdue, [""]]
+    lines = [*audit.heading_lines(rows, margin), *overdue, [""]]
     for visit in visits:
         heading, *rest = audit.visit_lines(sites[visit.site], visit.day, visit.rows)
         out = f"Person: {staff[visit.person].name}, out {clock(visit.leaves)}-{clock(visit.returns)}"
@@ -111,26 +111,32 @@ def report_lines(sites, staff, rows, visits, rate):
     return lines
 
 
-def audit_with_staff(sites, staff, rate):
+def audit_with_staff(sites, staff, rate, margin=0):
     """The CSV and the report come from two runs, so this also checks that they get the same plan."""
-    export = run(sites, "--rate", rate, "--csv", exit_code=1, staff=staff)
-    report = run(sites, "--rate", rate, exit_code=1, staff=staff)
+    options = ["--rate", rate, *audit.margin_options(margin)]
+    export = run(sites, *options, "--csv", exit_code=1, staff=staff)
+    report = run(sites, *options, exit_code=1, staff=staff)
     rows = list(csv.DictReader(io.StringIO(export.stdout)))
     audit.check_jobs(sites, rows)
     visits = checked_visits(sites, staff, rows)
     undone = [row for row in rows if not row["date"]]
     assert rows == undone + [row for visit in visits for row in visit.rows]
-    audit.check_report(report.stdout, report_lines(sites, staff, rows, visits, rate))
+    audit.check_report(report.stdout, report_lines(sites, staff, rows, visits, rate, margin))
 
     missed = sum(row["status"] == "overdue" for row in rows)
     assert export.stderr == report.stderr == f"visits: the plan misses {missed:,} deadlines\n"
+    return audit.overdue_days(sites, rows)
 
 
 ordinary = [audit.make_site(f"site {n}", rng.randint(0, 8)) for n in range(10)]
 ordinary += [audit.site_shut_at_year_end(f"shut {n}") for n in range(5)]
 ordinary = [site._replace(travel=rng.choice([0, 10, 25, 60, 60, 1440])) for site in ordinary]
-audit_with_staff(ordinary, [make_person(f"person {n}") for n in range(3)], "100.00")
+people = [make_person(f"person {n}") for n in range(3)]
+without_margin = audit_with_staff(ordinary, people, "100.00")
 assert len(reasons_seen) == 5, reasons_seen
+assert audit_with_staff(ordinary, people, "100.00", margin=5) <= without_margin
 
 tireless = Person("tireless", [], dict.fromkeys(range(7), (0, 1440)), (LAST, LAST))
-audit_with_staff([audit.extreme_site()], [tireless, make_person("other")], "1000000000.00")
+people = [tireless, make_person("other")]
+for margin in [0, 90]:
+    audit_with_staff([audit.extreme_site()], people, "1000000000.00", margin)

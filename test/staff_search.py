@@ -25,6 +25,9 @@ plenty += [Person(f"extra {n}", SKILLS, long_days, CHRISTMAS) for n in range(12)
 cost = total_cost(sites, plenty)
 assert cost <= apart * Decimal("1.01"), f"people to spare raise the cost from {apart} to {cost}"
 
+apart, cost = (total_cost(sites, staff, "--margin", "3") for staff in (None, plenty))
+assert cost <= apart * Decimal("1.01"), f"with a margin, they raise it from {apart} to {cost}"
+
 # As in search.py, the ceiling is 1% above what the search found when this was written.
 cost = total_cost(sites, plenty[:4])
 assert cost <= 104_170, f"a year with four people costs {cost}"
