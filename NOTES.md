@@ -5,8 +5,8 @@
   The ticket asks for as much as it can, and also compares plans by the days lacked, added up. Those
   differ when a job can't have the whole margin, since going early means more services, and each
   lacks some. The sum decides for now. So a weekly job that may be 3 days early is done 3 days early
-  with a margin of 5, but on its deadlines with a margin of 14, or any other above its interval. A
-  job may also give up a few days so that its last service falls into next year.
+  with a margin of 5, but mostly on its deadlines with a margin of 14, or any other above its
+  interval. A job may also give up a few days so that its last service falls into next year.
 
 ## Rules that must always hold
 1. No job goes longer than its allowed days without being reported overdue, and no job is reported

@@ -21,6 +21,7 @@ The plan lists what's overdue, then each visit, and then each site's costs. Here
 | `--staff FILE` | Plan for the people in this file. Without it, each site is planned by itself. |
 | `--start DATE` | The plan's first day. The default is today. |
 | `--rate AMOUNT` | What an hour of labor costs, which prices early work. The default is 100. |
+| `--margin DAYS` | Plan each service at least this many days before its deadline, wherever it can be. It's a whole number from 0 to 90, and the default is 0. |
 | `--csv` | Print a row for each service. An overdue job that gets no service has a row with no date. With `--staff`, the last column is `person`. |
 
 It exits with 0 if every deadline is met, 1 if the plan has overdue jobs, 2 if the input is wrong
@@ -103,6 +104,25 @@ jobs are at one site. 500 sites with 3,500 jobs take about a minute and a half w
 three minutes with 10, who are too few. One site with 5,000 jobs takes two minutes. slow/times.py
 times the ordinary cases.
 
+### With `--margin`
+A margin keeps a few calendar days in hand, even if that costs more. With a margin of 3, a service
+that's 1 day early lacks 2 days, and one that's on the day or late lacks 3. Plans are compared by
+overdue days, then by the days that their services lack, added up, and then by cost. That goes with
+or without `--staff`. The report's second line counts the services that lack any:
+
+    Margin: 3 days. Services with less: 2.
+
+Those don't change the exit code, and the same deadlines count at the year's end.
+
+No job goes beyond its `early_days` to get the margin. If that's less than the margin, each of its
+services lacks some days, and more services lack more in all. So a job whose `every_days` is less
+than the margin is mostly done on its deadlines.
+
+If jobs hold each other up, the search looks for fewer lacking days while ignoring prices. If they
+make each other overdue, it also tries the plan without a margin, so that a margin never adds
+overdue days. A run can then take up to about three times as long. 40 sites with 240 jobs and 4
+people take 7 to 20 seconds, and 500 sites take two minutes with 50 people and six with 10.
+
 ## What's proved and what's tested
 The proofs start from the sites as they were read, and stop where the plan is turned into text. They
 cover each run that gets as far as a plan.
@@ -121,8 +141,10 @@ cover each run that gets as far as a plan.
   deadlines, and no others.
 - Without `--staff`, each planned date has one visit. It lists just that day's jobs, once each and
   in the file's order, starts when the site opens, and has no gaps. A site's plan depends only on
-  that site, the first day and the rate.
+  that site, the first day, the rate and the margin.
 - With `--staff`, nobody is out on two visits at the same time.
+- With `--margin`, the count of services with less is the number of planned services that are late,
+  or fewer than that many days before their deadlines.
 
 **Checked on every run,** by code that's proved to let no plan through that breaks them. Without
 `--staff`, it's also proved to accept any dates in the year that keep them. If the check failed, the
@@ -164,3 +186,16 @@ run would stop with no plan.
   days, and six missed the lowest cost. With people to spare, a year at 40 sites costs at most 1%
   more than without `--staff`. With four people, test/staff_search.py checks it against a recorded
   cost.
+
+**Only tested,** with `--margin`, both with and without `--staff`:
+- That no job is left short of the margin to save money. At sites of up to 4 jobs and firms of up to
+  15, no job could lack fewer days by moving it alone, even when the search is cut short. At twenty
+  sites and two firms that have barely enough room for it, every service gets the margin.
+- That a margin adds no overdue days, at crowded sites of up to 30 jobs and firms of up to 15.
+- That plans are the best that there are. About 300 firms of up to 4 jobs all get the same score as
+  the best plan found by trying them all, and so do 98 of 100 small sites. The other two are too
+  crowded to meet every deadline. In a trial of 1,500 small sites, 32 missed the best score, against
+  27 without a margin. With people to spare, a year at 40 sites costs at most 1% more than without
+  `--staff`.
+- The report's line, which both audits work out again from the CSV, and that a margin of 0 prints
+  the same as none.
