@@ -23,7 +23,7 @@ def check(sites, staff=None):
         options = ["--margin", str(MARGIN), "--rate", rate]
         report = run([eased(site) for site in sites], *options, exit_code=0, staff=staff).stdout
         line = report.splitlines()[1]
-        assert line == f"Margin: {MARGIN} days. Services with less: 0.", f"{line} The rate is {rate}."
+        assert line == f"Margin: {MARGIN} days. Services with less: 0.", (line, rate)
 
 
 rng = random.Random(3)
