@@ -124,38 +124,43 @@ overdue days. A run can then take up to about three times as long. 40 sites with
 people take 7 to 20 seconds, and 500 sites take two minutes with 50 people and six with 10.
 
 ## What's proved and what's tested
-The proofs start from the sites as they were read, and stop where the plan is turned into text. They
-cover each run that gets as far as a plan.
+The proofs start once the files and options have been read and the plan's last day is worked out.
+They stop where the plan is turned into text. They cover each run that gets as far as a plan.
 
-**Proved** of each site's plan, with or without `--staff`, whatever the search proposes:
-- A job is reported overdue on exactly the days when it has gone longer than its allowed days, until
-  its site next opens after the year, up to 90 days on. Each missed deadline is reported once, and
-  runs up to the job's next service.
-- Each deadline is one interval after the job's previous service, planned or past.
+They show that a plan keeps the rules below, and not that it's a good one. That jobs are on time
+where they can be, get their margin and cost little is only tested.
+
+**Proved** of each site's plan, with or without `--staff`:
+- A job is reported overdue on exactly the days when it has gone longer than its allowed days. If
+  its site is shut after the year, that holds until it next opens, for up to 90 days.
+- Each missed deadline is reported once, with the job's next service if it has one.
+- Each deadline is `every_days` after the job's previous service, planned or past.
 - Each of a job's planned dates has a visit that does it, and no visit is empty or outside the
   plan's year. A visit lists just the skills that its jobs need, once each.
 - A date's open or working hours are those of its weekday, unless a closure or time away covers it.
-- A site's travel is its trip cost for each visit. Its waste is the sum over its early services,
-  each rounded to the nearest cent. A late service wastes nothing.
-- The lists that the report and the CSV are printed from have every site's visits and missed
-  deadlines, and no others.
-- Without `--staff`, each planned date has one visit. It lists just that day's jobs, once each and
-  in the file's order, starts when the site opens, and has no gaps. A site's plan depends only on
-  that site, the first day, the rate and the margin.
+- A site's travel is its trip cost for each visit. Its waste is what its early services waste, each
+  rounded to the nearest cent. A late service wastes nothing.
+- The report and the CSV are printed from all of the sites' visits and missed deadlines, with none
+  lost or added.
+- Without `--staff`, a site has one visit on each planned date. It lists just that day's jobs, once
+  each and in the file's order, starts when the site opens, and has no gaps.
+- Without `--staff`, a site's plan depends only on that site, the first day, the rate and the margin.
 - With `--staff`, nobody is out on two visits at the same time.
-- With `--margin`, the count of services with less is the number of planned services that are late,
-  or fewer than that many days before their deadlines.
+- With `--margin`, "Services with less" is the number of planned services that are late, or fewer
+  than that many days before their deadlines.
 
-**Checked on every run,** by code that's proved to let no plan through that breaks them. Without
-`--staff`, it's also proved to accept any dates in the year that keep them. If the check failed, the
-run would stop with no plan.
+**Checked on every run.** The check is proved to let no plan through that breaks these rules. If it
+failed, the run would stop with no plan. Without `--staff`, it's also proved never to refuse a plan
+for the year that keeps them.
 - A visit's jobs get their full length, one after another, within that day's open hours.
 - No job is pulled forward beyond its limit.
 - With `--staff`, a visit's person has every skill that its jobs need and isn't away. They're out
   for long enough to do the work and both journeys, and only within their hours.
 
 **Only tested:**
-- Reading the files, printing, the order of the lists, the totals for all sites, and the exit code.
+- Reading the files and options, telling when two spellings are the same name or skill, and finding
+  the plan's last day.
+- Printing, the order of the lists, the `Total` column, the `All sites` row, and the exit code.
   test/audit.py checks the CSV of many made-up sites against the rules above, and then every line of
   the report against the CSV. It also checks that a site's rows don't change with the other sites.
 - That stray quotes don't make a row vanish, if each row has all of its cells. That's tried with two
