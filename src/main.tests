@@ -653,6 +653,98 @@ test "people are listed even if there's nothing that they could do" with scenari
 const harbor = "Harbor Dental,80.00,Mon-Fri 09:00-17:00,"
 const harbor_and_quarry = "{harbor}\nRidge Quarry,150.00,Mon-Fri 09:00-17:00,"
 
+const ann_on_leave = """
+  Ann,electrical,Mon-Fri 08:00-17:00,2027-12-24..2028-01-31
+  Bo,backup,Mon-Fri 08:00-17:00,
+  """
+
+test "a job that's due in its person's leave over the end of the year is done before it"
+    with scenarios {
+  jobs = """
+    Harbor Dental,Test UPS batteries,2027-01-07,365,30,45,electrical
+    Harbor Dental,Restore a backup,2027-01-07,365,30,90,backup
+    """
+  expected = """
+    Plan for 2027-01-07 to 2028-01-06
+
+    Nothing is overdue.
+
+    Thu 2027-12-23  09:00-09:45  Harbor Dental
+      Person: Ann, out 08:30-10:15
+      Skills: electrical
+      09:00  Test UPS batteries  45 min  due 2028-01-07  15 days early
+
+    Site           Visits  Services  Travel  Waste  Total
+    Harbor Dental       1         1   80.00   3.08  83.08
+    All sites           1         1   80.00   3.08  83.08
+    Waste is the labor lost by doing jobs early, at 100.00 an hour.
+
+    Person  Visits  Work min  Travel min
+    Ann          1        45          60
+    Bo           0         0           0
+
+    """
+  with_staff("{harbor},30", jobs, ann_on_leave, () => {
+    expect run_command(staffed) == CommandResult { stdout: expected }
+  })
+}
+
+// These are due on Ann's last day away, her first day back, and 90 and 91 days after the year.
+test "a job's deadlines count until somebody could do it, for 90 days at most" with scenarios {
+  jobs = """
+    Harbor Dental,Test UPS batteries,2026-01-31,730,30,45,electrical
+    Harbor Dental,Test the generator,2026-02-01,730,30,60,electrical
+    Harbor Dental,Inspect the mast,2026-04-06,730,30,60,heights
+    Harbor Dental,Inspect the radio link,2026-04-07,730,30,60,heights
+    """
+  expected = """
+    Plan for 2027-01-07 to 2028-01-06
+
+    OVERDUE
+      Harbor Dental  Test UPS batteries  due 2028-01-31  not planned: no room in the rest of the year
+      Harbor Dental  Inspect the mast    due 2028-04-05  not planned: nobody has all its skills
+
+    Site           Visits  Services  Travel  Waste  Total
+    Harbor Dental       0         0    0.00   0.00   0.00
+    All sites           0         0    0.00   0.00   0.00
+    Waste is the labor lost by doing jobs early, at 100.00 an hour.
+
+    Person  Visits  Work min  Travel min
+    Ann          0         0           0
+    Bo           0         0           0
+
+    """
+  with_staff("{harbor},30", jobs, ann_on_leave, () => {
+    run = run_command(staffed)
+    expect run.stdout == expected and run.exit_code == 1
+  })
+}
+
+test "a job is done within the year if its site reopens for too short a day" with scenarios {
+  jobs = """
+    Harbor Dental,Restore a backup,2027-01-07,365,10,90,backup
+    Harbor Dental,Check the alarm,2027-01-07,365,10,30,
+    """
+  expected = """
+    Plan for 2027-01-07 to 2028-01-06
+
+    Nothing is overdue.
+
+    Thu 2028-01-06  09:00-10:30  Harbor Dental
+      Skills: backup
+      09:00  Restore a backup  90 min  due 2028-01-07  1 day early
+
+    Site           Visits  Services  Travel  Waste  Total
+    Harbor Dental       1         1   80.00   0.41  80.41
+    All sites           1         1   80.00   0.41  80.41
+    Waste is the labor lost by doing jobs early, at 100.00 an hour.
+
+    """
+  with_files("Harbor Dental,80.00,Mon-Thu 09:00-17:00; Fri 09:00-09:30,", jobs, () => {
+    expect run_command("sites jobs --start 2027-01-07") == CommandResult { stdout: expected }
+  })
+}
+
 const harbor_jobs = """
   Harbor Dental,Test UPS batteries,2026-03-11,365,20,45,electrical
   Harbor Dental,Restore a backup,2026-03-17,365,20,90,backup
