@@ -1,9 +1,26 @@
 // When one job falls due and when it's overdue, given the dates that are planned for it.
+import unicode
 import ./calendar { Day, Period }
 import ./opening { Opening }
-import ./sites { Job, Margin }
+import ./people { Person }
+import ./sites { Job, Margin, Site }
 
 const max_days_past_plan = 90
+
+// Whether the job could be done on `day`, if there were no other work. `staff` is empty in a plan
+// that's made without it. This uses none of the helpers of the code that it judges.
+pub spec fn could_be_done(site: Site, job: Job, staff: [Person], day: Int) -> Bool {
+  Day.of(day) is some(date)
+    and site.opening.hours_on(date) is some(hours)
+    and hours.opens + job.minutes <= hours.closes
+    and (staff.is_empty() or any person in staff {
+      person.working.hours_on(date) is some(shift)
+        and shift.opens + site.travel_minutes + job.minutes <= hours.closes
+        and hours.opens + job.minutes + site.travel_minutes <= shift.closes
+        and shift.opens + job.minutes + 2 * site.travel_minutes <= shift.closes
+        and every skill in job.skills { person.skills.has(unicode.name_key(skill)) }
+    })
+}
 
 // Returns the days whose deadlines a plan answers for. They run on past its last day for as long as
 // the site stays shut, since no later plan could meet a deadline then.

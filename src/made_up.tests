@@ -106,15 +106,19 @@ pub fn Firm.has_room(self, trips: [Trip], person: Size, day: Int, site: Size, jo
   @is_workable(person, day, jobs)
 }
 
-// Returns the day before the site next opens after the plan, up to 90 days on.
-pub fn Firm.last_deadline(self, site: Size) -> Int {
-  var last = Int(@period.last)
-  while last < @period.last + 90 and @sites[site].opening.minutes_on(last + 1) == 0 { last += 1 }
-  last
+// Returns the day before somebody could first do the job after the plan, up to 90 days on.
+pub fn Firm.last_deadline(self, site: Size, job: Size) -> Int {
+  for day in @period.last + 1..=@period.last + 90 {
+    if any person in 0..@staff.size { @has_room([], person, day, site, job) } { return day - 1 }
+  }
+
+  @period.last + 90
 }
 
-pub fn Firm.overdue_days(self, site: Size, lapses: [Lapse]) -> Int {
-  lapses.sum(lapse => (lapse.done.map(day => Int(day)) else @last_deadline(site) + 1) - lapse.due)
+pub fn Firm.overdue_days(self, site: Size, job: Size, lapses: [Lapse]) -> Int {
+  lapses.sum(lapse => {
+    (lapse.done.map(day => Int(day)) else @last_deadline(site, job) + 1) - lapse.due
+  })
 }
 
 pub fn lacking_days(due: Int, day: Int, margin: Int) -> Int {
@@ -145,7 +149,7 @@ fn Firm.fewest_days(self, trips: [Trip], site: Size, position: Size, margin: Int
     ways.push((day + moved.interval, fewest))
   }
 
-  last = @last_deadline(site)
+  last = @last_deadline(site, position)
   ways.map(((due, days)) => (days.0 + max(last + 1 - due, 0), days.1)).min()
     else panic("there's a way")
 }
@@ -160,7 +164,8 @@ pub fn Firm.better_moved_alone(self, trips: [Trip], margin: Int = 0) -> List<(Si
         if task.job == position { lacking_days(task.due, visit.day, margin) } else { 0 }
       }))
 
-      if (@overdue_days(site, lapses), lacking) != @fewest_days(trips, site, position, margin) {
+      overdue = @overdue_days(site, position, lapses)
+      if (overdue, lacking) != @fewest_days(trips, site, position, margin) {
         found.push((site, position))
       }
     }

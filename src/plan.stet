@@ -2,7 +2,8 @@
 // enforced here, so the code that chooses the dates doesn't have to be trusted.
 import ./calendar { Day, Minute, Period }
 import ./deadlines { Lapse }
-import ./sites { Site }
+import ./people { Person }
+import ./sites { Job, Site }
 
 // The planned dates of each of a site's jobs, in the order of `Site.jobs`.
 pub type Dates = List<List<Day>>
@@ -93,15 +94,16 @@ spec fn has_room(site: Site, dates: Dates, day: Day) -> Bool {
   booked_minutes(site, dates, day, dates.size) <= site.opening.minutes_on(day)
 }
 
-// Whether no later plan could get anyone in before `day`.
-spec fn stays_shut_until(site: Site, period: Period, day: Int) -> Bool {
+// Whether no later plan could do the job before `day`.
+spec fn has_to_wait_until(site: Site, job: Job, staff: [Person], period: Period, day: Int) -> Bool {
   every earlier in period.last + 1..day {
-    Day.of(earlier) is some(shut) and site.opening.hours_on(shut) is none
+    Day.of(earlier) is not none and not deadlines.could_be_done(site, job, staff, earlier)
   }
 }
 
 pub spec fn reports_overdue_jobs(
   site: Site,
+  staff: [Person],
   period: Period,
   dates: Dates,
   lapses: [List<Lapse>],
@@ -119,10 +121,10 @@ pub spec fn reports_overdue_jobs(
     and every index, job in site.jobs {
       deadlines.are_reported_once(job, dates[index], counted_days, lapses[index])
     }
-    // No job goes overdue unreported before the site next opens, even 90 days after the plan.
+    // No job goes overdue unreported before it could next be done, even 90 days after the plan.
     and every index, job in site.jobs {
       every day in job.last_done + 1..=period.last + 91 {
-        if stays_shut_until(site, period, day)
+        if has_to_wait_until(site, job, staff, period, day)
             and not deadlines.is_current(job, dates[index], day) {
           any lapse in lapses[index] {
             lapse.due < day and if lapse.done is some(done) { day <= done }
@@ -176,7 +178,7 @@ pub fn lay_out(site: Site, period: Period, dates: Dates) -> Plan {
     every index in 1..result.visits.size { result.visits[index - 1].day < result.visits[index].day }
   }
 
-  claim if succeeds { reports_overdue_jobs(site, period, dates, result.lapses) }
+  claim if succeeds { reports_overdue_jobs(site, [], period, dates, result.lapses) }
 
   if not are_allowed(site, period, dates) { fail Refusal.dates_not_allowed }
 
@@ -193,13 +195,13 @@ pub fn lay_out(site: Site, period: Period, dates: Dates) -> Plan {
     visits.push(Visit { day, skills: skills_for(site, tasks), tasks })
   }
 
-  Plan { visits, lapses: lapses_at(site, period, dates) }
+  Plan { visits, lapses: lapses_at(site, [], period, dates) }
 }
 
-// Returns each job's missed deadlines.
-pub fn lapses_at(site: Site, period: Period, dates: Dates) -> List<List<Lapse>> {
+// Returns each job's missed deadlines. `staff` is empty in a plan that's made without it.
+pub fn lapses_at(site: Site, staff: [Person], period: Period, dates: Dates) -> List<List<Lapse>> {
   proved require are_allowed(site, period, dates)
-  claim reports_overdue_jobs(site, period, dates, result)
+  claim reports_overdue_jobs(site, staff, period, dates, result)
 
   counted = deadlines.counted_period(site.opening, period)
   var lapses = List<List<Lapse>>()

@@ -21,7 +21,8 @@ fn recount(firm: Firm, roster: Roster) -> Total {
   plans = rota.lay_out(firm.sites, firm.staff, firm.period, roster.routes.trips())
   var total = Total {}
   for work in roster.routes.jobs {
-    total.overdue_days += firm.overdue_days(work.site, plans[work.site].lapses[work.position])
+    lapses = plans[work.site].lapses[work.position]
+    total.overdue_days += firm.overdue_days(work.site, work.position, lapses)
   }
 
   for site, laid_out in plans {

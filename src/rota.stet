@@ -95,7 +95,7 @@ pub fn lay_out(all_sites: [Site], staff: [Person], period: Period, trips: [Trip]
   // someone is sent to do the job on each of those.
   claim if succeeds {
     every index, site in all_sites {
-      plan.reports_overdue_jobs(site, period, planned[index], result[index].lapses)
+      plan.reports_overdue_jobs(site, staff, period, planned[index], result[index].lapses)
     }
   }
 
@@ -160,7 +160,7 @@ pub fn lay_out(all_sites: [Site], staff: [Person], period: Period, trips: [Trip]
 
   List.filled_by(all_sites.size, index => Plan {
     visits: visits[index],
-    lapses: plan.lapses_at(all_sites[index], period, dates[index]),
+    lapses: plan.lapses_at(all_sites[index], staff, period, dates[index]),
   })
 }
 

@@ -116,7 +116,14 @@ type Score = (Int, Int, Int)
 const scale = 2520
 
 // Returns the score of doing these jobs on `day`, at 60.00 an hour, or none if that's not allowed.
-fn model_visit(site: Site, margin: Int, day: Day, dues: [Int], chosen: [Int]) -> Score? {
+fn model_visit(
+  site: Site,
+  last_deadlines: [Int],
+  margin: Int,
+  day: Day,
+  dues: [Int],
+  chosen: [Int],
+) -> Score? {
   if chosen.sum(index => site.jobs[index].minutes) > site.opening.minutes_on(day) { return none }
   var money = if chosen.is_empty() { 0 } else { site.trip_cost.units * scale }, lacking = 0
   for index in chosen {
@@ -128,15 +135,19 @@ fn model_visit(site: Site, margin: Int, day: Day, dues: [Int], chosen: [Int]) ->
   }
 
   // These jobs will be overdue tomorrow.
-  overdue = indexes(dues.size).count(index => dues[index] <= day and not chosen.has(index))
+  overdue = indexes(dues.size).count(index => {
+    dues[index] <= day <= last_deadlines[index] and not chosen.has(index)
+  })
+
   (overdue, lacking, money)
 }
 
 fn indexes(count: Size) -> List<Int> { List.filled_by(count, index => index) }
 
-// Returns the day before the site next opens after the plan's `last` day, up to 90 days on.
-fn model_last_deadline(site: Site, last: Day) -> Int {
-  last + (indexes(90).find_where(step => site.opening.minutes_on(last + 1 + step) > 0) else 90)
+// Returns the day before the job could first be done after the plan's `last` day, up to 90 days on.
+fn model_last_deadline(site: Site, waiting: Job, last: Day) -> Int {
+  wait = indexes(90).find_where(step => site.opening.minutes_on(last + 1 + step) >= waiting.minutes)
+  last + (wait else 90)
 }
 
 // Returns the best score of any plan, by trying on each day every set of jobs that `may_do` allows.
@@ -150,13 +161,14 @@ fn model_best(
 ) -> Score {
   var best = Map<List<Int>, Score>()  // By the jobs' deadlines.
   best[site.jobs.map(each_job => each_job.last_done + each_job.interval)] = (0, 0, 0)
-  for day in 0..=model_last_deadline(site, days - 1) {
+  last_deadlines = site.jobs.map(each_job => model_last_deadline(site, each_job, days - 1))
+  for day in 0..=(last_deadlines.max() else panic("a site has jobs")) {
     var next = Map<List<Int>, Score>()
     for mask in 0..(1 << site.jobs.size) {
       chosen = indexes(site.jobs.size).filter(index => ((mask >> index) & 1) == 1)
-      if not may_do(day, chosen) { continue }
+      if (day >= days and mask != 0) or not may_do(day, chosen) { continue }
       for dues, so_far in best {
-        added = model_visit(site, margin, day, dues, chosen) else continue
+        added = model_visit(site, last_deadlines, margin, day, dues, chosen) else continue
         score = (so_far.0 + added.0, so_far.1 + added.1, so_far.2 + added.2)
         if bound is some(worst) and score > worst { continue }
 

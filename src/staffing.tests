@@ -15,7 +15,8 @@ const scale = 2520
 fn score_of(firm: Firm, plans: [Plan], margin: Int) -> Score {
   var overdue = 0, lacking = 0, money = 0
   for index, site in firm.sites {
-    overdue += plans[index].lapses.sum(lapses => firm.overdue_days(index, lapses))
+    for job, lapses in plans[index].lapses { overdue += firm.overdue_days(index, job, lapses) }
+
     for visit in plans[index].visits {
       lacking += visit.tasks.sum(task => made_up.lacking_days(task.due, visit.day, margin))
       money += site.trip_cost.units * scale + visit.tasks.sum(task => {
@@ -86,6 +87,7 @@ fn model_best(firm: Firm, margin: Int, bound: Score) -> Score {
   }
 
   jobs = places.map(((site, position)) => copy firm.sites[site].jobs[position])
+  last_deadlines = places.map(((site, position)) => firm.last_deadline(site, position))
   indexes = List.filled_by(jobs.size, index => index)
   var best = Map<List<Int>, Score>()  // By the jobs' deadlines.
   best[jobs.map(job => job.last_done + job.interval)] = (0, 0, 0)
@@ -116,7 +118,7 @@ fn model_best(firm: Firm, margin: Int, bound: Score) -> Score {
 
   best
       .map((dues, score) => {
-        undone = indexes.sum(index => max(firm.last_deadline(places[index].0) + 1 - dues[index], 0))
+        undone = indexes.sum(index => max(last_deadlines[index] + 1 - dues[index], 0))
         (score.0 + undone, score.1, score.2)
       })
       .min()

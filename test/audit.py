@@ -61,7 +61,7 @@ def minute_of(text):
     return int(text[:2]) * 60 + int(text[3:])
 
 
-def check_job(site, job, rows):
+def check_job(site, job, rows, staff):
     previous = job.last_done
     for row in rows:
         if not row["date"]:
@@ -76,7 +76,7 @@ def check_job(site, job, rows):
         previous = day
 
     undone = [(row["due"], row["status"]) for row in rows if not row["date"]]
-    is_left_overdue = (last_deadline(site) - previous).days >= job.every
+    is_left_overdue = (last_deadline(site, job, staff) - previous).days >= job.every
     assert undone == ([(str(previous + timedelta(job.every)), "overdue")] if is_left_overdue else [])
 
 
@@ -92,14 +92,14 @@ def check_visit(site, day, rows):
         free_from = minute_of(row["ends"])
 
 
-def check_jobs(sites, rows):
+def check_jobs(sites, rows, staff=None):
     by_job = defaultdict(list)
     for row in rows:
         by_job[row["site"], row["job"]].append(row)
 
     for site in sites:
         for job in site.jobs:
-            check_job(site, job, by_job.pop((site.name, job.name), []))
+            check_job(site, job, by_job.pop((site.name, job.name), []), staff)
 
     assert not by_job, by_job
 
@@ -195,10 +195,15 @@ def margin_options(margin):
     return ["--margin", str(margin)] if margin else []
 
 
-def overdue_days(sites, rows):
-    ends = {site.name: str(last_deadline(site) + timedelta(1)) for site in sites}
+def overdue_days(sites, rows, staff=None):
+    ends = {
+        (site.name, job.name): str(last_deadline(site, job, staff) + timedelta(1))
+        for site in sites
+        for job in site.jobs
+    }
     overdue = [row for row in rows if row["status"] == "overdue"]
-    return -sum(days_early({**row, "date": row["date"] or ends[row["site"]]}) for row in overdue)
+    ended = [{**row, "date": row["date"] or ends[row["site"], row["job"]]} for row in overdue]
+    return -sum(map(days_early, ended))
 
 
 def report_lines(sites, rows, rate, margin):

@@ -12,10 +12,10 @@ def weekday_site(name, trip_cost, minutes_a_day, days_a_week=5):
     return Site(name, trip_cost, hours, CHRISTMAS, [])
 
 
-def book_on_time(rng, site, job, room):
-    """Takes random dates that meet all of the job's deadlines out of `room`, if it finds some."""
+def book_on_time(rng, job, last_due, room):
+    """Takes random dates that meet the deadlines up to `last_due` out of `room`, if it finds some."""
     due, booked = (job.last_done - FIRST).days + job.every, []
-    while due <= (last_deadline(site) - FIRST).days:
+    while due <= (last_due - FIRST).days:
         allowed = range(max(due - job.early, 0), min(due + 1, len(DAYS)))
         window = [day for day in allowed if room[day] >= job.minutes]
         if not window:
@@ -37,7 +37,7 @@ def site_with_room(rng, name, job_count, minutes_a_day, days_a_week=5):
         last_done = FIRST - timedelta(rng.randint(1, every))
         early, minutes = rng.randint(2, every // 3), rng.choice([30, 60, 90, 120, 180])
         job = Job(f"job {len(site.jobs)}", last_done, every, early, minutes, [])
-        if book_on_time(rng, site, job, room):
+        if book_on_time(rng, job, last_deadline(site, job), room):
             site.jobs.append(job)
     return site
 
@@ -89,7 +89,8 @@ def firm_with_room(rng, site_count, job_count):
         early, minutes = rng.randint(2, every // 3), rng.choice([60, 90, 120, 180])
         skills = rng.sample(staff[who].skills, 1)
         job = Job(f"job {booked}", last_done, every, early, minutes, skills)
-        if book_on_time(rng, site, job._replace(minutes=minutes + 2 * site.travel), rooms[who]):
+        with_travel = job._replace(minutes=minutes + 2 * site.travel)
+        if book_on_time(rng, with_travel, last_deadline(site, job, staff), rooms[who]):
             site.jobs.append(job)
             booked += 1
     return sites, staff

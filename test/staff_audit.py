@@ -10,7 +10,7 @@ from collections import defaultdict, namedtuple
 from datetime import date, timedelta
 
 import audit
-from program import DAYS, FIRST, LAST, Person, clock, open_minutes, run
+from program import DAYS, FIRST, LAST, Person, clock, is_skilled, run, time_visit
 
 Visit = namedtuple("Visit", "day starts site person leaves returns rows")  # Positions, not names.
 
@@ -26,22 +26,6 @@ def make_person(name):
     leaves = FIRST + timedelta(rng.randint(-10, 365))
     skills = [skill.upper() for skill in rng.sample(audit.SKILLS, rng.randint(1, 3))]
     return Person(name, skills, hours, (leaves, leaves + timedelta(rng.randint(0, 60))))
-
-
-def is_skilled(person, job):
-    return set(job.skills) <= {skill.lower() for skill in person.skills}
-
-
-def time_visit(site, person, day, minutes, back_at=0):
-    """Returns when the person leaves and gets back, or None if the visit doesn't fit."""
-    if not open_minutes(site, day) or not open_minutes(person, day):
-        return None
-    opens, closes = site.hours[day.weekday()]
-    arrives, goes_home = person.hours[day.weekday()]
-    leaves = max(back_at, arrives, opens - site.travel)
-    ends = leaves + site.travel + minutes
-    fits = ends <= closes and ends + site.travel <= goes_home
-    return (leaves, ends + site.travel) if fits else None
 
 
 def check_visit(site, person, starts, rows):
@@ -117,7 +101,7 @@ def audit_with_staff(sites, staff, rate, margin=0):
     export = run(sites, *options, "--csv", exit_code=1, staff=staff)
     report = run(sites, *options, exit_code=1, staff=staff)
     rows = list(csv.DictReader(io.StringIO(export.stdout)))
-    audit.check_jobs(sites, rows)
+    audit.check_jobs(sites, rows, staff)
     visits = checked_visits(sites, staff, rows)
     undone = [row for row in rows if not row["date"]]
     assert rows == undone + [row for visit in visits for row in visit.rows]
@@ -125,7 +109,7 @@ def audit_with_staff(sites, staff, rate, margin=0):
 
     missed = sum(row["status"] == "overdue" for row in rows)
     assert export.stderr == report.stderr == f"visits: the plan misses {missed:,} deadlines\n"
-    return audit.overdue_days(sites, rows)
+    return audit.overdue_days(sites, rows, staff)
 
 
 ordinary = [audit.make_site(f"site {n}", rng.randint(0, 8)) for n in range(10)]
@@ -135,6 +119,13 @@ people = [make_person(f"person {n}") for n in range(3)]
 without_margin = audit_with_staff(ordinary, people, "100.00")
 assert len(reasons_seen) == 5, reasons_seen
 assert audit_with_staff(ordinary, people, "100.00", margin=5) <= without_margin
+
+# Each of these people is away over the year's end, the last for longer than deadlines count.
+on_leave = [
+    person._replace(closed=(LAST - timedelta(10), LAST + timedelta(days)))
+    for person, days in zip(people, [12, 40, 200])
+]
+audit_with_staff(ordinary[5:], on_leave, "100.00")
 
 tireless = Person("tireless", [], dict.fromkeys(range(7), (0, 1440)), (LAST, LAST))
 people = [tireless, make_person("other")]
