@@ -10,7 +10,7 @@
 
 ## Rules that must always hold
 1. No job goes longer than its allowed days without being reported overdue, and no job is reported
-   overdue when it isn't. That holds until its site next opens after the year, up to 90 days on.
+   overdue when it isn't. That holds until the job could next be done, up to 90 days after the year.
 2. Each deadline is counted from the planned date of the previous service, whether that was early
    or late.
 3. Every visit is in the plan's twelve months, and fits in its site's open hours on that day.
@@ -48,8 +48,7 @@
 - A plan covers twelve months from its first day. That day counts as a whole one, so a visit may be
   planned for a time today that has already passed.
 - A job that's left undone has an overdue day for each day from its deadline through the last one on
-  which its site's deadlines count. So a job may be done once more just to be less overdue after the
-  year.
+  which its deadlines count. So a job may be done once more just to be less overdue after the year.
 - No deadline counts after 9999-12-31, where the calendar ends.
 - A job may be done on its deadline without being overdue.
 - A job that misses a deadline is reported once for it, however many cycles pass before it's done.
@@ -78,7 +77,6 @@
 With `--staff`:
 - A person waits at the office, so they leave just in time for a visit's first job.
 - Travel time costs nothing beyond the trip's price.
-- People's hours and days away don't change which deadlines count.
 - The search that ignores prices starts from each site's own plan, which was chosen with them.
 - When labor is free, a dearer trip is still saved before a cheaper one.
 - Nothing evens out the work between people.

@@ -80,10 +80,11 @@ prices looks for fewer overdue days. A job done early wastes the share of its la
 share of its interval thrown away. The search isn't sure to find the very best plan, least of all at
 a site with many jobs or too few open hours.
 
-If a site is shut on the day after the plan's last day, by a closure or by its weekly hours, its
-deadlines count up to the day before it next opens, and for 90 days past the plan's last day at
-most. The plan meets them within its own year if it can, and lists them as overdue if not. A
-deadline on the day that the site opens again, or later, doesn't count, however short that day is.
+Each job's deadlines count up to the day before it could first be done after the plan's last day,
+and for 90 days past that last day at most. It could be done on a day when its site is open long
+enough for it. With `--staff`, someone with all its skills must also be at work, with hours that fit
+it and both journeys. Other work is ignored, and a job that can never be done counts all 90 days.
+The plan meets those deadlines within its own year if it can, and lists them as overdue if not.
 
 On four cores, 500 sites with 3,500 jobs take about 25 seconds, and one site with 5,000 jobs takes
 15 to 40.
@@ -131,8 +132,8 @@ They show that a plan keeps the rules below, and not that it's a good one. That 
 where they can be, get their margin and cost little is only tested.
 
 **Proved** of each site's plan, with or without `--staff`:
-- A job is reported overdue on exactly the days when it has gone longer than its allowed days. If
-  its site is shut after the year, that holds until it next opens, for up to 90 days.
+- A job is reported overdue on exactly the days when it has gone longer than its allowed days. That
+  holds after the year too, until the job could next be done, for up to 90 days.
 - Each missed deadline is reported once, with the job's next service if it has one.
 - Each deadline is `every_days` after the job's previous service, planned or past.
 - Each of a job's planned dates has a visit that does it, and no visit is empty or outside the
@@ -172,7 +173,8 @@ for the year that keeps them.
   year. Twenty of those are open one morning a week, and are planned at three rates. At a site
   that's nearly full, the search can still miss a plan with fewer overdue days.
 - That a deadline after the year is met where it can be. At small sites that are shut as the plan
-  ends, no job could be less overdue by moving it alone.
+  ends, and small firms whose people may be away then, no job could be less overdue by moving it
+  alone.
 - That plans are cheap. Of 200 small sites, 196 get the same score as the best plan found by trying
   them all. The other four are too crowded to meet every deadline. Up to 150 jobs that could all
   share one visit get just one. For other sites the best plan isn't known, so test/search.py and
@@ -186,9 +188,9 @@ for the year that keeps them.
 - That no job is left overdue to save money. At firms of up to 15 jobs, no job could be less overdue
   by moving it alone to other days or people. At three firms that have barely enough people, nothing
   is overdue at any of three rates.
-- That plans are cheap. The tests' firms of up to 4 jobs, about 600 of them, all get the same score
-  as the best plan found by trying them all. In a trial of about 3,300, all got the fewest overdue
-  days, and six missed the lowest cost. With people to spare, a year at 40 sites costs at most 1%
+- That plans are cheap. The tests' firms of up to 4 jobs, about 600 of them, get the same score as
+  the best plan found by trying them all, apart from one. In a trial of about 3,300, all got the
+  fewest overdue days, and five missed the lowest cost. With people to spare, a year at 40 sites costs at most 1%
   more than without `--staff`. With four people, test/staff_search.py checks it against a recorded
   cost.
 

@@ -67,8 +67,7 @@ fn shortfalls_if_alone(full: Roster) -> List<Shortfall> {
 fn draw_group(roster: Roster, lead: Size, edit rng: Rng) -> List<Size> {
   job = roster.job(lead)
   period = roster.period
-  counted = roster.counted[roster.site_of(lead)]
-  at_risk = deadlines.at_risk(job, roster.dates_of(lead), counted, roster.margin)
+  at_risk = deadlines.at_risk(job, roster.dates_of(lead), roster.counted[lead], roster.margin)
   due = rng.choice(at_risk) else panic("the job falls short")
 
   // A missed deadline may come from where the job was put in another cycle.

@@ -1,7 +1,6 @@
 // When one job falls due and when it's overdue, given the dates that are planned for it.
 import unicode
 import ./calendar { Day, Period }
-import ./opening { Opening }
 import ./people { Person }
 import ./sites { Job, Margin, Site }
 
@@ -22,23 +21,30 @@ pub spec fn could_be_done(site: Site, job: Job, staff: [Person], day: Int) -> Bo
     })
 }
 
-// Returns the days whose deadlines a plan answers for. They run on past its last day for as long as
-// the site stays shut, since no later plan could meet a deadline then.
-pub fn counted_period(opening: Opening, period: Period) -> Period {
+// Returns the days on which a plan answers for the job's deadlines. They run on past its last day
+// for as long as the job can't be done, since no later plan could meet a deadline then.
+pub fn counted_period(site: Site, job: Job, staff: [Person], period: Period) -> Period {
   claim result.first == period.first and period.last <= result.last <= period.last + 90
-  claim every day in period.last + 1..=result.last { opening.hours_on(day) is none }
+  claim every day in period.last + 1..=result.last { not could_be_done(site, job, staff, day) }
   claim if result.last < period.last + 90 and Day.of(result.last + 1) is some(next) {
-    opening.hours_on(next) is not none
+    could_be_done(site, job, staff, next)
   }
 
   var last = period.last
   while last < period.last + max_days_past_plan {
     next = Day.of(last + 1) else break  // The calendar ends with the year 9999.
-    if opening.hours_on(next) is not none { break }
+    if fits_on(site, job, staff, next) { break }
     last = next
   }
 
   Period { first: period.first, last }
+}
+
+fn fits_on(site: Site, job: Job, staff: [Person], day: Day) -> Bool {
+  claim result == could_be_done(site, job, staff, day)
+
+  if staff.is_empty() { return job.minutes <= site.opening.minutes_on(day) }
+  staff.any(person => person.has_hours_on(site, job, day) and person.has_skills_for(job))
 }
 
 // A deadline that's missed. `done` is none if the plan ends before the job is done.

@@ -1,3 +1,5 @@
+import ./opening { Opening }
+
 const period = Period { first: 0, last: 29 }
 
 fn ten_day_job(last_done: Day) -> Job {
@@ -38,15 +40,38 @@ test "a deadline is at risk if it's missed, or met with less than the margin" {
   expect at_risk(ten_day_job(0), [8, 17, 25], period, 2) == [18]
 }
 
-// Day 29 is a Friday.
-fn last_counted(hours: Str, closed: List<Period> = []) -> Day {
-  counted_period(Opening { week: opening.parse_week(hours), closed }, period).last
+// Day 29 is a Friday. The job takes an hour, and the site is half an hour away.
+fn last_counted(hours: Str, closed: List<Period> = [], staff: [Person] = []) -> Day {
+  open = Opening { week: opening.parse_week(hours), closed }
+  site = Site { name: "test", trip_cost: 1, opening: open, travel_minutes: 30 }
+  counted_period(site, Job { ..ten_day_job(0), skills: ["Power"] }, staff, period).last
 }
 
-test "deadlines count until the site next opens, however briefly" {
-  expect last_counted("Sat 09:00-09:01") == 29
+test "deadlines count until the site is next open for long enough" {
+  expect last_counted("Sat 09:00-10:00") == 29
+  expect last_counted("Sat 09:00-09:59; Tue 09:00-10:00") == 32
+  expect last_counted("Sat 09:00-09:59") == 119
   expect last_counted("Mon-Fri 09:00-17:00") == 31
   expect last_counted("Mon-Fri 09:00-17:00", [Period { first: 32, last: 36 }]) == 38
   expect last_counted("Mon-Sun 09:00-17:00", [Period { first: 31, last: 50 }]) == 29
   expect last_counted("Mon-Sun 09:00-17:00", [Period { first: 30, last: 500 }]) == 119
+}
+
+fn person(hours: Str, skills: List<Text> = ["power"], away: List<Period> = []) -> Person {
+  working = Opening { week: opening.parse_week(hours), closed: away }
+  Person { name: "test", skills, working }
+}
+
+test "with staff, they count until one person has the skills, and the time for both journeys" {
+  open = "Mon-Sun 09:00-17:00"
+  expect last_counted(open, staff: [person("Sat 08:30-10:30")]) == 29
+  unable = each(
+    person("Sat 08:30-10:30", skills: []),
+    person("Sat 08:30-10:30", away: [Period { first: 30, last: 30 }]),
+    person("Sat 08:31-10:30"),
+    person("Sat 06:00-10:29"),
+    person("Sat 15:31-20:00"),
+  )
+  expect last_counted(open, staff: [unable, person("Wed 08:00-17:00")]) == 33
+  expect last_counted(open, staff: [person(open, skills: ["backup"])]) == 119
 }

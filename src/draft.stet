@@ -10,7 +10,7 @@ import ./sites { Margin, Price, Site }
 pub type Draft {
   pub readonly site: read Site,
   pub readonly period: Period,
-  pub readonly counted: Period,  // Deadlines count on these days, which may run past the period.
+  pub readonly counted: List<Period>,  // By job. Its deadlines count on these days.
   pub readonly hourly_rate: Price,
   pub readonly margin: Margin,
   pub readonly trip_money: Int,
@@ -41,7 +41,7 @@ pub fn Draft.new(site: Site, period: Period, hourly_rate: Price, margin: Margin)
   Draft {
     site,
     period,
-    counted: deadlines.counted_period(site.opening, period),
+    counted: site.jobs.map(job => deadlines.counted_period(site, job, [], period)),
     hourly_rate,
     margin,
     trip_money: costs.trip_money(site.trip_cost, hourly_rate),
@@ -88,7 +88,8 @@ pub fn Draft.place(edit self, index: Size, reserved: [Day], trip_price: fn(Day) 
 pub fn Draft.place_by(edit self, index: Size, price_on: fn(Day, Bool) -> Int?) {
   job = @site.jobs[index]
   per_early_day = costs.money_per_early_day(job, @hourly_rate)
-  var choice = cheapest.choose(job, @period, @counted.last, per_early_day, @margin, day => {
+  last_deadline = @counted[index].last
+  var choice = cheapest.choose(job, @period, last_deadline, per_early_day, @margin, day => {
     slot = @slots[day - @period.first]
     if job.minutes > slot.open_minutes - slot.used_minutes { return none }
     price_on(day, slot.used_minutes > 0)

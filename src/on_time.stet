@@ -77,7 +77,7 @@ fn shortfalls_if_alone(given: Draft) -> List<Shortfall> {
 fn draw_group(draft: Draft, lead: Size, edit rng: Rng) -> List<Size> {
   job = draft.site.jobs[lead]
   period = draft.period
-  at_risk = deadlines.at_risk(job, draft.dates_of(lead), draft.counted, draft.margin)
+  at_risk = deadlines.at_risk(job, draft.dates_of(lead), draft.counted[lead], draft.margin)
   due = rng.choice(at_risk) else panic("the job falls short")
 
   // A missed deadline may come from where the job was put in another cycle.

@@ -108,17 +108,18 @@ pub spec fn reports_overdue_jobs(
   dates: Dates,
   lapses: [List<Lapse>],
 ) -> Bool {
-  counted_days = deadlines.counted_period(site.opening, period)
   lapses.size == site.jobs.size
     and dates.size == site.jobs.size
     // A job is reported overdue on exactly the days when it has gone too long.
     and every index, job in site.jobs {
+      counted_days = deadlines.counted_period(site, job, staff, period)
       every day in job.last_done + 1..=counted_days.last + 1 {
         deadlines.is_reported(lapses[index], counted_days, day)
           == not deadlines.is_current(job, dates[index], day)
       }
     }
     and every index, job in site.jobs {
+      counted_days = deadlines.counted_period(site, job, staff, period)
       deadlines.are_reported_once(job, dates[index], counted_days, lapses[index])
     }
     // No job goes overdue unreported before it could next be done, even 90 days after the plan.
@@ -203,9 +204,11 @@ pub fn lapses_at(site: Site, staff: [Person], period: Period, dates: Dates) -> L
   proved require are_allowed(site, period, dates)
   claim reports_overdue_jobs(site, staff, period, dates, result)
 
-  counted = deadlines.counted_period(site.opening, period)
   var lapses = List<List<Lapse>>()
-  for index, job in site.jobs { lapses.push(deadlines.lapses(job, dates[index], counted)) }
+  for index, job in site.jobs {
+    counted = deadlines.counted_period(site, job, staff, period)
+    lapses.push(deadlines.lapses(job, dates[index], counted))
+  }
 
   lapses
 }

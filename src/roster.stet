@@ -22,7 +22,7 @@ pub fn Total.shortfall(self) -> Shortfall {
 pub type Roster {
   pub readonly all_sites: [Site],
   pub readonly period: Period,
-  pub readonly counted: List<Period>,  // By site. Deadlines count on these days.
+  pub readonly counted: List<Period>,  // By job. Its deadlines count on these days.
   pub readonly hourly_rate: Price,
   pub readonly margin: Margin,
   pub readonly trip_money: List<Int>,  // By site.
@@ -53,10 +53,15 @@ pub fn Roster.new(
   var ids_by_site = List.filled(all_sites.size, List<Size>())
   for id, work in routes.jobs { ids_by_site[work.site].push(id) }
 
+  counted = routes.jobs.map(work => {
+    site = all_sites[work.site]
+    deadlines.counted_period(site, site.jobs[work.position], staff, period)
+  })
+
   Roster {
     all_sites,
     period,
-    counted: all_sites.map(site => deadlines.counted_period(site.opening, period)),
+    counted,
     hourly_rate,
     margin,
     trip_money: costs.trip_money_by_site(all_sites, hourly_rate),
@@ -112,7 +117,7 @@ pub fn Roster.place_by(
 ) {
   job = @all_sites[@site_of(id)].jobs[@routes.jobs[id].position]
   true_price = costs.money_per_early_day(job, @hourly_rate)
-  last_deadline = @counted[@site_of(id)].last
+  last_deadline = @counted[id].last
   earliest = job.last_done + job.interval - job.early_limit
   var choice = cheapest.choose(
     job,
