@@ -906,6 +906,54 @@ test "a margin brings no later deadline into the year" with scenarios {
   })
 }
 
+const half_yearly_job = "Harbor Dental,Restore a backup,2027-01-06,183,7,90,backup"
+
+test "a margin beyond a job's limit still gets it done as early as it may be" with scenarios {
+  expected = """
+    Plan for 2027-01-07 to 2028-01-06
+    Margin: 14 days. Services with less: 2.
+
+    Nothing is overdue.
+
+    Thu 2027-07-01  09:00-10:30  Harbor Dental
+      Skills: backup
+      09:00  Restore a backup  90 min  due 2027-07-08  7 days early
+
+    Fri 2027-12-24  09:00-10:30  Harbor Dental
+      Skills: backup
+      09:00  Restore a backup  90 min  due 2027-12-31  7 days early
+
+    Site           Visits  Services  Travel  Waste   Total
+    Harbor Dental       2         2  160.00  11.48  171.48
+    All sites           2         2  160.00  11.48  171.48
+    Waste is the labor lost by doing jobs early, at 100.00 an hour.
+
+    """
+  with_files(harbor, half_yearly_job, () => {
+    expect run_command("sites jobs --start 2027-01-07 --margin 14")
+      == CommandResult { stdout: expected }
+  })
+}
+
+test "so does the largest margin, with staff" with scenarios {
+  expected = """
+    date,site,starts,ends,job,due,status,visit_skills,person
+    2027-07-01,Harbor Dental,09:00,10:30,Restore a backup,2027-07-08,early,backup,Bo
+    2027-12-24,Harbor Dental,09:00,10:30,Restore a backup,2027-12-31,early,backup,Bo
+
+    """
+  with_staff("{harbor},30", half_yearly_job, "Bo,backup,Mon-Fri 08:00-17:00,", () => {
+    expect run_command("{staffed} --margin 90 --csv") == CommandResult { stdout: expected }
+  })
+}
+
+test "a margin as long as a job's interval keeps it off its deadlines" with scenarios {
+  with_files(harbor, "Harbor Dental,Check the alarm,2027-01-05,7,3,30,", () => {
+    run = run_command("sites jobs --start 2027-01-07 --margin {each(5, 7)}")
+    expect run.exit_code == 0 and not run.stdout.contains("on the day")
+  })
+}
+
 test "a margin of 0 is the same as none" with scenarios {
   expected = """
     Plan for 2027-01-07 to 2028-01-06
