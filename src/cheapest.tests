@@ -70,7 +70,7 @@ fn model_cost(
   for date in dates {
     if date < due - job.early_limit { return none }
     overdue += max(date - due, 0)
-    lacking += margin - (due - date).clamp(0, margin)
+    lacking += max(min(margin, job.early_limit) - max(due - date, 0), 0)
     money += max(due - date, 0) * per_early_day + try prices[date]
     due = date + job.interval
   }

@@ -121,8 +121,9 @@ pub fn Firm.overdue_days(self, site: Size, job: Size, lapses: [Lapse]) -> Int {
   })
 }
 
-pub fn lacking_days(due: Int, day: Int, margin: Int) -> Int {
-  margin - (due - day).clamp(0, margin)
+// A service lacks each day of the margin that the job's limit allows, and that it doesn't have.
+pub fn lacking_days(job: Job, due: Int, day: Int, margin: Int) -> Int {
+  List.filled_by(margin, step => step + 1).count(days => due - day < days <= job.early_limit)
 }
 
 // Returns the fewest overdue days that a job could have, and then the fewest that it could lack of
@@ -142,7 +143,7 @@ fn Firm.fewest_days(self, trips: [Trip], site: Size, position: Size, margin: Int
 
     allowed = ways.filter(((due, _)) => due - day <= moved.early_limit)
     reached = allowed.map(((due, days)) => {
-      (days.0 + max(day - due, 0), days.1 + lacking_days(due, day, margin))
+      (days.0 + max(day - due, 0), days.1 + lacking_days(moved, due, day, margin))
     })
 
     fewest = reached.min() else continue
@@ -160,8 +161,9 @@ pub fn Firm.better_moved_alone(self, trips: [Trip], margin: Int = 0) -> List<(Si
   var found = List<(Size, Size)>()
   for site, laid_out in rota.lay_out(@sites, @staff, @period, trips) {
     for position, lapses in laid_out.lapses {
+      job = @sites[site].jobs[position]
       lacking = laid_out.visits.sum(visit => visit.tasks.sum(task => {
-        if task.job == position { lacking_days(task.due, visit.day, margin) } else { 0 }
+        if task.job == position { lacking_days(job, task.due, visit.day, margin) } else { 0 }
       }))
 
       overdue = @overdue_days(site, position, lapses)

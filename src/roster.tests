@@ -27,9 +27,10 @@ fn recount(firm: Firm, roster: Roster) -> Total {
 
   for site, laid_out in plans {
     for visit in laid_out.visits {
-      total.lacking_days += visit.tasks.sum(
-        task => made_up.lacking_days(task.due, visit.day, roster.margin)
-      )
+      total.lacking_days += visit.tasks.sum(task => {
+        made_up.lacking_days(firm.sites[site].jobs[task.job], task.due, visit.day, roster.margin)
+      })
+
       total.money += costs.trip_money(firm.sites[site].trip_cost, 60) + visit.tasks.sum(task => {
         max(task.due - visit.day, 0)
           * costs.money_per_early_day(firm.sites[site].jobs[task.job], 60)

@@ -130,7 +130,7 @@ fn model_visit(
     done = site.jobs[index]
     days_early = max(dues[index] - day, 0)
     if days_early > done.early_limit { return none }
-    if days_early < margin { lacking += margin - days_early }
+    lacking += max(min(margin, done.early_limit) - days_early, 0)
     money += 100 * done.minutes * days_early * scale / done.interval
   }
 
@@ -377,4 +377,19 @@ test "no margin gives more overdue days than the plan without one" (
     two_months,
     choose_dates(crowded, two_months, 60, rounds, margin),
   ) <= total_overdue_days(crowded, two_months, choose_dates(crowded, two_months, 60, rounds))
+}
+
+test "once the margin exceeds every job's limit, raising it changes no date" (
+  seed: Int,
+  extra: Margin,
+  round_limit: u8,
+) {
+  set_time_limit(120s)
+  tried = each(small_site(seed), crowded_site(seed))
+  enough = 1 + (tried.jobs.map(each_job => each_job.early_limit).max() else panic("it has jobs"))
+  dates = [enough, min(enough + 1 + extra, 90)].map(margin => {
+    choose_dates(tried, two_months, 60, round_limit % 32, margin)
+  })
+
+  expect dates[0] == dates[1]
 }

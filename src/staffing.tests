@@ -18,7 +18,10 @@ fn score_of(firm: Firm, plans: [Plan], margin: Int) -> Score {
     for job, lapses in plans[index].lapses { overdue += firm.overdue_days(index, job, lapses) }
 
     for visit in plans[index].visits {
-      lacking += visit.tasks.sum(task => made_up.lacking_days(task.due, visit.day, margin))
+      lacking += visit.tasks.sum(task => {
+        made_up.lacking_days(site.jobs[task.job], task.due, visit.day, margin)
+      })
+
       money += site.trip_cost.units * scale + visit.tasks.sum(task => {
         job = site.jobs[task.job]
         100 * job.minutes * max(task.due - visit.day, 0) * scale / job.interval
@@ -99,7 +102,7 @@ fn model_best(firm: Firm, margin: Int, bound: Score) -> Score {
       for dues, so_far in best {
         if chosen.any(index => dues[index] - day > jobs[index].early_limit) { continue }
         overdue = chosen.sum(index => max(day - dues[index], 0))
-        lacking = chosen.sum(index => made_up.lacking_days(dues[index], day, margin))
+        lacking = chosen.sum(index => made_up.lacking_days(jobs[index], dues[index], day, margin))
         waste = chosen.sum(index => {
           100 * jobs[index].minutes * max(dues[index] - day, 0) * scale / jobs[index].interval
         })
@@ -192,6 +195,22 @@ test "no margin gives more overdue days than the plan without one" (
   })
 
   expect overdue_days[0] <= overdue_days[1]
+}
+
+test "once the margin exceeds every job's limit, raising it changes no trip" (
+  seed: Int,
+  effort: u8,
+  extra: Margin,
+) {
+  set_time_limit(120s)
+  firm = made_up.firm(seed, max_sites: 5, max_jobs_at_site: 3, max_people: 3, days: 21)
+  limits = firm.sites.flat_map(site => site.jobs.map(job => job.early_limit))
+  enough = 1 + (limits.max() else panic("it has jobs"))
+  trips = [enough, min(enough + 1 + extra, 90)].map(margin => {
+    choose_trips(firm.sites, firm.staff, firm.period, 60, 20 * Int(effort), margin)
+  })
+
+  expect trips[0] == trips[1]
 }
 
 test "when labor is free, the cheaper of two sites gets the extra trip" {
