@@ -1,12 +1,7 @@
 # Notes
 
 ## Open questions
-- Should a job get as much of the margin as it can, even if its services then lack more days in all?
-  The ticket asks for as much as it can, and also compares plans by the days lacked, added up. Those
-  differ when a job can't have the whole margin, since going early means more services, and each
-  lacks some. The sum decides for now. So a weekly job that may be 3 days early is done 3 days early
-  with a margin of 5, but mostly on its deadlines with a margin of 14, or any other above its
-  interval. A job may also give up a few days so that its last service falls into next year.
+None.
 
 ## Rules that must always hold
 1. No job goes longer than its allowed days without being reported overdue, and no job is reported
@@ -26,6 +21,7 @@
 10. Without `--staff`, people play no part in the plan, and add nothing to the time that it takes.
 11. No job is left short of the margin to save money, if moving it alone would give a better plan.
 12. Without `--margin`, or with 0, the report has no line for it, and it changes no answer.
+13. Once the margin exceeds every job's `early_days`, raising it changes no date.
 
 ## Other rules
 - Doing a job early throws away that share of its interval, so it wastes the same share of its
@@ -41,6 +37,8 @@
   length. Where a site or the staff is nearly full it can miss the fewest, and there the days lacked
   can differ between prices.
 - Only a planned service lacks days. A job that's left undone is overdue, and lacks none.
+- Since the days lacked are added up, a job may give up a few so that a service that would lack more
+  falls into next year.
 - A job is never left overdue if moving it alone, to other days or people, would help, at whatever
   cost. Moving several together is left to a search of fixed length that ignores prices, and no plan
   has more overdue days than that one finds. Where a site or the staff is nearly full it can miss a

@@ -115,9 +115,9 @@ or without `--staff`. The report's second line counts the services that lack any
 
 Those don't change the exit code, and the same deadlines count at the year's end.
 
-No job goes beyond its `early_days` to get the margin. If that's less than the margin, each of its
-services lacks some days, and more services lack more in all. So a job whose `every_days` is less
-than the margin is mostly done on its deadlines.
+No job goes beyond its `early_days` to get the margin. In comparing plans, a job's margin is the
+smaller of the two, so once `--margin` exceeds every job's `early_days`, raising it changes no date.
+"Services with less" still counts against the whole `--margin`.
 
 If jobs hold each other up, the search looks for fewer lacking days while ignoring prices. If they
 make each other overdue, it also tries the plan without a margin, so that a margin never adds
@@ -198,10 +198,11 @@ for the year that keeps them.
 - That no job is left short of the margin to save money. At sites of up to 4 jobs and firms of up to
   15, no job could lack fewer days by moving it alone, even when the search is cut short. At twenty
   sites and two firms that have barely enough room for it, every service gets the margin.
+- That raising a margin that exceeds every job's `early_days` changes no date.
 - That a margin adds no overdue days, at crowded sites of up to 30 jobs and firms of up to 15.
-- That plans are the best that there are. About 300 firms of up to 4 jobs all get the same score as
-  the best plan found by trying them all, and so do 98 of 100 small sites. The other two are too
-  crowded to meet every deadline. In a trial of 1,500 small sites, 32 missed the best score, against
+- That plans are the best that there are. All but one of about 300 firms of up to 4 jobs get the
+  same score as the best plan found by trying them all, and so do 98 of 100 small sites. The others
+  are too crowded to meet every deadline. In a trial of 1,500 small sites, 36 missed the best score, against
   27 without a margin. With people to spare, a year at 40 sites costs at most 1% more than without
   `--staff`.
 - The report's line, which both audits work out again from the CSV, and that a margin of 0 prints

@@ -29,9 +29,10 @@ pub fn choose(
   period: Period,
   last_deadline: Day,
   per_early_day: Int,
-  margin: Margin,
+  wanted_margin: Margin,
   price_on: fn(Day) -> Int?,
 ) -> Choice {
+  margin = job.margin(wanted_margin)
   var steps = List<Step>()
   steps.reserve(period.size() + 1)
   steps.push(Step {
@@ -49,7 +50,7 @@ pub fn choose(
 
   var short = Window {
     least: 0,
-    most: min(margin - 1, job.early_limit),
+    most: margin - 1,
     per_day: Cost { lacking_days: -1, money: per_early_day },
   }
 

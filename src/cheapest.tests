@@ -40,19 +40,16 @@ test "no price is worth a day of the margin, and no margin is worth an overdue d
   }).dates == [10]
 }
 
-test "a job gets as much of the margin as its limit allows" {
+test "a job gets as much of the margin as its limit allows, and then lacks none" {
   expect choose(job(0, 20, 2), month, month.last, 1, 5, _ => 0)
-    == Choice { dates: [18], cost: Cost { lacking_days: 3, money: 2 } }
-}
-
-// See the open question in NOTES.md.
-test "with a margin above its interval, a job lacks least in all if it's done on its deadlines" {
-  expect choose(job(0, 7, 3), month, month.last, 1, 5, _ => 0).dates == [4, 8, 12, 16, 20, 24]
-  expect choose(job(2, 7, 3), month, month.last, 1, 14, _ => 0).dates == [9, 16, 23]
+    == Choice { dates: [18], cost: Cost { money: 2 } }
+  expect choose(job(0, 7, 3), month, month.last, 1, each(3, 5, 14), _ => 0).dates
+    == [4, 8, 12, 16, 20, 24]
 }
 
 test "a job gives up a day of the margin if that spares it a service that lacks two" {
-  expect choose(job(2, 7, 3), month, month.last, 1, 5, _ => 0).cost.lacking_days == 5 * 2 + 1
+  expect choose(job(0, 15, 3), month, 27, 1, 3, day => if day is 12 | 13 | 26 { 0 } else { none })
+    == Choice { dates: [13], cost: Cost { lacking_days: 1, money: 2 } }
 }
 
 type Small = Int where 0 <= it <= 5

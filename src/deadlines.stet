@@ -145,14 +145,14 @@ pub fn lapses(job: Job, dates: [Day], period: Period) -> List<Lapse> {
   missed
 }
 
-// Returns each deadline up to the end of the period that's missed, or met with less than the
+// Returns each deadline up to the end of the period that's missed, or met with less than the job's
 // margin.
 pub fn at_risk(job: Job, dates: [Day], period: Period, margin: Margin) -> List<Int> {
   var found = List<Int>()
   for count in 0..=dates.size {
     due = deadline(job, dates, count)
     is_at_risk = if dates.get(count) is some(date) {
-      due - date < margin
+      due - date < job.margin(margin)
     } else {
       due <= period.last
     }

@@ -38,6 +38,7 @@ test "dates that are too early, out of order or outside the period aren't allowe
 test "a deadline is at risk if it's missed, or met with less than the margin" {
   expect at_risk(ten_day_job(0), [8, 19], period, 0) == [18, 29]
   expect at_risk(ten_day_job(0), [8, 17, 25], period, 2) == [18]
+  expect at_risk(ten_day_job(0), [7, 15, 22], period, 90) == [17]
 }
 
 // Day 29 is a Friday. The job takes an hour, and the site is half an hour away.

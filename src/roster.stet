@@ -234,7 +234,7 @@ pub fn Roster.change_margin(edit self, margin: Margin) {
     choice.cost.lacking_days = 0
     for index, day in choice.dates {
       due = deadlines.deadline(job, choice.dates, index)
-      choice.cost.lacking_days += costs.lacking_days(due, day, margin)
+      choice.cost.lacking_days += costs.lacking_days(due, day, job.margin(margin))
     }
 
     @total.lacking_days += choice.cost.lacking_days

@@ -127,7 +127,7 @@ pub fn Schedule.overdue(self) -> List<Overdue> {
   found
 }
 
-// Returns how many planned services have less than the margin.
+// Returns how many planned services have less than the whole margin, whatever their jobs' limits.
 pub fn Schedule.short_service_count(self) -> Int {
   claim if @margin > 0 {
     result == @sites.sum(planned => planned.plan.visits.sum(visit => {

@@ -26,6 +26,10 @@ pub data Job {
   skills: List<Text> = [],
 } where early_limit < interval
 
+// Returns the job's own margin, by which plans are compared. If its services lacked days that they
+// may not have, the fewest services would lack least, and those are on their deadlines.
+pub fn Job.margin(self, wanted: Margin) -> Margin { min(wanted, @early_limit) }
+
 pub data Site {
   name: Text,
   trip_cost: Price,
