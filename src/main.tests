@@ -745,6 +745,115 @@ test "a job is done within the year if its site reopens for too short a day" wit
   })
 }
 
+test "of two plans with the same overdue days, the one that misses fewer deadlines is chosen"
+    with scenarios {
+  older = "Harbor Dental,Rewire the cabinet,2025-12-01,400,0,300,electrical"
+  newer = "Harbor Dental,Test the generator,2025-12-03,400,0,300,electrical"
+  expected = """
+    Plan for 2027-01-07 to 2028-01-06
+
+    OVERDUE
+      Harbor Dental  Rewire the cabinet  due 2027-01-05  planned for 2027-01-08, 3 days late
+
+    Thu 2027-01-07  09:00-14:00  Harbor Dental
+      Skills: electrical
+      09:00  Test the generator  300 min  due 2027-01-07  on the day
+
+    Fri 2027-01-08  09:00-14:00  Harbor Dental
+      Skills: electrical
+      09:00  Rewire the cabinet  300 min  due 2027-01-05  3 days late
+
+    Site           Visits  Services  Travel  Waste   Total
+    Harbor Dental       2         2  160.00   0.00  160.00
+    All sites           2         2  160.00   0.00  160.00
+    Waste is the labor lost by doing jobs early, at 100.00 an hour.
+
+    """
+  with_files(harbor, each("{older}\n{newer}", "{newer}\n{older}"), () => {
+    run = run_command("sites jobs --start 2027-01-07")
+    expect run.stdout == expected and run.exit_code == 1
+  })
+}
+
+test "an extra trip is made if it saves a missed deadline" with scenarios {
+  sites = "{harbor},30\nRidge Quarry,320.00,Mon-Fri 09:00-17:00,,30"
+  jobs = """
+    Harbor Dental,Rewire the cabinet,2025-12-01,400,0,300,electrical
+    Ridge Quarry,Test the generator,2025-12-03,400,0,240,electrical
+    Ridge Quarry,Test UPS batteries,2025-12-04,400,0,60,electrical
+    """
+  expected = """
+    Plan for 2027-01-07 to 2028-01-06
+
+    OVERDUE
+      Harbor Dental  Rewire the cabinet  due 2027-01-05  planned for 2027-01-08, 3 days late
+
+    Thu 2027-01-07  09:00-13:00  Ridge Quarry
+      Person: Ann, out 08:30-13:30
+      Skills: electrical
+      09:00  Test the generator  240 min  due 2027-01-07  on the day
+
+    Fri 2027-01-08  09:00-14:00  Harbor Dental
+      Person: Ann, out 08:30-14:30
+      Skills: electrical
+      09:00  Rewire the cabinet  300 min  due 2027-01-05  3 days late
+
+    Fri 2027-01-08  15:00-16:00  Ridge Quarry
+      Person: Ann, out 14:30-16:30
+      Skills: electrical
+      15:00  Test UPS batteries  60 min  due 2027-01-08  on the day
+
+    Site           Visits  Services  Travel  Waste   Total
+    Harbor Dental       1         1   80.00   0.00   80.00
+    Ridge Quarry        2         2  640.00   0.00  640.00
+    All sites           3         3  720.00   0.00  720.00
+    Waste is the labor lost by doing jobs early, at 100.00 an hour.
+
+    Person  Visits  Work min  Travel min
+    Ann          3       600         180
+
+    """
+  with_staff(sites, jobs, "Ann,electrical,Mon-Fri 08:00-17:00,", () => {
+    run = run_command(staffed)
+    expect run.stdout == expected and run.exit_code == 1
+  })
+}
+
+test "a deadline is still missed if meeting it would add overdue days" with scenarios {
+  jobs = """
+    Harbor Dental,Test the generator,2025-12-03,400,0,300,electrical
+    Harbor Dental,Rewire the cabinet,2025-12-01,400,0,200,electrical
+    Harbor Dental,Restore a backup,2025-11-30,400,0,200,backup
+    """
+  expected = """
+    Plan for 2027-01-07 to 2028-01-06
+
+    OVERDUE
+      Harbor Dental  Restore a backup    due 2027-01-04  planned for 2027-01-07, 3 days late
+      Harbor Dental  Rewire the cabinet  due 2027-01-05  planned for 2027-01-07, 2 days late
+      Harbor Dental  Test the generator  due 2027-01-07  planned for 2027-01-08, 1 day late
+
+    Thu 2027-01-07  09:00-15:40  Harbor Dental
+      Skills: backup, electrical
+      09:00  Rewire the cabinet  200 min  due 2027-01-05  2 days late
+      12:20  Restore a backup    200 min  due 2027-01-04  3 days late
+
+    Fri 2027-01-08  09:00-14:00  Harbor Dental
+      Skills: electrical
+      09:00  Test the generator  300 min  due 2027-01-07  1 day late
+
+    Site           Visits  Services  Travel  Waste   Total
+    Harbor Dental       2         3  160.00   0.00  160.00
+    All sites           2         3  160.00   0.00  160.00
+    Waste is the labor lost by doing jobs early, at 100.00 an hour.
+
+    """
+  with_files(harbor, jobs, () => {
+    run = run_command("sites jobs --start 2027-01-07")
+    expect run.stdout == expected and run.exit_code == 1
+  })
+}
+
 const harbor_jobs = """
   Harbor Dental,Test UPS batteries,2026-03-11,365,20,45,electrical
   Harbor Dental,Restore a backup,2026-03-17,365,20,90,backup
