@@ -126,24 +126,28 @@ pub fn lacking_days(job: Job, due: Int, day: Int, margin: Int) -> Int {
   List.filled_by(margin, step => step + 1).count(days => due - day < days <= job.early_limit)
 }
 
-// Returns the fewest overdue days that a job could have, and then the fewest that it could lack of
-// the margin, if it alone moved to any days and people.
-fn Firm.fewest_days(self, trips: [Trip], site: Size, position: Size, margin: Int) -> (Int, Int) {
+// A job's overdue days, its missed deadlines, and the days that it lacks of the margin.
+type Faults = (Int, Int, Int)
+
+// Returns the least that a job could have of each in turn, if it alone moved to any days and
+// people.
+fn Firm.fewest_faults(self, trips: [Trip], site: Size, position: Size, margin: Int) -> Faults {
   moved = @sites[site].jobs[position]
   others = trips.map(trip => {
     Trip { ..trip, jobs: trip.jobs.filter(job => trip.site != site or job != position) }
   })
 
-  // A deadline, and the days of each kind so far.
-  var ways: List<(Int, (Int, Int))> = [(moved.last_done + moved.interval, (0, 0))]
+  // A deadline, and the faults so far.
+  var ways: List<(Int, Faults)> = [(moved.last_done + moved.interval, (0, 0, 0))]
   for day in @period.first..=@period.last {
     if not any person in 0..@staff.size { @has_room(others, person, day, site, position) } {
       continue
     }
 
     allowed = ways.filter(((due, _)) => due - day <= moved.early_limit)
-    reached = allowed.map(((due, days)) => {
-      (days.0 + max(day - due, 0), days.1 + lacking_days(moved, due, day, margin))
+    reached = allowed.map(((due, (overdue, missed, lacking))) => {
+      lacks = lacking_days(moved, due, day, margin)
+      (overdue + max(day - due, 0), missed + Int(day > due), lacking + lacks)
     })
 
     fewest = reached.min() else continue
@@ -151,12 +155,15 @@ fn Firm.fewest_days(self, trips: [Trip], site: Size, position: Size, margin: Int
   }
 
   last = @last_deadline(site, position)
-  ways.map(((due, days)) => (days.0 + max(last + 1 - due, 0), days.1)).min()
-    else panic("there's a way")
+  ended = ways.map(((due, (overdue, missed, lacking))) => {
+    (overdue + max(last + 1 - due, 0), missed + Int(due <= last), lacking)
+  })
+
+  ended.min() else panic("there's a way")
 }
 
-// Returns the site and position of each job that would be overdue for fewer days if it moved alone,
-// or else lack fewer of the margin. Fails if the trips break a rule.
+// Returns the site and position of each job that would have fewer faults if it moved alone. Fails
+// if the trips break a rule.
 pub fn Firm.better_moved_alone(self, trips: [Trip], margin: Int = 0) -> List<(Size, Size)> {
   var found = List<(Size, Size)>()
   for site, laid_out in rota.lay_out(@sites, @staff, @period, trips) {
@@ -167,7 +174,7 @@ pub fn Firm.better_moved_alone(self, trips: [Trip], margin: Int = 0) -> List<(Si
       }))
 
       overdue = @overdue_days(site, position, lapses)
-      if (overdue, lacking) != @fewest_days(trips, site, position, margin) {
+      if (overdue, lapses.size, lacking) != @fewest_faults(trips, site, position, margin) {
         found.push((site, position))
       }
     }

@@ -108,9 +108,9 @@ test "a job goes without the margin if another needs the day to be on time" {
   expect dates_for(site(50, jobs), 30, margin: 3) == [[8], [7]]
 }
 
-// The overdue days, the days that services lack of the margin, and the money in units of 1/`scale`
-// of a cent.
-type Score = (Int, Int, Int)
+// The overdue days, the missed deadlines, the days that services lack of the margin, and the money
+// in units of 1/`scale` of a cent.
+type Score = (Int, Int, Int, Int)
 
 // Every interval in these tests divides this, so the model's waste is exact.
 const scale = 2520
@@ -139,7 +139,13 @@ fn model_visit(
     dues[index] <= day <= last_deadlines[index] and not chosen.has(index)
   })
 
-  (overdue, lacking, money)
+  // A deadline is missed as its day ends, or at once if that was before the plan.
+  missed = indexes(dues.size).count(index => {
+    (dues[index] < day == 0)
+      or (dues[index] == day <= last_deadlines[index] and not chosen.has(index))
+  })
+
+  (overdue, missed, lacking, money)
 }
 
 fn indexes(count: Size) -> List<Int> { List.filled_by(count, index => index) }
@@ -160,7 +166,7 @@ fn model_best(
   may_do: fn(Day, [Int]) -> Bool,
 ) -> Score {
   var best = Map<List<Int>, Score>()  // By the jobs' deadlines.
-  best[site.jobs.map(each_job => each_job.last_done + each_job.interval)] = (0, 0, 0)
+  best[site.jobs.map(each_job => each_job.last_done + each_job.interval)] = (0, 0, 0, 0)
   last_deadlines = site.jobs.map(each_job => model_last_deadline(site, each_job, days - 1))
   for day in 0..=(last_deadlines.max() else panic("a site has jobs")) {
     var next = Map<List<Int>, Score>()
@@ -169,7 +175,7 @@ fn model_best(
       if (day >= days and mask != 0) or not may_do(day, chosen) { continue }
       for dues, so_far in best {
         added = model_visit(site, last_deadlines, margin, day, dues, chosen) else continue
-        score = (so_far.0 + added.0, so_far.1 + added.1, so_far.2 + added.2)
+        score = (so_far.0 + added.0, so_far.1 + added.1, so_far.2 + added.2, so_far.3 + added.3)
         if bound is some(worst) and score > worst { continue }
 
         var next_dues = copy dues
@@ -249,7 +255,7 @@ fn expect_none_better_moved_alone(small: Site, margin: Margin = 0, round_limit: 
       indexes(dates.size).all(index => index == moved or chosen.has(index) == dates[index].has(day))
     })
 
-    expect best.0 == found.0 and best.1 == found.1
+    expect best.0 == found.0 and best.1 == found.1 and best.2 == found.2
   }
 }
 
@@ -294,29 +300,37 @@ fn crowded_site(seed: Int) -> Site {
   site(Price.units(rng.below(50_000)), jobs, hours[rng.below(2)])
 }
 
-// Returns the fewest overdue days that a job can have, if it's only done on days that are `free`.
-fn fewest_overdue_days(moved: Job, period: Period, free: fn(Day) -> Bool) -> Int {
-  // A deadline, and the days so far.
-  var ways: List<(Int, Int)> = [(moved.last_done + moved.interval, 0)]
+// Overdue days, and then missed deadlines.
+type Late = (Int, Int)
+
+fn later_by(so_far: Late, days: Int) -> Late {
+  if days > 0 { (so_far.0 + days, so_far.1 + 1) } else { so_far }
+}
+
+// Returns the least late that a job can be, if it's only done on days that are `free`.
+fn least_late(moved: Job, period: Period, free: fn(Day) -> Bool) -> Late {
+  // A deadline, and how late the job has been so far.
+  var ways: List<(Int, Late)> = [(moved.last_done + moved.interval, (0, 0))]
   for day in period.first..=period.last {
     if not free(day) { continue }
     allowed = ways.filter(((due, _)) => due - day <= moved.early_limit)
-    fewest = allowed.map(((due, days)) => days + max(day - due, 0)).min() else continue
-    ways.push((day + moved.interval, fewest))
+    least = allowed.map(((due, late)) => later_by(late, day - due)).min() else continue
+    ways.push((day + moved.interval, least))
   }
 
-  ways.map(((due, days)) => days + max(period.last + 1 - due, 0)).min() else panic("there's a way")
+  ways.map(((due, late)) => later_by(late, period.last + 1 - due)).min() else panic("there's a way")
 }
 
-fn overdue_days_of(lapses: [Lapse], period: Period) -> Int {
-  lapses.sum(lapse => (lapse.done.map(day => Int(day)) else period.last + 1) - lapse.due)
+fn lateness_of(lapses: [Lapse], period: Period) -> Late {
+  days = lapses.sum(lapse => (lapse.done.map(day => Int(day)) else period.last + 1) - lapse.due)
+  (days, lapses.size)
 }
 
-// Returns the jobs that would be overdue for fewer days on other dates, at whatever cost.
+// Returns the jobs that would be less late on other dates, at whatever cost.
 fn needlessly_overdue(site: Site, period: Period, dates: Dates) -> List<Int> {
   lapses = plan.lay_out(site, period, dates).lapses
   indexes(dates.size).filter(moved => {
-    overdue_days_of(lapses[moved], period) != fewest_overdue_days(site.jobs[moved], period, day => {
+    lateness_of(lapses[moved], period) != least_late(site.jobs[moved], period, day => {
       sharing = indexes(dates.size).filter(index => index == moved or dates[index].has(day))
       sharing.sum(index => site.jobs[index].minutes) <= site.opening.minutes_on(day)
     })
@@ -346,11 +360,11 @@ test "a job that moves at no gain can make room for an overdue one" {
   expect_none_needlessly_overdue(497, 20)
 }
 
-fn total_overdue_days(site: Site, period: Period, dates: Dates) -> Int {
-  plan.lay_out(site, period, dates).lapses.sum(lapses => overdue_days_of(lapses, period))
+fn total_lateness(site: Site, period: Period, dates: Dates) -> Late {
+  lateness_of(plan.lay_out(site, period, dates).lapses.flat_map(lapses => lapses), period)
 }
 
-test "no prices give more overdue days than a search that doesn't know them" (
+test "no prices give a later plan than a search that doesn't know them" (
   seed: Int,
   trip_cost: Price,
   hourly_rate: Price,
@@ -361,22 +375,19 @@ test "no prices give more overdue days than a search that doesn't know them" (
   priced = choose_dates(crowded, two_months, hourly_rate, rounds)
   unpriced =
     on_time.choose_dates(crowded.jobs, crowded.opening, two_months, on_time_round_ratio * rounds)
-  expect total_overdue_days(crowded, two_months, priced)
-    <= total_overdue_days(crowded, two_months, unpriced)
+  expect total_lateness(crowded, two_months, priced)
+    <= total_lateness(crowded, two_months, unpriced)
 }
 
-test "no margin gives more overdue days than the plan without one" (
+test "no margin gives more overdue days than the plan without one, or as many and more misses" (
   seed: Int,
   margin: Margin,
   round_limit: u8,
 ) {
   crowded = crowded_site(seed)
   rounds = Int(round_limit % 32)
-  expect total_overdue_days(
-    crowded,
-    two_months,
-    choose_dates(crowded, two_months, 60, rounds, margin),
-  ) <= total_overdue_days(crowded, two_months, choose_dates(crowded, two_months, 60, rounds))
+  expect total_lateness(crowded, two_months, choose_dates(crowded, two_months, 60, rounds, margin))
+    <= total_lateness(crowded, two_months, choose_dates(crowded, two_months, 60, rounds))
 }
 
 test "once the margin exceeds every job's limit, raising it changes no date" (

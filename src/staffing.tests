@@ -4,9 +4,9 @@ import ./plan { Plan }
 import ./rota
 import ./sites { Job }
 
-// The overdue days, the days that services lack of the margin, and the money in units of 1/`scale`
-// of a cent.
-type Score = (Int, Int, Int)
+// The overdue days, the missed deadlines, the days that services lack of the margin, and the money
+// in units of 1/`scale` of a cent.
+type Score = (Int, Int, Int, Int)
 
 // Every interval of a made-up firm divides this, so the waste is exact.
 const scale = 2520
@@ -29,7 +29,8 @@ fn score_of(firm: Firm, plans: [Plan], margin: Int) -> Score {
     }
   }
 
-  (overdue, lacking, money)
+  missed = plans.sum(laid_out => laid_out.lapses.sum(lapses => lapses.size))
+  (overdue, missed, lacking, money)
 }
 
 fn score_of_search(firm: Firm, margin: Margin) -> Score {
@@ -53,7 +54,7 @@ test "where staff are never the limit, the plan is as good as the one without th
   together = score_of_search(firm, margin)
 
   // The search rounds each early day's price, which can add up to less than a cent.
-  expect together < (apart.0, apart.1, apart.2 + scale)
+  expect together < (apart.0, apart.1, apart.2, apart.3 + scale)
 }
 
 // A job's site, and its position there.
@@ -93,7 +94,7 @@ fn model_best(firm: Firm, margin: Int, bound: Score) -> Score {
   last_deadlines = places.map(((site, position)) => firm.last_deadline(site, position))
   indexes = List.filled_by(jobs.size, index => index)
   var best = Map<List<Int>, Score>()  // By the jobs' deadlines.
-  best[jobs.map(job => job.last_done + job.interval)] = (0, 0, 0)
+  best[jobs.map(job => job.last_done + job.interval)] = (0, 0, 0, 0)
   for day in firm.period.first..=firm.period.last {
     var next = Map<List<Int>, Score>()
     for mask in 0..(1 << jobs.size) {
@@ -102,12 +103,14 @@ fn model_best(firm: Firm, margin: Int, bound: Score) -> Score {
       for dues, so_far in best {
         if chosen.any(index => dues[index] - day > jobs[index].early_limit) { continue }
         overdue = chosen.sum(index => max(day - dues[index], 0))
+        missed = chosen.count(index => day > dues[index])
         lacking = chosen.sum(index => made_up.lacking_days(jobs[index], dues[index], day, margin))
         waste = chosen.sum(index => {
           100 * jobs[index].minutes * max(dues[index] - day, 0) * scale / jobs[index].interval
         })
 
-        score = (so_far.0 + overdue, so_far.1 + lacking, so_far.2 + trips + waste)
+        score =
+          (so_far.0 + overdue, so_far.1 + missed, so_far.2 + lacking, so_far.3 + trips + waste)
         if score > bound { continue }
         var next_dues = copy dues
         for index in chosen { next_dues[index] = day + jobs[index].interval }
@@ -122,7 +125,8 @@ fn model_best(firm: Firm, margin: Int, bound: Score) -> Score {
   best
       .map((dues, score) => {
         undone = indexes.sum(index => max(last_deadlines[index] + 1 - dues[index], 0))
-        (score.0 + undone, score.1, score.2)
+        missed = indexes.count(index => dues[index] <= last_deadlines[index])
+        (score.0 + undone, score.1 + missed, score.2, score.3)
       })
       .min()
     else panic("no plan is as good as the one that was found")
@@ -143,7 +147,7 @@ fn dearer_than_best(seeds: Int, margin_for: fn(Int) -> Margin) -> List<Int> {
   for seed in 0..seeds {
     (found, best) = scores_if_small(seed, margin_for(seed)) else continue
     if found == best { continue }
-    expect found.0 == best.0 > 0 and found.1 == best.1
+    expect found.0 == best.0 > 0 and found.1 == best.1 and found.2 == best.2
     missed.push(seed)
   }
 
@@ -184,19 +188,20 @@ test "no job is short of the margin when moving it would help, even if the searc
   expect firm.better_moved_alone(trips, margin) == []
 }
 
-test "no margin gives more overdue days than the plan without one" (
+test "no margin gives more overdue days than the plan without one, or as many and more misses" (
   seed: Int,
   effort: u8,
   margin: Margin,
 ) {
   set_time_limit(120s)
   firm = made_up.firm(seed, max_sites: 5, max_jobs_at_site: 3, max_people: 3, days: 21)
-  overdue_days = [margin, 0].map(tried => {
+  lateness = [margin, 0].map(tried => {
     trips = choose_trips(firm.sites, firm.staff, firm.period, 60, 20 * Int(effort), tried)
-    score_of(firm, rota.lay_out(firm.sites, firm.staff, firm.period, trips), tried).0
+    score = score_of(firm, rota.lay_out(firm.sites, firm.staff, firm.period, trips), tried)
+    (score.0, score.1)
   })
 
-  expect overdue_days[0] <= overdue_days[1]
+  expect lateness[0] <= lateness[1]
 }
 
 test "once the margin exceeds every job's limit, raising it changes no trip" (
