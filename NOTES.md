@@ -22,6 +22,7 @@ None.
 11. No job is left short of the margin to save money, if moving it alone would give a better plan.
 12. Without `--margin`, or with 0, the report has no line for it, and it changes no answer.
 13. Once the margin exceeds every job's `early_days`, raising it changes no date.
+14. No deadline is missed if moving that job alone would miss fewer and add no overdue days.
 
 ## Other rules
 - Doing a job early throws away that share of its interval, so it wastes the same share of its
@@ -29,13 +30,14 @@ None.
   turns that into money.
 - Each job states how many days early it may be done. There is no default, since a guess could break
   a warranty or a regulation.
-- The fewest overdue days come first, and then the fewest days that services lack of the margin.
-  Cost only decides between plans that are equal in both. All three are added up over a site's jobs,
-  or with `--staff` over all sites.
-- A margin never gives more overdue days than the same run has without it.
-- Moving several jobs together, to lack fewer days of the margin, is left to a search of fixed
-  length. Where a site or the staff is nearly full it can miss the fewest, and there the days lacked
-  can differ between prices.
+- The fewest overdue days come first, then the fewest missed deadlines, and then the fewest days that
+  services lack of the margin. Cost only decides between plans that are equal in all three. Each is
+  added up over a site's jobs, or with `--staff` over all sites.
+- A margin never gives more overdue days than the same run has without it, or as many and more
+  missed deadlines.
+- Moving several jobs together, to miss fewer deadlines or lack fewer days of the margin, is left to
+  a search of fixed length. Where a site or the staff is nearly full it can miss the fewest, and
+  there both can differ between prices.
 - Only a planned service lacks days. A job that's left undone is overdue, and lacks none.
 - Since the days lacked are added up, a job may give up a few so that a service that would lack more
   falls into next year.

@@ -74,11 +74,12 @@ lost if stray quotes join the header and every other row, all to the same wrong 
 | `away` | Dates when they don't, written like a site's closures. It may be blank. |
 
 ## How plans are chosen
-Without `--staff`, each site gets the plan with the fewest overdue days that the search finds, and
-among those the cheapest in travel plus waste. If anything is overdue, a second search that ignores
-prices looks for fewer overdue days. A job done early wastes the share of its labor that matches the
-share of its interval thrown away. The search isn't sure to find the very best plan, least of all at
-a site with many jobs or too few open hours.
+Plans are compared by overdue days, then by missed deadlines (the lines under OVERDUE), and then by
+cost, which is travel plus waste. A job done early wastes the share of its labor that matches the
+share of its interval thrown away. Without `--staff`, each site gets the best plan that the search
+finds for it. If anything is overdue, a second search that ignores prices looks for fewer overdue
+days and missed deadlines. The search isn't sure to find the very best plan, least of all at a site
+with many jobs or too few open hours.
 
 Each job's deadlines count up to the day before it could first be done after the plan's last day,
 and for 90 days past that last day at most. It could be done on a day when its site is open long
@@ -96,9 +97,10 @@ sites in a day, each once, in order of the midpoint of each site's hours and the
 Each visit starts as early as it can. Several people may visit a site on one day, even at once, and
 each visit costs a trip.
 
-Overdue days and costs are added up over all the sites. The search starts from the plan that each
-site would get by itself, and fits it to the people. If jobs hold each other up, it looks for fewer
-overdue days while ignoring prices, and then for a lower cost that adds none.
+Overdue days, missed deadlines and costs are added up over all the sites. The search starts from the
+plan that each site would get by itself, and fits it to the people. If jobs hold each other up, it
+looks for fewer overdue days and missed deadlines while ignoring prices, and then for a lower cost
+that adds neither.
 
 On four cores, 40 sites with 240 jobs and 4 people take 7 to 15 seconds, or about 25 if most of the
 jobs are at one site. 500 sites with 3,500 jobs take about a minute and a half with 50 people, and
@@ -108,8 +110,9 @@ times the ordinary cases.
 ### With `--margin`
 A margin keeps a few calendar days in hand, even if that costs more. With a margin of 3, a service
 that's 1 day early lacks 2 days, and one that's on the day or late lacks 3. Plans are compared by
-overdue days, then by the days that their services lack, added up, and then by cost. That goes with
-or without `--staff`. The report's second line counts the services that lack any:
+overdue days, then by missed deadlines, then by the days that their services lack, added up, and
+then by cost. That goes with or without `--staff`. The report's second line counts the services that
+have less than the margin:
 
     Margin: 3 days. Services with less: 2.
 
@@ -172,11 +175,13 @@ for the year that keeps them.
   At sites of 6 to 110 jobs that are known to have room for everything, nothing is overdue for a
   year. Twenty of those are open one morning a week, and are planned at three rates. At a site
   that's nearly full, the search can still miss a plan with fewer overdue days.
+- That no deadline is missed if moving its job alone would miss fewer and add no overdue days. That's
+  tried at the same crowded sites, and with `--staff` at firms of up to 15 jobs.
 - That a deadline after the year is met where it can be. At small sites that are shut as the plan
   ends, and small firms whose people may be away then, no job could be less overdue by moving it
   alone.
-- That plans are cheap. Of 200 small sites, 196 get the same score as the best plan found by trying
-  them all. The other four are too crowded to meet every deadline. Up to 150 jobs that could all
+- That plans are cheap. Of 200 small sites, 198 get the same score as the best plan found by trying
+  them all. The other two are too crowded to meet every deadline. Up to 150 jobs that could all
   share one visit get just one. For other sites the best plan isn't known, so test/search.py and
   test/backlog.py only check that costs stay within about 1% of recorded ones.
 
@@ -189,21 +194,22 @@ for the year that keeps them.
   by moving it alone to other days or people. At three firms that have barely enough people, nothing
   is overdue at any of three rates.
 - That plans are cheap. The tests' firms of up to 4 jobs, about 600 of them, get the same score as
-  the best plan found by trying them all, apart from one. In a trial of about 3,300, all got the
-  fewest overdue days, and five missed the lowest cost. With people to spare, a year at 40 sites costs at most 1%
-  more than without `--staff`. With four people, test/staff_search.py checks it against a recorded
-  cost.
+  the best plan found by trying them all, apart from three that cost more. In a trial of about
+  3,300, all got the fewest overdue days and missed deadlines, and seven missed the lowest cost.
+  With people to spare, a year at 40 sites costs at most 1% more than without `--staff`. With four
+  people, test/staff_search.py checks it against a recorded cost.
 
 **Only tested,** with `--margin`, both with and without `--staff`:
 - That no job is left short of the margin to save money. At sites of up to 4 jobs and firms of up to
   15, no job could lack fewer days by moving it alone, even when the search is cut short. At twenty
   sites and two firms that have barely enough room for it, every service gets the margin.
 - That raising a margin that exceeds every job's `early_days` changes no date.
-- That a margin adds no overdue days, at crowded sites of up to 30 jobs and firms of up to 15.
-- That plans are the best that there are. All but one of about 300 firms of up to 4 jobs get the
+- That a margin adds no overdue days, and no missed deadlines unless it saves overdue days, at
+  crowded sites of up to 30 jobs and firms of up to 15.
+- That plans are the best that there are. All but two of about 300 firms of up to 4 jobs get the
   same score as the best plan found by trying them all, and so do 98 of 100 small sites. The others
-  are too crowded to meet every deadline. In a trial of 1,500 small sites, 36 missed the best score, against
-  27 without a margin. With people to spare, a year at 40 sites costs at most 1% more than without
+  are too crowded to meet every deadline. In a trial of 1,500 small sites, 27 missed the best score, against
+  13 without a margin. With people to spare, a year at 40 sites costs at most 1% more than without
   `--staff`.
 - The report's line, which both audits work out again from the CSV, and that a margin of 0 prints
   the same as none.

@@ -1,5 +1,5 @@
-// Moves a roster's jobs for the fewest overdue days, and then the fewest that they lack of its
-// margin. It never looks at what a trip or an hour costs.
+// Moves a roster's jobs for the fewest overdue days, then missed deadlines, and then days that
+// they lack of its margin. It never looks at what a trip or an hour costs.
 //
 // It works like `on_time`, but the jobs in the way may be at any site, and it prices each choice by
 // how much of people's time it uses up.
@@ -46,9 +46,9 @@ pub fn search(take roster: Roster, effort_limit: Int) -> Roster {
   best
 }
 
-// If this is false, no plan has fewer overdue days.
+// If this is false, no plan has fewer overdue days, or as many and fewer missed deadlines.
 pub fn may_be_less_overdue(roster: Roster) -> Bool {
-  roster.total.overdue_days > shortfalls_if_alone(roster).sum(alone => alone.overdue_days)
+  costs.are_less_late(shortfalls_if_alone(roster), roster.total.shortfall())
 }
 
 // Returns each job's shortfall if nobody had any other work.

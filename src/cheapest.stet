@@ -108,7 +108,8 @@ inline fn Step.beats(self, later: Step, per_day: Cost) -> Bool {
 
 // Returns the whole cost if this step is the last.
 fn Step.final_cost(self, last_deadline: Day) -> Cost {
-  @cost.plus(Cost { overdue_days: max(last_deadline + 1 - @due, 0) })
+  if @due > last_deadline { return @cost }
+  @cost.plus(Cost { overdue_days: last_deadline + 1 - @due, misses: 1 })
 }
 
 fn trace_back(steps: [Step], last_deadline: Day) -> Choice {

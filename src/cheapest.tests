@@ -62,17 +62,19 @@ fn model_cost(
   margin: Int,
   prices: [Small?],
   days_after: Int,
-) -> (Int, Int, Int)? {
-  var due = job.last_done + job.interval, overdue = 0, lacking = 0, money = 0
+) -> (Int, Int, Int, Int)? {
+  var due = job.last_done + job.interval, overdue = 0, misses = 0, lacking = 0, money = 0
   for date in dates {
     if date < due - job.early_limit { return none }
     overdue += max(date - due, 0)
+    misses += Int(date > due)
     lacking += max(min(margin, job.early_limit) - max(due - date, 0), 0)
     money += max(due - date, 0) * per_early_day + try prices[date]
     due = date + job.interval
   }
 
-  (overdue + max(prices.size + days_after - due, 0), lacking, money)
+  undone = max(prices.size + days_after - due, 0)
+  (overdue + undone, misses + Int(undone > 0), lacking, money)
 }
 
 test "no set of dates is cheaper" (
@@ -93,7 +95,7 @@ test "no set of dates is cheaper" (
     margin,
     day => prices[day],
   )
-  cost = (choice.cost.overdue_days, choice.cost.lacking_days, choice.cost.money)
+  cost = (choice.cost.overdue_days, choice.cost.misses, choice.cost.lacking_days, choice.cost.money)
   expect model_cost(tried, choice.dates, per_early_day, margin, prices, days_after) == cost
 
   for mask in 0..1024 {

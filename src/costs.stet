@@ -1,28 +1,39 @@
 // What a trip and early work cost, so that one can be weighed against the other.
 import ./sites { Job, Margin, Money, Price, Site }
 
-// Costs compare by their overdue days first, and then by the days that services lack of the margin,
-// so no saving can justify either. `money` is in thousandths of a cent, since one day of a long
-// cycle may be worth less than a cent.
-pub data Cost { overdue_days: Int = 0, lacking_days: Int = 0, money: Int = 0 }
+// Costs compare by their overdue days first, then by missed deadlines, and then by the days that
+// services lack of the margin, so no saving can justify any of those. `money` is in thousandths of
+// a cent, since one day of a long cycle may be worth less than a cent.
+pub data Cost { overdue_days: Int = 0, misses: Int = 0, lacking_days: Int = 0, money: Int = 0 }
 
 pub Cost is Ordered
 
 // What a cost holds apart from money.
-pub data Shortfall { overdue_days: Int = 0, lacking_days: Int = 0 }
+pub data Shortfall { overdue_days: Int = 0, misses: Int = 0, lacking_days: Int = 0 }
 
 pub Shortfall is Ordered
 
 pub fn Cost.shortfall(self) -> Shortfall {
-  Shortfall { overdue_days: @overdue_days, lacking_days: @lacking_days }
+  Shortfall { overdue_days: @overdue_days, misses: @misses, lacking_days: @lacking_days }
 }
 
-// Whether a search that ignores prices may go to this from `before`. With a margin, the slack is
-// only for the days that services lack.
+// Whether these add up to fewer overdue days than `total`, or as many and fewer missed deadlines.
+pub fn are_less_late(parts: [Shortfall], total: Shortfall) -> Bool {
+  (parts.sum(part => part.overdue_days), parts.sum(part => part.misses))
+    < (total.overdue_days, total.misses)
+}
+
+// Whether a search that ignores prices may go to this from `before`. Only the first part that has
+// changed counts. With a margin, the slack is only for the days that services lack.
 pub fn Shortfall.is_within(self, before: Shortfall, slack: F64, margin: Margin) -> Bool {
-  if margin == 0 { return F64(@overdue_days - before.overdue_days) <= slack }
-  if @overdue_days != before.overdue_days { return @overdue_days < before.overdue_days }
-  F64(@lacking_days - before.lacking_days) <= slack
+  late_slack = if margin == 0 { slack } else { 0.0 }
+  if @overdue_days != before.overdue_days {
+    F64(@overdue_days - before.overdue_days) <= late_slack
+  } else if @misses != before.misses {
+    F64(@misses - before.misses) <= late_slack
+  } else {
+    F64(@lacking_days - before.lacking_days) <= slack
+  }
 }
 
 const units_per_cent = 1000
@@ -30,6 +41,7 @@ const units_per_cent = 1000
 pub fn Cost.plus(self, other: Cost) -> Cost {
   Cost {
     overdue_days: @overdue_days + other.overdue_days,
+    misses: @misses + other.misses,
     lacking_days: @lacking_days + other.lacking_days,
     money: @money + other.money,
   }
@@ -38,6 +50,7 @@ pub fn Cost.plus(self, other: Cost) -> Cost {
 pub fn Cost.minus(self, other: Cost) -> Cost {
   Cost {
     overdue_days: @overdue_days - other.overdue_days,
+    misses: @misses - other.misses,
     lacking_days: @lacking_days - other.lacking_days,
     money: @money - other.money,
   }
@@ -46,6 +59,7 @@ pub fn Cost.minus(self, other: Cost) -> Cost {
 pub fn Cost.times(self, count: Int) -> Cost {
   Cost {
     overdue_days: @overdue_days * count,
+    misses: @misses * count,
     lacking_days: @lacking_days * count,
     money: @money * count,
   }
@@ -94,7 +108,7 @@ pub fn lacking_days(due: Int, day: Int, margin: Margin) -> Int {
 pub fn of_service(due: Int, day: Int, per_early_day: Int, margin: Margin) -> Cost {
   lacking = lacking_days(due, day, margin)
   if day > due {
-    Cost { overdue_days: day - due, lacking_days: lacking }
+    Cost { overdue_days: day - due, misses: 1, lacking_days: lacking }
   } else {
     Cost { lacking_days: lacking, money: (due - day) * per_early_day }
   }
@@ -132,4 +146,5 @@ test "waste is rounded to the nearest cent, and half a cent goes up" {
 
 expect [96, 97, 99, 100, 101].map(day => lacking_days(100, day, 3)) == [0, 0, 2, 3, 3]
 expect Cost { money: Int.max_value() } < Cost { lacking_days: 1 }
-expect Cost { lacking_days: Int.max_value(), money: Int.max_value() } < Cost { overdue_days: 1 }
+expect Cost { lacking_days: Int.max_value(), money: Int.max_value() } < Cost { misses: 1 }
+expect Cost { misses: Int.max_value(), lacking_days: Int.max_value() } < Cost { overdue_days: 1 }

@@ -119,6 +119,18 @@ pub fn Draft.follow(edit self, dates: Dates) {
   }
 }
 
+// Moves each job in turn onto the days when `other` has visits, as far as it can without falling
+// further short.
+pub fn Draft.gather_like(edit self, other: Draft) {
+  trip_money = @trip_money
+  for index in copy @possible_jobs {
+    _ = @lift(index)
+    @place_by(index, (day, _) => {
+      if other.slots[day - other.period.first].used_minutes > 0 { 0 } else { trip_money }
+    })
+  }
+}
+
 // Moves these jobs back to where they were lifted from.
 pub fn Draft.undo(edit self, jobs: [Size], take lifted: List<Choice>) {
   for index in jobs { _ = @lift(index) }

@@ -85,7 +85,7 @@ pub fn draw_slack(
   days = (scale * slack_in_days).to_int() else panic("the slack is a few days")
   money = (scale * starting_slack_in_trips * F64(trip_money)).to_int()
     else panic("the slack is a few trips")
-  Cost { overdue_days: days, lacking_days: days, money }
+  Cost { overdue_days: days, misses: days, lacking_days: days, money }
 }
 
 // Puts a group in a random order, and usually cuts a large one short.

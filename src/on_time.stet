@@ -1,5 +1,5 @@
-// Looks for the dates with the fewest overdue days, or that lack the fewest of a margin. It doesn't
-// look at what a trip or an hour costs.
+// Looks for the dates with the fewest overdue days and missed deadlines, or that lack the fewest
+// days of a margin. It doesn't look at what a trip or an hour costs.
 //
 // It keeps lifting out a job that falls short and a few that are in its way, and placing them again
 // with a random price on each day. Like the search for a cheap plan, it grows stricter as it goes.
@@ -56,9 +56,9 @@ fn search(take draft: Draft, round_limit: Int) -> Dates {
   best.dates()
 }
 
-// If this is false, no plan has fewer overdue days.
+// If this is false, no plan has fewer overdue days, or as many and fewer missed deadlines.
 pub fn may_be_less_overdue(draft: Draft) -> Bool {
-  draft.cost.overdue_days > shortfalls_if_alone(draft).sum(alone => alone.overdue_days)
+  costs.are_less_late(shortfalls_if_alone(draft), draft.cost.shortfall())
 }
 
 // Returns each job's shortfall if it had the site to itself.

@@ -11,12 +11,12 @@ import ./routes { Routes }
 import ./sites { Job, Margin, Price, Site }
 
 // This is like a `Cost`, but the money of all the sites together may not fit in an Int.
-pub data Total { overdue_days: Int = 0, lacking_days: Int = 0, money: i128 = 0 }
+pub data Total { overdue_days: Int = 0, misses: Int = 0, lacking_days: Int = 0, money: i128 = 0 }
 
 pub Total is Ordered
 
 pub fn Total.shortfall(self) -> Shortfall {
-  Shortfall { overdue_days: @overdue_days, lacking_days: @lacking_days }
+  Shortfall { overdue_days: @overdue_days, misses: @misses, lacking_days: @lacking_days }
 }
 
 pub type Roster {
@@ -149,6 +149,7 @@ pub fn Roster.place_by(
   }
 
   @total.overdue_days += choice.cost.overdue_days
+  @total.misses += choice.cost.misses
   @total.lacking_days += choice.cost.lacking_days
   @total.money += choice.cost.money
   @placements[id] = choice
@@ -184,6 +185,7 @@ fn Roster.remove(edit self, id: Size) -> Choice {
   }
 
   @total.overdue_days -= choice.cost.overdue_days
+  @total.misses -= choice.cost.misses
   @total.lacking_days -= choice.cost.lacking_days
   @total.money -= choice.cost.money
   choice

@@ -23,6 +23,7 @@ fn recount(firm: Firm, roster: Roster) -> Total {
   for work in roster.routes.jobs {
     lapses = plans[work.site].lapses[work.position]
     total.overdue_days += firm.overdue_days(work.site, work.position, lapses)
+    total.misses += lapses.size
   }
 
   for site, laid_out in plans {

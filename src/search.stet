@@ -1,5 +1,5 @@
-// Chooses the dates of all of a site's jobs, for the fewest overdue days, then the fewest days that
-// they lack of the margin, and then the lowest cost.
+// Chooses the dates of all of a site's jobs, for the fewest overdue days, then the fewest missed
+// deadlines, then the fewest days that they lack of the margin, and then the lowest cost.
 //
 // One job can be placed exactly, but jobs that share a visit hold each other there, even when they
 // would all be better off elsewhere. So the search keeps lifting out a group of jobs and placing
@@ -20,6 +20,7 @@ const rounds_per_job = 300
 const max_rounds = 30_000
 const on_time_round_ratio = 3  // The rounds of `on_time` are quicker, so it may have more.
 const margin_round_ratio = 3   // With a margin, rounds are slower and more searches may run.
+const last_round_ratio = 3     // A search that only has to lower a good plan's cost needs fewer.
 const starting_slack_in_days = 2.0
 
 // The seed is fixed, so the same site always gets the same dates.
@@ -45,14 +46,21 @@ pub fn choose_dates(
 
   var timely = Draft(site, period, hourly_rate, margin)
   timely.follow(dates)
-  if timely.cost.shortfall() >= cheap.cost.shortfall() { return cheap.dates() }
+  if timely.cost.shortfall() < cheap.cost.shortfall() {
+    // That search scatters the whole year's jobs, even if only a few days are crowded.
+    timely.gather_like(cheap)
 
-  // With any slack in days, the search might never get back to so few, and so save nothing.
-  anneal(timely, limit, 0.0).dates()
+    // With any slack in days, the search might never get back to so few, and so save nothing.
+    return anneal(timely, limit, 0.0).dates()
+  }
+
+  // While jobs make each other late, most moves are judged by that and not by what they cost.
+  if not on_time.may_be_less_overdue(cheap) { return cheap.dates() }
+  anneal(cheap, limit / last_round_ratio, 0.0).dates()
 }
 
-// A margin can lead the search away from plans with fewer overdue days. So this returns the plan
-// that the site gets without one, if that's better than the draft.
+// A margin can lead the search away from plans that are less late. So this returns the plan that
+// the site gets without one, if that's better than the draft.
 fn least_overdue(draft: Draft, round_limit: Int) -> Draft {
   if not on_time.may_be_less_overdue(draft) { return draft }
   var plain = Draft(draft.site, draft.period, draft.hourly_rate, draft.margin)
@@ -97,6 +105,8 @@ fn attempt(edit draft: Draft, take move: Move, slack: Cost, edit rng: Rng) {
 fn is_within(rise: Cost, slack: Cost) -> Bool {
   if rise.overdue_days != 0 {
     rise.overdue_days <= slack.overdue_days
+  } else if rise.misses != 0 {
+    rise.misses <= slack.misses
   } else if rise.lacking_days != 0 {
     rise.lacking_days <= slack.lacking_days
   } else {

@@ -213,8 +213,8 @@ fn small_site(seed: Int) -> Site {
 const three_weeks = Period { first: 0, last: 20 }
 
 // The search isn't sure to find the best plan, so these sites are fixed and not generated. The
-// four that it misses are so crowded that even their best plans have jobs overdue.
-test "small sites get the best plan that there is, apart from four crowded ones" {
+// two that it misses are so crowded that even their best plans have jobs overdue.
+test "small sites get the best plan that there is, apart from two crowded ones" {
   set_time_limit(120s)
   var missed = List<Int>()
   for seed in 0..200 {
@@ -226,7 +226,7 @@ test "small sites get the best plan that there is, apart from four crowded ones"
     missed.push(seed)
   }
 
-  expect missed == [34, 59, 93, 165]
+  expect missed == [34, 93]
 }
 
 test "with a margin, small sites get the best plan that there is, apart from two crowded ones" {
@@ -242,7 +242,7 @@ test "with a margin, small sites get the best plan that there is, apart from two
     missed.push(seed)
   }
 
-  expect missed == [34, 49]
+  expect missed == [34, 93]
 }
 
 fn expect_none_better_moved_alone(small: Site, margin: Margin = 0, round_limit: Int = max_rounds) {

@@ -1,9 +1,9 @@
-// Chooses the trips of all the people, for the fewest overdue days, then the fewest days that
-// services lack of the margin, and then the lowest cost.
+// Chooses the trips of all the people, for the fewest overdue days, then the fewest missed
+// deadlines, then the fewest days that services lack of the margin, and then the lowest cost.
 //
 // It anneals as `search` does, with the same moves at one site at a time. But a move may also lift
 // the jobs of other sites that are in its way, and those are placed again after its own. Before
-// that, `catch_up` has done what it can about overdue and lacking days.
+// that, `catch_up` has done what it can about all but the cost.
 import parallel
 import random { Rng }
 import ./calendar { Day, Period }
@@ -58,7 +58,7 @@ fn choose_roster(
   catch_up_limit = if margin == 0 { catch_up_effort_ratio * limit } else { limit }
   var timely = catch_up.search(roster, catch_up_limit)
 
-  // A margin can lead the search away from plans with fewer overdue days, so look again without it.
+  // A margin can lead the search away from plans that are less late, so look again without it.
   if margin > 0 and catch_up.may_be_less_overdue(timely) {
     var plain = choose_roster(all_sites, staff, period, hourly_rate, effort_limit, margin: 0)
     plain.change_margin(margin)
@@ -68,7 +68,7 @@ fn choose_roster(
   anneal(timely, limit)
 }
 
-// Returns the best plan that it comes across. It never accepts more overdue or lacking days.
+// Returns the best plan that it comes across. It never accepts one that falls further short.
 fn anneal(take roster: Roster, effort_limit: Int) -> Roster {
   var best = copy roster, rng = random.new(0), round = 0
   effort = min(effort_per_job * roster.routes.jobs.size, effort_limit)
@@ -93,8 +93,7 @@ fn anneal(take roster: Roster, effort_limit: Int) -> Roster {
   best
 }
 
-// Makes a move, and undoes it if it adds overdue or lacking days, or only adds more money than
-// `slack`.
+// Makes a move, and undoes it if it adds to the shortfall, or only adds more money than `slack`.
 fn attempt(edit roster: Roster, move: Move, rivals: [Size], slack: Int, turn: Size) {
   first_day = roster.period.first
   group = move.jobs + rivals

@@ -15,6 +15,8 @@ for number in range(400):
     early, minutes = rng.randint(4, every // 3), rng.choice([10, 20, 45])
     site.jobs.append(Job(f"job {number}", FIRST - timedelta(days_ago), every, early, minutes, []))
 
-# As in search.py, the ceiling is 1% above what the search found when this was written.
-cost = Decimal(run([site], exit_code=1).stdout.splitlines()[-2].split()[-1])
-assert cost <= 24_620, f"a year that begins with a backlog costs {cost}"
+# As in search.py, each ceiling is 1% above what the search found when this was written.
+report = run([site], exit_code=1).stdout
+cost, missed = Decimal(report.splitlines()[-2].split()[-1]), report.count("planned for")
+assert cost <= 25_350, f"a year that begins with a backlog costs {cost}"
+assert missed <= 117, f"it misses {missed} deadlines"
