@@ -67,6 +67,18 @@ def ordinary_staff(rng, count):
     return staff
 
 
+def lopsided_firm():
+    """Returns 40 sites and 4 people. One site has 201 of the 240 jobs, and 20 begin overdue."""
+    sites = [weekday_site(f"site {n}", 100, 480)._replace(travel=30) for n in range(40)]
+    for n in range(240):
+        every = [30, 60, 90, 180, 365][n % 5]
+        last_done = FIRST - timedelta(n * 37 % (every + 11))
+        job = Job(f"job {n}", last_done, every, every // 4, 30 * (1 + n % 4), [])
+        sites[0 if n < 201 else 1 + n % 39].jobs.append(job)
+    hours = dict.fromkeys(range(5), (480, 1020))
+    return sites, [Person(f"person {n}", [], hours, CHRISTMAS) for n in range(4)]
+
+
 def firm_with_room(rng, site_count, job_count):
     """Returns sites, and two people who work Monday mornings and can keep every deadline.
 
