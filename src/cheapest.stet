@@ -4,23 +4,30 @@
 // an earlier service whose deadline leaves the whole margin, leaves less, or has passed. In each
 // group, the costs all change at the same rate from day to day, so the best of a group stays the
 // best while it's there. That lets the search take constant time for each day.
+//
+// Nearly all of a run's time is spent here, so little is worked out for each day. A path is charged
+// for an early day on every day that passes, and gets that back at the end. Then any service that's
+// on time adds the same money, which is that of a whole interval, however early it is.
 import ./calendar { Day, Period }
 import ./costs { Cost }
+import ./rank { Rank, Window, max_tag, unreachable }
 import ./sites { Job, Margin }
 
 pub data Choice { dates: List<Day>, cost: Cost }
 
-// A service, with the cheapest way to reach it. The first step is the service before the plan.
-data Step { day: Day, due: Int, cost: Cost, previous: Size }
-
-// The steps whose deadline is from `least` to `most` days ahead.
-data Window {
-  least: Int,
-  most: Int,
-  per_day: Cost,                 // What each day further ahead adds to a service's cost.
-  queue: Deque<Size> = Deque(),  // Those that may yet be the cheapest, with the cheapest first.
-  seen: Size = 0,                // How many steps have come as near as `most`.
+// The cheapest path to a service on each day from `start`. A step is a day's position here.
+data Paths {
+  start: Int,
+  ranks: List<Rank>,    // Each is tagged with its own step.
+  previous: List<Int>,  // The step that each comes from.
 }
+
+const before_plan = -1  // The step of the job's last service before the plan.
+
+// A later step has a lower tag, so a tie goes to it. That puts off early work.
+inline fn from_step(path: Rank, step: Int) -> Rank { rank.with_tag(path, max_tag - 1 - step) }
+
+inline fn step_of(path: Rank) -> Int { max_tag - 1 - rank.tag(path) }
 
 // The dates are in `period`, and deadlines count up to `last_deadline`, which may be after it.
 // `price_on` returns the price of using a day, or none if the job can't be done then.
@@ -32,95 +39,81 @@ pub fn choose(
   wanted_margin: Margin,
   price_on: fn(Day) -> Int?,
 ) -> Choice {
+  require period.size() <= max_tag
+
   margin = job.margin(wanted_margin)
-  var steps = List<Step>()
-  steps.reserve(period.size() + 1)
-  steps.push(Step {
-    day: job.last_done,
-    due: job.last_done + job.interval,
-    cost: Cost {},
-    previous: 0,
-  })
+  interval = job.interval
+  least_gap = interval - job.early_limit
+  first_due = job.last_done + interval
+  start = max(period.first, job.last_done + least_gap)
+  size = max(period.last + 1 - start, 0)
+  var ranks = List.filled(size, unreachable), previous = List.filled(size, before_plan)
 
-  var in_hand = Window {
-    least: margin,
-    most: job.early_limit,
-    per_day: Cost { money: per_early_day },
-  }
+  on_time_cost = rank.of(Cost { money: per_early_day * interval })
+  lateness = Cost { misses: 1, lacking_days: margin }
+  late_day = rank.of(Cost { overdue_days: 1, money: per_early_day })
+  day_late_cost = on_time_cost + rank.of(lateness) + late_day
 
-  var short = Window {
-    least: 0,
-    most: margin - 1,
-    per_day: Cost { lacking_days: -1, money: per_early_day },
-  }
+  // The first deadline is on no step, so the paths from it are worked out by themselves.
+  eve = max(first_due, start - 1)  // The day before the first on which a service would be late.
+  waiting = Cost { overdue_days: eve - first_due, money: per_early_day * (eve - start) }
+  first = from_step(rank.of(waiting), before_plan)
 
-  var late: Size? = none  // The cheapest step whose deadline has passed.
-  var expired: Size = 0   // How many steps have a deadline that's passed.
+  var in_hand = Window(min(job.early_limit - margin, size) + 1), short = Window(margin)
+  var late = first + rank.of(lateness)
+  for step in 0..size {
+    day = start + step
+    var best = if day <= first_due {
+      first + lacking(costs.lacking_days(first_due, day, margin))
+    } else {
+      late += late_day
+      if step > interval { late = min(late, ranks[step - interval - 1] + day_late_cost) }
+      late
+    }
 
-  for day in period.first..=period.last {
-    while expired < steps.size and steps[expired].due < day {
-      stays = late is some(rival) and steps[rival].beats(steps[expired], Cost { overdue_days: -1 })
-      if not stays { late = expired }
-      expired += 1
+    if step >= least_gap {
+      var on_time = in_hand.slide(ranks[step - least_gap])
+      newest = step - interval + margin - 1  // A service after this step would lack one day.
+      if margin > 0 and newest >= 0 {
+        on_time = min(on_time, short.slide(ranks[newest] - lacking(newest)) + lacking(newest + 1))
+      }
+
+      best = min(best, on_time + on_time_cost)
     }
 
     price = price_on(day) else continue
-    cheapest_short = if margin > 0 { short.cheapest_on(day, steps) } else { none }
-    var best: Step? = none
-    for found in [late, cheapest_short, in_hand.cheapest_on(day, steps)] {
-      previous = found else continue
-      service = costs.of_service(steps[previous].due, day, per_early_day, margin)
-      cost = steps[previous].cost.plus(service).plus(Cost { money: price })
-      if best is some(rival) and rival.cost < cost { continue }
-      best = Step { day, due: day + job.interval, cost, previous }
-    }
-
-    if best is some(step) { steps.push(step) }
+    previous[step] = step_of(best)
+    ranks[step] = from_step(best + rank.of(Cost { money: price }), step)
   }
 
-  trace_back(steps, last_deadline)
+  Paths { start, ranks, previous }.trace_back(job, last_deadline, per_early_day)
 }
 
-// Moves the window on to `day`, and returns its cheapest step.
-inline fn Window.cheapest_on(edit self, day: Day, steps: [Step]) -> Size? {
-  while @seen < steps.size and steps[@seen].due - @most <= day {
-    while @queue.last() is some(rival) and not steps[rival].beats(steps[@seen], @per_day) {
-      _ = @queue.pop_back()
-    }
+inline fn lacking(days: Int) -> Rank { rank.of(Cost { lacking_days: days }) }
 
-    @queue.push_back(@seen)
-    @seen += 1
+// Returns the cost of leaving a job undone when it's due on this day.
+inline fn undone(due: Int, last_deadline: Day) -> Rank {
+  if due > last_deadline { return 0 }
+  rank.of(Cost { overdue_days: last_deadline + 1 - due, misses: 1 })
+}
+
+// Returns the cheapest whole path. Here a tie goes to the one that ends sooner.
+fn Paths.trace_back(self, job: Job, last_deadline: Day, per_early_day: Int) -> Choice {
+  var best = undone(job.last_done + job.interval, last_deadline)
+  for step in reverse 0..@ranks.size {
+    due = @start + step + job.interval
+    if last_deadline + 1 - due > rank.overdue_days(best) { break }  // Any earlier end is worse.
+    whole =
+      @ranks[step] - rank.of(Cost { money: step * per_early_day }) + undone(due, last_deadline)
+    best = min(best, rank.with_tag(whole, step - before_plan))
   }
 
-  while @queue.first() is some(first) {
-    if steps[first].due - @least >= day { return first }
-    _ = @queue.pop_front()
-  }
-
-  none
-}
-
-// Whether this is better to come from than a later step of its group, in which each day of a later
-// deadline adds `per_day`. A tie goes to the later one, which puts off early work.
-inline fn Step.beats(self, later: Step, per_day: Cost) -> Bool {
-  @cost < later.cost.plus(per_day.times(later.day - @day))
-}
-
-// Returns the whole cost if this step is the last.
-fn Step.final_cost(self, last_deadline: Day) -> Cost {
-  if @due > last_deadline { return @cost }
-  @cost.plus(Cost { overdue_days: last_deadline + 1 - @due, misses: 1 })
-}
-
-fn trace_back(steps: [Step], last_deadline: Day) -> Choice {
-  last =
-    steps.find_min_by(step => step.final_cost(last_deadline)) else panic("there's a first step")
-  var dates = List<Day>(), index = last
-  while index > 0 {
-    dates.push(steps[index].day)
-    index = steps[index].previous
+  var dates = List<Day>(), step = before_plan + rank.tag(best)
+  while step != before_plan {
+    dates.push(@start + step)
+    step = @previous[step]
   }
 
   dates.reverse()
-  Choice { dates, cost: steps[last].final_cost(last_deadline) }
+  Choice { dates, cost: rank.cost(best) }
 }

@@ -109,3 +109,20 @@ test "no set of dates is cheaper" (
     }
   }
 }
+
+test "the largest costs that a year can have stay exact" {
+  year = Period { first: 0, last: 365 }
+  dearest_day = 1_000_000_000_000_000
+  every_day = List.filled_by(366, day => Day(day))
+
+  // This job has been overdue for nearly two thousand years.
+  expect choose(job(-700_000, 1, 0), year, year.last, 2 * dearest_day, 0, _ => dearest_day)
+    == Choice {
+      dates: every_day,
+      cost: Cost { overdue_days: 699_999, misses: 1, money: 366 * dearest_day },
+    }
+
+  // And this one isn't due for thousands of years.
+  expect choose(job(0, 3_652_424, 3_652_423), year, year.last, 700_000_000, 90, _ => 0)
+    == Choice { dates: [], cost: Cost {} }
+}

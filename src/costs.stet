@@ -56,15 +56,6 @@ pub fn Cost.minus(self, other: Cost) -> Cost {
   }
 }
 
-pub fn Cost.times(self, count: Int) -> Cost {
-  Cost {
-    overdue_days: @overdue_days * count,
-    misses: @misses * count,
-    lacking_days: @lacking_days * count,
-    money: @money * count,
-  }
-}
-
 // This is more than all of a year's early days add up to, at one unit each.
 const trip_money_if_labor_is_free = 1_000_000_000
 

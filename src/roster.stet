@@ -118,17 +118,13 @@ pub fn Roster.place_by(
   job = @all_sites[@site_of(id)].jobs[@routes.jobs[id].position]
   true_price = costs.money_per_early_day(job, @hourly_rate)
   last_deadline = @counted[id].last
-  earliest = job.last_done + job.interval - job.early_limit
   var choice = cheapest.choose(
     job,
     @period,
     last_deadline,
     per_early_day else true_price,
     @margin,
-    day => {
-      if day < earliest { return none }  // This only saves time.
-      price_on(day, try @routes.offer(id, day, turn) is not :new_visit(_))
-    },
+    day => price_on(day, try @routes.offer(id, day, turn) is not :new_visit(_)),
   )
 
   choice.cost.money = 0
