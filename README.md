@@ -87,8 +87,7 @@ enough for it. With `--staff`, someone with all its skills must also be at work,
 it and both journeys. Other work is ignored, and a job that can never be done counts all 90 days.
 The plan meets those deadlines within its own year if it can, and lists them as overdue if not.
 
-On four cores, 500 sites with 3,500 jobs take about 25 seconds, and one site with 5,000 jobs takes
-15 to 40.
+On four cores, 500 sites with 3,500 jobs take about 10 seconds, and so does one site with 5,000.
 
 ### With `--staff`
 A visit is one person's round trip from the office, and they need all of its jobs' skills. The work
@@ -98,14 +97,15 @@ Each visit starts as early as it can. Several people may visit a site on one day
 each visit costs a trip.
 
 Overdue days, missed deadlines and costs are added up over all the sites. The search starts from the
-plan that each site would get by itself, and fits it to the people. If jobs hold each other up, it
-looks for fewer overdue days and missed deadlines while ignoring prices, and then for a lower cost
-that adds neither.
+plan that each site would get by itself, and fits it to the people. For a site with more than six
+jobs, that's the plan from the site's first search alone. If jobs hold each other up, it looks for
+fewer overdue days and missed deadlines while ignoring prices, and then for a lower cost that adds
+neither.
 
-On four cores, 40 sites with 240 jobs and 4 people take 7 to 15 seconds, or about 25 if most of the
-jobs are at one site. 500 sites with 3,500 jobs take about a minute and a half with 50 people, and
-three minutes with 10, who are too few. One site with 5,000 jobs takes two minutes. slow/times.py
-times the ordinary cases.
+On four cores, 40 sites with 240 jobs and 4 people take 2 to 10 seconds, even if most of the jobs
+are at one site. 500 sites with 3,500 jobs take about half a minute with 50 people, and under two
+minutes with 10, who are too few. One site with 5,000 jobs takes 20 to 80 seconds. slow/times.py
+times the ordinary cases, and slow/shapes.py times firms of 40 sites in many shapes.
 
 ### With `--margin`
 A margin keeps a few calendar days in hand, even if that costs more. With a margin of 3, a service
@@ -125,7 +125,7 @@ smaller of the two, so once `--margin` exceeds every job's `early_days`, raising
 If jobs hold each other up, the search looks for fewer lacking days while ignoring prices. If they
 make each other overdue, it also tries the plan without a margin, so that a margin never adds
 overdue days. A run can then take up to about three times as long. 40 sites with 240 jobs and 4
-people take 7 to 20 seconds, and 500 sites take two minutes with 50 people and six with 10.
+people take 3 to 20 seconds, and 500 sites take just over a minute with 50 people and four with 10.
 
 ## What's proved and what's tested
 The proofs start once the files and options have been read and the plan's last day is worked out.
@@ -192,12 +192,13 @@ for the year that keeps them.
   printed.
 - That no job is left overdue to save money. At firms of up to 15 jobs, no job could be less overdue
   by moving it alone to other days or people. At three firms that have barely enough people, nothing
-  is overdue at any of three rates.
+  is overdue at any of three rates. Nor is anything at four sites that have barely enough room, with
+  one person.
 - That plans are cheap. The tests' firms of up to 4 jobs, about 600 of them, get the same score as
   the best plan found by trying them all, apart from three that cost more. In a trial of about
   3,300, all got the fewest overdue days and missed deadlines, and seven missed the lowest cost.
-  With people to spare, a year at 40 sites costs at most 1% more than without `--staff`. With four
-  people, test/staff_search.py checks it against a recorded cost.
+  With people to spare, a year at 40 small sites or two large ones costs at most 1% more than
+  without `--staff`. With four people, test/staff_search.py checks the 40 against a recorded cost.
 
 **Only tested,** with `--margin`, both with and without `--staff`:
 - That no job is left short of the margin to save money. At sites of up to 4 jobs and firms of up to

@@ -15,6 +15,7 @@ from program import FIRST, Job, run
 
 CYCLES = [(30, 60, 90, 180, 365), (1, 7, 14, 30), (7, 30, 90, 365), (180, 365)]
 LENGTHS = [(5, 10, 20), (30, 60, 90, 120), (120, 240, 300)]
+LARGE_SITES = [1, 2, 3, 5, 40] * 4 + [10, 20, 30] * 2
 
 
 def draw_firm(rng, large_sites):
@@ -25,15 +26,16 @@ def draw_firm(rng, large_sites):
         every = rng.choice(cycles)
         days_ago = every + rng.randint(1, 10) if rng.random() < overdue else rng.randint(0, every)
         early, skills = rng.randint(0, every // 2), rng.sample(SKILLS, rng.randint(0, 1))
-        job = Job(f"job {n}", FIRST - timedelta(days_ago), every, early, rng.choice(lengths), skills)
+        last_done = FIRST - timedelta(days_ago)
+        job = Job(f"job {n}", last_done, every, early, rng.choice(lengths), skills)
         sites[n if n < 40 else n % large_sites].jobs.append(job)
     return sites, f"{large_sites} large sites, every {cycles} days, {lengths} minutes"
 
 
 too_slow = []
-for seed in range(int(sys.argv[1]) if len(sys.argv) > 1 else 20):
+for seed in range(int(sys.argv[1]) if len(sys.argv) > 1 else len(LARGE_SITES)):
     rng = random.Random(seed)
-    sites, shape = draw_firm(rng, large_sites=[1, 2, 3, 5, 40][seed % 5])
+    sites, shape = draw_firm(rng, large_sites=LARGE_SITES[seed % len(LARGE_SITES)])
     staff = ordinary_staff(rng, 4)
     for margin in [0, rng.choice([1, 3, 14, 90])]:
         began = time.monotonic()

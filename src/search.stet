@@ -23,6 +23,9 @@ const margin_round_ratio = 3   // With a margin, rounds are slower and more sear
 const last_round_ratio = 3     // A search that only has to lower a good plan's cost needs fewer.
 const starting_slack_in_days = 2.0
 
+// If sites of up to a dozen jobs counted as small, an overloaded firm would take twice as long.
+const max_small_site_jobs = 6
+
 // The seed is fixed, so the same site always gets the same dates.
 pub fn choose_dates(
   site: Site,
@@ -31,10 +34,8 @@ pub fn choose_dates(
   round_limit: Int = max_rounds,
   margin: Margin = 0,
 ) -> Dates {
-  var first = Draft(site, period, hourly_rate, margin)
-  first.fill()
-  limit = if margin == 0 { round_limit } else { round_limit / margin_round_ratio }
-  cheap = anneal(first, limit, starting_slack_in_days)
+  limit = limit_with(margin, round_limit)
+  cheap = search_afresh(site, period, hourly_rate, margin, limit)
   if cheap.cost.shortfall() == Shortfall {} { return cheap.dates() }
 
   // Prices can lead the search away from plans that fall less short, so look again without them.
@@ -57,6 +58,33 @@ pub fn choose_dates(
   // While jobs make each other late, most moves are judged by that and not by what they cost.
   if not on_time.may_be_less_overdue(cheap) { return cheap.dates() }
   anneal(cheap, limit / last_round_ratio, 0.0).dates()
+}
+
+// Returns the dates that the search for people's trips starts from. At a large site, it takes long
+// to look further for ways in which its jobs could share one visit a day. That's of little use to
+// people, who can make several visits at once, and whose own search looks for the same gains.
+pub fn choose_start(site: Site, period: Period, hourly_rate: Price, margin: Margin) -> Dates {
+  if site.jobs.size <= max_small_site_jobs {
+    return choose_dates(site, period, hourly_rate, margin: margin)
+  }
+
+  search_afresh(site, period, hourly_rate, margin, limit_with(margin, max_rounds)).dates()
+}
+
+fn limit_with(margin: Margin, round_limit: Int) -> Int {
+  if margin == 0 { round_limit } else { round_limit / margin_round_ratio }
+}
+
+fn search_afresh(
+  site: Site,
+  period: Period,
+  hourly_rate: Price,
+  margin: Margin,
+  round_limit: Int,
+) -> Draft {
+  var draft = Draft(site, period, hourly_rate, margin)
+  draft.fill()
+  anneal(draft, round_limit, starting_slack_in_days)
 }
 
 // A margin can lead the search away from plans that are less late. So this returns the plan that

@@ -48,9 +48,8 @@ fn choose_roster(
   effort_limit: Int,
   margin: Margin,
 ) -> Roster {
-  // Where there are people enough, this start is already as good as the plan without staff.
-  apart =
-    parallel.map(all_sites, site => search.choose_dates(site, period, hourly_rate, margin: margin))
+  // In an ordinary year with people enough, this start is as good as the plan without staff.
+  apart = parallel.map(all_sites, site => search.choose_start(site, period, hourly_rate, margin))
   var roster = Roster(all_sites, staff, period, hourly_rate, margin)
   roster.follow(apart)
 

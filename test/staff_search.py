@@ -5,6 +5,7 @@ import re
 from decimal import Decimal
 
 from made_up import CHRISTMAS, SKILLS, firm_with_room, ordinary_sites, ordinary_staff
+from made_up import site_with_room
 from program import Person, run
 
 
@@ -37,3 +38,12 @@ for job_count in [30, 36, 42]:
     sites, staff = firm_with_room(rng, 8, job_count)
     for rate in ["0", "100", "1000"]:
         total_cost(sites, staff, "--rate", rate)
+
+# A large site's own search stops early here, so it's the search for people that has to find room.
+for job_count in [20, 26, 32, 34]:
+    site = site_with_room(rng, "crowded", job_count, minutes_a_day=180, days_a_week=1)
+    total_cost([site], plenty[-1:])
+
+sites = ordinary_sites(rng, 2, 30)
+apart, cost = (total_cost(sites, staff) for staff in (None, plenty))
+assert cost <= apart * Decimal("1.01"), f"at large sites, they raise it from {apart} to {cost}"
