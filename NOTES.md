@@ -11,7 +11,8 @@ None.
 3. Every visit is in the plan's twelve months, and fits in its site's open hours on that day.
 4. No job is pulled forward beyond its limit.
 5. A visit lists every job that's planned for it, and every skill that those jobs need.
-6. No job is left to go overdue to save money.
+6. No job is left to go overdue to save money. Money may choose which job waits, between plans with
+   the same overdue days and missed deadlines.
 7. Every row of the files is either read or refused. A stray quote never makes one vanish, apart
    from the two cases that README.md gives as limits.
 8. Nobody is sent to a job that they lack a skill for, is in two places at once, or works or travels
@@ -30,9 +31,9 @@ None.
   turns that into money.
 - Each job states how many days early it may be done. There is no default, since a guess could break
   a warranty or a regulation.
-- The fewest overdue days come first, then the fewest missed deadlines, and then the fewest days that
-  services lack of the margin. Cost only decides between plans that are equal in all three. Each is
-  added up over a site's jobs, or with `--staff` over all sites.
+- The fewest overdue days come first, then the fewest missed deadlines, and then the fewest days
+  that services lack of the margin. Cost only decides between plans that are equal in all three.
+  Each is added up over a site's jobs, or with `--staff` over all sites.
 - A margin never gives more overdue days than the same run has without it, or as many and more
   missed deadlines.
 - Moving several jobs together, to miss fewer deadlines or lack fewer days of the margin, is left to

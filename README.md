@@ -127,6 +127,18 @@ make each other overdue, it also tries the plan without a margin, so that a marg
 overdue days. A run can then take up to about three times as long. 40 sites with 240 jobs and 4
 people take 3 to 20 seconds, and 500 sites take just over a minute with 50 people and four with 10.
 
+## Limits
+- A plan doesn't leave room or margin for next year's first deadlines. So plan again a month or more
+  before it ends.
+- When people are short, one site may get all the overdue days, since nothing shares them out. Money
+  may choose which job waits. "No job is left to go overdue to save money" allows that, because
+  money only decides between plans with the same overdue days and missed deadlines.
+- The order of the rows in the files can change the plan, and has changed a site's cost by 15%.
+- All the people share one search, so an overloaded team can add overdue days to the jobs of a team
+  that has nothing to do with it.
+- The order of a person's visits in a day is fixed. That can make a job late when another order
+  would have fitted it in.
+
 ## What's proved and what's tested
 The proofs start once the files and options have been read and the plan's last day is worked out.
 They stop where the plan is turned into text. They cover each run that gets as far as a plan.
@@ -175,7 +187,7 @@ for the year that keeps them.
   At sites of 6 to 110 jobs that are known to have room for everything, nothing is overdue for a
   year. Twenty of those are open one morning a week, and are planned at three rates. At a site
   that's nearly full, the search can still miss a plan with fewer overdue days.
-- That no deadline is missed if moving its job alone would miss fewer and add no overdue days. That's
+- That no deadline is missed if moving its job alone would miss fewer and add no overdue days. It's
   tried at the same crowded sites, and with `--staff` at firms of up to 15 jobs.
 - That a deadline after the year is met where it can be. At small sites that are shut as the plan
   ends, and small firms whose people may be away then, no job could be less overdue by moving it
@@ -209,8 +221,8 @@ for the year that keeps them.
   crowded sites of up to 30 jobs and firms of up to 15.
 - That plans are the best that there are. All but two of about 300 firms of up to 4 jobs get the
   same score as the best plan found by trying them all, and so do 98 of 100 small sites. The others
-  are too crowded to meet every deadline. In a trial of 1,500 small sites, 27 missed the best score, against
-  13 without a margin. With people to spare, a year at 40 sites costs at most 1% more than without
-  `--staff`.
+  are too crowded to meet every deadline. In a trial of 1,500 small sites, 27 missed the best score,
+  against 13 without a margin. With people to spare, a year at 40 sites costs at most 1% more than
+  without `--staff`.
 - The report's line, which both audits work out again from the CSV, and that a margin of 0 prints
   the same as none.
