@@ -62,6 +62,49 @@ test "the hourly rate tips the balance" with scenarios {
   })
 }
 
+test "jobs share a visit if the trip costs just what that wastes, and not for a cent less"
+    with scenarios {
+  sites = """
+    Harbor Dental,12.50,Mon-Fri 09:00-17:00,
+    Mill Bakery,12.49,Mon-Fri 08:00-16:00,
+    """
+  jobs = """
+    Harbor Dental,Test UPS batteries,2026-01-25,400,0,45,electrical
+    Harbor Dental,Restore a backup,2026-02-04,400,10,120,backup
+    Mill Bakery,Test UPS batteries,2026-01-25,400,0,45,electrical
+    Mill Bakery,Restore a backup,2026-02-04,400,10,120,backup
+    """
+  expected = """
+    Plan for 2027-01-07 to 2028-01-06
+
+    Nothing is overdue.
+
+    Mon 2027-03-01  08:00-08:45  Mill Bakery
+      Skills: electrical
+      08:00  Test UPS batteries  45 min  due 2027-03-01  on the day
+
+    Mon 2027-03-01  09:00-11:45  Harbor Dental
+      Skills: backup, electrical
+      09:00  Test UPS batteries   45 min  due 2027-03-01  on the day
+      09:45  Restore a backup    120 min  due 2027-03-11  10 days early
+
+    Thu 2027-03-11  08:00-10:00  Mill Bakery
+      Skills: backup
+      08:00  Restore a backup  120 min  due 2027-03-11  on the day
+
+    Site           Visits  Services  Travel  Waste  Total
+    Harbor Dental       1         2   12.50  12.50  25.00
+    Mill Bakery         2         2   24.98   0.00  24.98
+    All sites           3         4   37.48  12.50  49.98
+    Waste is the labor lost by doing jobs early, at 250.00 an hour.
+
+    """
+  with_files(sites, jobs, () => {
+    expect run_command("sites jobs --start 2027-01-07 --rate 250")
+      == CommandResult { stdout: expected }
+  })
+}
+
 test "a site's skills don't take their spelling or their order from another site" with scenarios {
   jobs = """
     Mill,Batteries,2026-03-01,365,0,30,Power
@@ -104,6 +147,20 @@ test "every missed deadline is listed first, and the exit code is 1" with scenar
   })
 }
 
+test "the deadline after a late service is counted from that service" with scenarios {
+  jobs = "Harbor Dental,Restore a backup,2026-06-11,200,0,90,backup"
+  expected = """
+    date,site,starts,ends,job,due,status,visit_skills
+    2027-01-07,Harbor Dental,09:00,10:30,Restore a backup,2026-12-28,overdue,backup
+    2027-07-26,Harbor Dental,09:00,10:30,Restore a backup,2027-07-26,on time,backup
+
+    """
+  with_files(harbor, jobs, () => {
+    run = run_command("sites jobs --start 2027-01-07 --csv")
+    expect run.stdout == expected and run.exit_code == 1
+  })
+}
+
 test "a site with just enough room meets every deadline, at any rate" with scenarios {
   set_time_limit(120s)
   jobs = """
@@ -121,6 +178,31 @@ test "a site with just enough room meets every deadline, at any rate" with scena
   with_files("Depot,300,Mon 09:00-12:00,", jobs, () => {
     run = run_command("sites jobs --start 2027-06-01 --rate {each(0, 100, 1000)}")
     expect run.stderr == "" and run.exit_code == 0
+  })
+}
+
+test "a plan that starts on 29 February ends on 27 February" with scenarios {
+  jobs = """
+    Harbor Dental,Test UPS batteries,2028-01-24,400,0,45,electrical
+    Harbor Dental,Restore a backup,2028-01-25,400,10,90,backup
+    """
+  expected = """
+    Plan for 2028-02-29 to 2029-02-27
+
+    Nothing is overdue.
+
+    Tue 2029-02-27  09:00-09:45  Harbor Dental
+      Skills: electrical
+      09:00  Test UPS batteries  45 min  due 2029-02-27  on the day
+
+    Site           Visits  Services  Travel  Waste  Total
+    Harbor Dental       1         1   80.00   0.00  80.00
+    All sites           1         1   80.00   0.00  80.00
+    Waste is the labor lost by doing jobs early, at 100.00 an hour.
+
+    """
+  with_files(harbor, jobs, () => {
+    expect run_command("sites jobs --start 2028-02-29") == CommandResult { stdout: expected }
   })
 }
 
@@ -246,6 +328,34 @@ test "deadlines count up to the calendar's last day" with scenarios {
   })
 }
 
+test "a spreadsheet's export is planned, whatever its case and spacing" with scenarios {
+  sites = "\u{feff}Hours, Site ,Notes,CLOSED,Trip_Cost\r\n"
+    + "mon-fri 9:00-17:00, Harbor Dental ,ring first,,85.50\r\n"
+    + ",,,,\r\n"
+  jobs = "site,job,last_done,every_days,early_days,minutes,skills\r\n"
+    + "HARBOR DENTAL, Test UPS batteries ,2026-02-03,400,0,45,CCNA\r\n"
+    + " harbor dental,Patch the router,2026-02-05,400,5,30, ccna ;\r\n"
+  expected = """
+    Plan for 2027-01-07 to 2028-01-06
+
+    Nothing is overdue.
+
+    Wed 2027-03-10  09:00-10:15  Harbor Dental
+      Skills: CCNA
+      09:00  Test UPS batteries  45 min  due 2027-03-10  on the day
+      09:45  Patch the router    30 min  due 2027-03-12  2 days early
+
+    Site           Visits  Services  Travel  Waste  Total
+    Harbor Dental       1         2   85.50   0.25  85.75
+    All sites           1         2   85.50   0.25  85.75
+    Waste is the labor lost by doing jobs early, at 100.00 an hour.
+
+    """
+  with_whole_files(sites, jobs, () => {
+    expect run_command("sites jobs --start 2027-01-07") == CommandResult { stdout: expected }
+  })
+}
+
 test "wrong input gets a message and no plan" with scenarios {
   with_files(all_day_sites, twin_jobs, () => {
     for (arguments, message) in [
@@ -262,6 +372,17 @@ test "wrong input gets a message and no plan" with scenarios {
 
     expect run_command("sites jobs --rate -1").exit_code == 2
     expect run_command("sites jobs --start 2027-02-30").exit_code == 2
+  })
+}
+
+test "a job may have been done on the plan's first day, but not after it" with scenarios {
+  jobs = """
+    Harbor Dental,Test UPS batteries,2027-01-07,365,30,45,
+    Harbor Dental,Restore a backup,2027-01-08,365,30,90,
+    """
+  with_files(harbor, jobs, () => {
+    run = run_command("sites jobs --start 2027-01-07")
+    expect run.exit_code == 2 and run.stdout == "" and run.stderr.starts_with("visits: jobs:3: ")
   })
 }
 
@@ -453,6 +574,54 @@ test "jobs go early to share the visit of someone who has all their skills" with
     """
   with_staff(sites, jobs, staff, () => {
     expect run_command(staffed) == CommandResult { stdout: expected }
+  })
+}
+
+test "when labor is free, a cent still decides which site gets an extra trip" with scenarios {
+  sites = """
+    Harbor Dental,60.01,Mon-Fri 09:00-17:00,,15
+    Mill Bakery,60.00,Mon-Fri 09:00-17:00,,15
+    """
+  jobs = """
+    Harbor Dental,Test UPS batteries,2026-02-03,400,0,60,electrical
+    Harbor Dental,Check the alarm,2026-02-03,400,1,60,
+    Mill Bakery,Test UPS batteries,2026-02-03,400,0,60,electrical
+    Mill Bakery,Check the alarm,2026-02-03,400,1,60,
+    """
+  staff = "Ann,electrical,Mon-Fri 08:45-12:45,"
+  expected = """
+    Plan for 2027-01-07 to 2028-01-06
+
+    Nothing is overdue.
+
+    Tue 2027-03-09  09:00-10:00  Mill Bakery
+      Person: Ann, out 08:45-10:15
+      Skills: none
+      09:00  Check the alarm  60 min  due 2027-03-10  1 day early
+
+    Wed 2027-03-10  09:00-11:00  Harbor Dental
+      Person: Ann, out 08:45-11:15
+      Skills: electrical
+      09:00  Test UPS batteries  60 min  due 2027-03-10  on the day
+      10:00  Check the alarm     60 min  due 2027-03-10  on the day
+
+    Wed 2027-03-10  11:30-12:30  Mill Bakery
+      Person: Ann, out 11:15-12:45
+      Skills: electrical
+      11:30  Test UPS batteries  60 min  due 2027-03-10  on the day
+
+    Site           Visits  Services  Travel  Waste   Total
+    Harbor Dental       1         2   60.01   0.00   60.01
+    Mill Bakery         2         2  120.00   0.00  120.00
+    All sites           3         4  180.01   0.00  180.01
+    Waste is the labor lost by doing jobs early, at 0.00 an hour.
+
+    Person  Visits  Work min  Travel min
+    Ann          3       240          90
+
+    """
+  with_staff(sites, jobs, staff, () => {
+    expect run_command("{staffed} --rate 0") == CommandResult { stdout: expected }
   })
 }
 
@@ -984,6 +1153,74 @@ test "a job keeps the margin by going before its person is away" with scenarios 
     """
   with_staff("{harbor},30", jobs, staff, () => {
     expect run_command("{staffed} --margin 2") == CommandResult { stdout: expected }
+  })
+}
+
+test "a job goes without the margin if its person is needed to keep another on time"
+    with scenarios {
+  sites = """
+    Harbor Dental,80.00,Mon-Fri 09:00-17:00,,30
+    Ridge Quarry,320.00,Mon-Fri 09:00-17:00,,45
+    """
+  jobs = """
+    Harbor Dental,Rewire the cabinet,2026-02-04,400,3,300,electrical
+    Ridge Quarry,Test the generator,2026-02-01,400,0,300,electrical
+    """
+  staff = "Ann,electrical,Mon-Fri 08:00-17:00,"
+  expected = """
+    Plan for 2027-01-07 to 2028-01-06
+    Margin: 3 days. Services with less: 2.
+
+    Nothing is overdue.
+
+    Mon 2027-03-08  09:00-14:00  Ridge Quarry
+      Person: Ann, out 08:15-14:45
+      Skills: electrical
+      09:00  Test the generator  300 min  due 2027-03-08  on the day
+
+    Tue 2027-03-09  09:00-14:00  Harbor Dental
+      Person: Ann, out 08:30-14:30
+      Skills: electrical
+      09:00  Rewire the cabinet  300 min  due 2027-03-11  2 days early
+
+    Site           Visits  Services  Travel  Waste   Total
+    Harbor Dental       1         1   80.00   2.50   82.50
+    Ridge Quarry        1         1  320.00   0.00  320.00
+    All sites           2         2  400.00   2.50  402.50
+    Waste is the labor lost by doing jobs early, at 100.00 an hour.
+
+    Person  Visits  Work min  Travel min
+    Ann          2       600         150
+
+    """
+  with_staff(sites, jobs, staff, () => {
+    expect run_command("{staffed} --margin 3") == CommandResult { stdout: expected }
+  })
+}
+
+test "a job gives up a day of the margin if its next service then falls into next year"
+    with scenarios {
+  sites = "Harbor Dental,80.00,Mon-Fri 09:00-17:00,2027-12-24..2028-01-04"
+  jobs = "Harbor Dental,Restore a backup,2026-12-07,199,3,90,backup"
+  expected = """
+    Plan for 2027-01-07 to 2028-01-06
+    Margin: 3 days. Services with less: 1.
+
+    Nothing is overdue.
+
+    Tue 2027-06-22  09:00-10:30  Harbor Dental
+      Skills: backup
+      09:00  Restore a backup  90 min  due 2027-06-24  2 days early
+
+    Site           Visits  Services  Travel  Waste  Total
+    Harbor Dental       1         1   80.00   1.51  81.51
+    All sites           1         1   80.00   1.51  81.51
+    Waste is the labor lost by doing jobs early, at 100.00 an hour.
+
+    """
+  with_files(sites, jobs, () => {
+    expect run_command("sites jobs --start 2027-01-07 --margin 3")
+      == CommandResult { stdout: expected }
   })
 }
 
