@@ -4,10 +4,10 @@
 // It works like `on_time`, but the jobs in the way may be at any site, and it prices each choice by
 // how much of people's time it uses up.
 import random { Rng }
-import ./costs { Shortfall }
 import ./deadlines
 import ./moves
 import ./roster { Roster }
+import ./score { Shortfall }
 
 // These were tuned on generated firms that have barely enough people, or too few.
 const effort_per_job = 250_000
@@ -38,7 +38,7 @@ pub fn search(take roster: Roster, effort_limit: Int) -> Roster {
     left -= roster.effort_for(group)
     round += 1
     if (left <= 0 or round % roster.rounds_per_copy() == 0)
-        and roster.total.shortfall() < best.total.shortfall() {
+        and roster.total.shortfall < best.total.shortfall {
       best = copy roster
     }
   }
@@ -48,7 +48,7 @@ pub fn search(take roster: Roster, effort_limit: Int) -> Roster {
 
 // If this is false, no plan has fewer overdue days, or as many and fewer missed deadlines.
 pub fn may_be_less_overdue(roster: Roster) -> Bool {
-  costs.are_less_late(shortfalls_if_alone(roster), roster.total.shortfall())
+  score.sum(shortfalls_if_alone(roster)).is_less_late(roster.total.shortfall)
 }
 
 // Returns each job's shortfall if nobody had any other work.
@@ -107,7 +107,7 @@ fn attempt(edit roster: Roster, group: [Size], slack: F64, edit rng: Rng) {
     }, per_early_day)
   }
 
-  if not roster.total.shortfall().is_within(lifted.total.shortfall(), slack, roster.margin) {
+  if not roster.total.shortfall.is_within(lifted.total.shortfall, slack, roster.margin) {
     roster.undo(lifted)
   }
 }

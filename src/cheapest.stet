@@ -9,8 +9,9 @@
 // for an early day on every day that passes, and gets that back at the end. Then any service that's
 // on time adds the same money, which is that of a whole interval, however early it is.
 import ./calendar { Day, Period }
-import ./costs { Cost }
+import ./costs
 import ./rank { Rank, Window, max_tag, unreachable }
+import ./score { Cost, Shortfall }
 import ./sites { Job, Margin }
 
 pub data Choice { dates: List<Day>, cost: Cost }
@@ -50,13 +51,17 @@ pub fn choose(
   var ranks = List.filled(size, unreachable), previous = List.filled(size, before_plan)
 
   on_time_cost = rank.of(Cost { money: per_early_day * interval })
-  lateness = Cost { misses: 1, lacking_days: margin }
-  late_day = rank.of(Cost { overdue_days: 1, money: per_early_day })
+  lateness = Cost { shortfall: Shortfall { misses: 1, lacking_days: margin } }
+  late_day = rank.of(Cost { shortfall: Shortfall { overdue_days: 1 }, money: per_early_day })
   day_late_cost = on_time_cost + rank.of(lateness) + late_day
 
   // The first deadline is on no step, so the paths from it are worked out by themselves.
   eve = max(first_due, start - 1)  // The day before the first on which a service would be late.
-  waiting = Cost { overdue_days: eve - first_due, money: per_early_day * (eve - start) }
+  waiting = Cost {
+    shortfall: Shortfall { overdue_days: eve - first_due },
+    money: per_early_day * (eve - start),
+  }
+
   first = from_step(rank.of(waiting), before_plan)
 
   var in_hand = Window(min(job.early_limit - margin, size) + 1), short = Window(margin)
@@ -89,12 +94,14 @@ pub fn choose(
   Paths { start, ranks, previous }.trace_back(job, last_deadline, per_early_day)
 }
 
-inline fn lacking(days: Int) -> Rank { rank.of(Cost { lacking_days: days }) }
+inline fn lacking(days: Int) -> Rank {
+  rank.of(Cost { shortfall: Shortfall { lacking_days: days } })
+}
 
 // Returns the cost of leaving a job undone when it's due on this day.
 inline fn undone(due: Int, last_deadline: Day) -> Rank {
   if due > last_deadline { return 0 }
-  rank.of(Cost { overdue_days: last_deadline + 1 - due, misses: 1 })
+  rank.of(Cost { shortfall: Shortfall { overdue_days: last_deadline + 1 - due, misses: 1 } })
 }
 
 // Returns the cheapest whole path. Here a tie goes to the one that ends sooner.

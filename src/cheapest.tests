@@ -49,7 +49,7 @@ test "a job gets as much of the margin as its limit allows, and then lacks none"
 
 test "a job gives up a day of the margin if that spares it a service that lacks two" {
   expect choose(job(0, 15, 3), month, 27, 1, 3, day => if day is 12 | 13 | 26 { 0 } else { none })
-    == Choice { dates: [13], cost: Cost { lacking_days: 1, money: 2 } }
+    == Choice { dates: [13], cost: Cost { shortfall: Shortfall { lacking_days: 1 }, money: 2 } }
 }
 
 type Small = Int where 0 <= it <= 5
@@ -95,7 +95,8 @@ test "no set of dates is cheaper" (
     margin,
     day => prices[day],
   )
-  cost = (choice.cost.overdue_days, choice.cost.misses, choice.cost.lacking_days, choice.cost.money)
+  shortfall = choice.cost.shortfall
+  cost = (shortfall.overdue_days, shortfall.misses, shortfall.lacking_days, choice.cost.money)
   expect model_cost(tried, choice.dates, per_early_day, margin, prices, days_after) == cost
 
   for mask in 0..1024 {
@@ -119,7 +120,10 @@ test "the largest costs that a year can have stay exact" {
   expect choose(job(-700_000, 1, 0), year, year.last, 2 * dearest_day, 0, _ => dearest_day)
     == Choice {
       dates: every_day,
-      cost: Cost { overdue_days: 699_999, misses: 1, money: 366 * dearest_day },
+      cost: Cost {
+        shortfall: Shortfall { overdue_days: 699_999, misses: 1 },
+        money: 366 * dearest_day,
+      },
     }
 
   // And this one isn't due for thousands of years.

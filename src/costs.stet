@@ -1,60 +1,8 @@
 // What a trip and early work cost, so that one can be weighed against the other.
+import ./score { Cost, Shortfall }
 import ./sites { Job, Margin, Money, Price, Site }
 
-// Costs compare by their overdue days first, then by missed deadlines, and then by the days that
-// services lack of the margin, so no saving can justify any of those. `money` is in thousandths of
-// a cent, since one day of a long cycle may be worth less than a cent.
-pub data Cost { overdue_days: Int = 0, misses: Int = 0, lacking_days: Int = 0, money: Int = 0 }
-
-pub Cost is Ordered
-
-// What a cost holds apart from money.
-pub data Shortfall { overdue_days: Int = 0, misses: Int = 0, lacking_days: Int = 0 }
-
-pub Shortfall is Ordered
-
-pub fn Cost.shortfall(self) -> Shortfall {
-  Shortfall { overdue_days: @overdue_days, misses: @misses, lacking_days: @lacking_days }
-}
-
-// Whether these add up to fewer overdue days than `total`, or as many and fewer missed deadlines.
-pub fn are_less_late(parts: [Shortfall], total: Shortfall) -> Bool {
-  (parts.sum(part => part.overdue_days), parts.sum(part => part.misses))
-    < (total.overdue_days, total.misses)
-}
-
-// Whether a search that ignores prices may go to this from `before`. Only the first part that has
-// changed counts. With a margin, the slack is only for the days that services lack.
-pub fn Shortfall.is_within(self, before: Shortfall, slack: F64, margin: Margin) -> Bool {
-  late_slack = if margin == 0 { slack } else { 0.0 }
-  if @overdue_days != before.overdue_days {
-    F64(@overdue_days - before.overdue_days) <= late_slack
-  } else if @misses != before.misses {
-    F64(@misses - before.misses) <= late_slack
-  } else {
-    F64(@lacking_days - before.lacking_days) <= slack
-  }
-}
-
-const units_per_cent = 1000
-
-pub fn Cost.plus(self, other: Cost) -> Cost {
-  Cost {
-    overdue_days: @overdue_days + other.overdue_days,
-    misses: @misses + other.misses,
-    lacking_days: @lacking_days + other.lacking_days,
-    money: @money + other.money,
-  }
-}
-
-pub fn Cost.minus(self, other: Cost) -> Cost {
-  Cost {
-    overdue_days: @overdue_days - other.overdue_days,
-    misses: @misses - other.misses,
-    lacking_days: @lacking_days - other.lacking_days,
-    money: @money - other.money,
-  }
-}
+const units_per_cent = 1000  // The units are those of `Cost.money`.
 
 // This is more than all of a year's early days add up to, at one unit each.
 const trip_money_if_labor_is_free = 1_000_000_000
@@ -99,9 +47,9 @@ pub fn lacking_days(due: Int, day: Int, margin: Margin) -> Int {
 pub fn of_service(due: Int, day: Int, per_early_day: Int, margin: Margin) -> Cost {
   lacking = lacking_days(due, day, margin)
   if day > due {
-    Cost { overdue_days: day - due, misses: 1, lacking_days: lacking }
+    Cost { shortfall: Shortfall { overdue_days: day - due, misses: 1, lacking_days: lacking } }
   } else {
-    Cost { lacking_days: lacking, money: (due - day) * per_early_day }
+    Cost { shortfall: Shortfall { lacking_days: lacking }, money: (due - day) * per_early_day }
   }
 }
 
@@ -136,6 +84,3 @@ test "waste is rounded to the nearest cent, and half a cent goes up" {
 }
 
 expect [96, 97, 99, 100, 101].map(day => lacking_days(100, day, 3)) == [0, 0, 2, 3, 3]
-expect Cost { money: Int.max_value() } < Cost { lacking_days: 1 }
-expect Cost { lacking_days: Int.max_value(), money: Int.max_value() } < Cost { misses: 1 }
-expect Cost { misses: Int.max_value(), lacking_days: Int.max_value() } < Cost { overdue_days: 1 }

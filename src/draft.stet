@@ -1,10 +1,11 @@
 // One site's plan while it's being searched for. Jobs can be lifted out of it and placed again.
 import ./calendar { Day, Period }
 import ./cheapest { Choice }
-import ./costs { Cost, Shortfall }
+import ./costs
 import ./deadlines
 import ./moves { SiteView }
 import ./plan { Dates }
+import ./score { Shortfall, Total }
 import ./sites { Margin, Price, Site }
 
 pub type Draft {
@@ -19,7 +20,7 @@ pub type Draft {
   pub readonly possible_jobs: List<Size>,
 
   // This covers the trips and the jobs that are placed.
-  pub readonly cost: Cost = Cost {},
+  pub readonly total: Total = Total {},
 
   slots: List<Slot>,          // There's one for each day of the period.
   placements: List<Choice?>,  // There's one for each job. Its cost leaves out the trips.
@@ -65,12 +66,12 @@ pub fn Draft.view(self) -> SiteView {
     trip_money: @trip_money,
     jobs: @possible_jobs,
     placements: @placements,
-    falls_short: @cost.overdue_days > 0 or @cost.lacking_days > 0,
+    shortfall: @total.shortfall,
   }
 }
 
 pub fn Draft.shortfall_of(self, index: Size) -> Shortfall {
-  if @placements[index] is some(choice) { choice.cost.shortfall() } else { Shortfall {} }
+  if @placements[index] is some(choice) { choice.cost.shortfall } else { Shortfall {} }
 }
 
 // Gives a job its cheapest dates beside the jobs that are already placed. It rides along free on
@@ -84,7 +85,7 @@ pub fn Draft.place(edit self, index: Size, reserved: [Day], trip_price: fn(Day) 
 
 // Gives a job the dates that are cheapest by `price_on`, among those that have room. That's told
 // whether the day already has a visit, and returns none to rule it out. The prices only steer the
-// choice, and the draft's cost stays true.
+// choice, and the total stays true.
 pub fn Draft.place_by(edit self, index: Size, price_on: fn(Day, Bool) -> Int?) {
   job = @site.jobs[index]
   per_early_day = costs.money_per_early_day(job, @hourly_rate)
@@ -143,10 +144,10 @@ pub fn Draft.lift(edit self, index: Size) -> Choice {
   for day in choice.dates {
     edit slot = @slots[day - @period.first]
     slot.used_minutes -= @site.jobs[index].minutes
-    if slot.used_minutes == 0 { @cost.money -= @trip_money }
+    if slot.used_minutes == 0 { @total.money -= @trip_money }
   }
 
-  @cost = @cost.minus(choice.cost)
+  @total.subtract(choice.cost)
   choice
 }
 
@@ -155,15 +156,15 @@ pub fn Draft.put_back(edit self, index: Size, take choice: Choice) {
 
   for day in choice.dates {
     edit slot = @slots[day - @period.first]
-    if slot.used_minutes == 0 { @cost.money += @trip_money }
+    if slot.used_minutes == 0 { @total.money += @trip_money }
     slot.used_minutes += @site.jobs[index].minutes
   }
 
-  @cost = @cost.plus(choice.cost)
+  @total.add(choice.cost)
   @placements[index] = choice
 }
 
-// Places each of these jobs again at true prices, which can't raise the cost.
+// Places each of these jobs again at true prices, which can't raise the total.
 pub fn Draft.improve(edit self, jobs: [Size]) {
   trip_money = @trip_money
   for index in jobs {
@@ -175,23 +176,23 @@ pub fn Draft.improve(edit self, jobs: [Size]) {
 // Improves these jobs until none of them can do better by itself.
 pub fn Draft.settle(edit self, jobs: [Size]) {
   loop {
-    before = @cost
+    before = @total
     @improve(jobs)
-    if @cost != before { continue }
+    if @total != before { continue }
 
     // A job that moved at no gain may have made room for one that had already had its turn. So the
     // last pass has to be one in which nothing moves.
     for index in jobs { @move_if_cheaper(index) }
-    if @cost == before { return }
+    if @total == before { return }
   }
 }
 
 fn Draft.move_if_cheaper(edit self, index: Size) {
-  before = @cost
+  before = @total
   trip_money = @trip_money
   kept = @lift(index)
   @place(index, [], _ => trip_money)
-  if @cost < before { return }
+  if @total < before { return }
 
   _ = @lift(index)
   @put_back(index, kept)

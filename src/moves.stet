@@ -2,7 +2,7 @@
 import random { Rng }
 import ./calendar { Day, Period }
 import ./cheapest { Choice }
-import ./costs { Cost }
+import ./score { Cost, Shortfall }
 
 // These were tuned on generated sites.
 const usual_max_group = 24
@@ -16,7 +16,7 @@ pub data SiteView {
   trip_money: Int,
   jobs: [Size],
   placements: [Choice?],
-  falls_short: Bool,  // Whether anything is overdue, or lacks some of the margin.
+  shortfall: Shortfall,  // This is the whole plan's, so with staff it covers every site.
 }
 
 fn SiteView.dates_of(self, index: Size) -> [Day] {
@@ -34,7 +34,7 @@ pub fn draw(site: SiteView, edit rng: Rng) -> Move {
 
   // Where jobs compete for open hours, the best plan may have each of them give way a little, and
   // no price would make them do that.
-  if site.falls_short and rng.chance(0.5) {
+  if not site.shortfall.is_zero() and rng.chance(0.5) {
     taken = site.dates_of(rng.choice(move.jobs) else panic("every move has a job"))
     move.reserved = rng.sample(taken, min(rng.between(1, 4), taken.size))
   }
@@ -85,7 +85,7 @@ pub fn draw_slack(
   days = (scale * slack_in_days).to_int() else panic("the slack is a few days")
   money = (scale * starting_slack_in_trips * F64(trip_money)).to_int()
     else panic("the slack is a few trips")
-  Cost { overdue_days: days, misses: days, lacking_days: days, money }
+  Cost { shortfall: Shortfall { overdue_days: days, misses: days, lacking_days: days }, money }
 }
 
 // Puts a group in a random order, and usually cuts a large one short.

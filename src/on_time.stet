@@ -5,11 +5,11 @@
 // with a random price on each day. Like the search for a cheap plan, it grows stricter as it goes.
 import random { Rng }
 import ./calendar { Period }
-import ./costs { Shortfall }
 import ./deadlines
 import ./draft { Draft }
 import ./opening { Opening }
 import ./plan { Dates }
+import ./score { Shortfall }
 import ./sites { Job, Price, Site }
 
 // These were tuned on generated sites that have just enough room for their jobs.
@@ -50,7 +50,7 @@ fn search(take draft: Draft, round_limit: Int) -> Dates {
     group = draw_group(draft, lead, edit rng)
     slack = -(1.0 - rng.float()).ln() * starting_slack_in_days * F64(rounds - round) / F64(rounds)
     attempt(edit draft, group, slack, edit rng)
-    if draft.cost.shortfall() < best.cost.shortfall() { best = copy draft }
+    if draft.total.shortfall < best.total.shortfall { best = copy draft }
   }
 
   best.dates()
@@ -58,7 +58,7 @@ fn search(take draft: Draft, round_limit: Int) -> Dates {
 
 // If this is false, no plan has fewer overdue days, or as many and fewer missed deadlines.
 pub fn may_be_less_overdue(draft: Draft) -> Bool {
-  costs.are_less_late(shortfalls_if_alone(draft), draft.cost.shortfall())
+  score.sum(shortfalls_if_alone(draft)).is_less_late(draft.total.shortfall)
 }
 
 // Returns each job's shortfall if it had the site to itself.
@@ -67,7 +67,7 @@ fn shortfalls_if_alone(given: Draft) -> List<Shortfall> {
   var shortfalls = List.filled(given.site.jobs.size, Shortfall {})
   for index in given.possible_jobs {
     draft.place(index, [], _ => 0)
-    shortfalls[index] = draft.lift(index).cost.shortfall()
+    shortfalls[index] = draft.lift(index).cost.shortfall
   }
 
   shortfalls
@@ -102,12 +102,12 @@ fn draw_group(draft: Draft, lead: Size, edit rng: Rng) -> List<Size> {
 
 // Places a group again, and undoes that if it adds more than `slack` days to the shortfall.
 fn attempt(edit draft: Draft, group: [Size], slack: F64, edit rng: Rng) {
-  before = draft.cost.shortfall()
+  before = draft.total.shortfall
   first_day = draft.period.first
   prices = List.filled_by(draft.period.size(), _ => rng.below(noise_in_trips * draft.trip_money))
 
   lifted = group.map(index => draft.lift(index))
   for index in group { draft.place_by(index, (day, _) => prices[day - first_day]) }
 
-  if not draft.cost.shortfall().is_within(before, slack, draft.margin) { draft.undo(group, lifted) }
+  if not draft.total.shortfall.is_within(before, slack, draft.margin) { draft.undo(group, lifted) }
 }

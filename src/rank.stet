@@ -1,5 +1,5 @@
 // A cost as one number, which adds up and compares as the cost does, but takes less time to.
-import ./costs { Cost }
+import ./score { Cost, Shortfall }
 
 // Each part of the cost has room for all that one job can come to in a year. Below them is a tag,
 // which settles ties and says where the cost came from.
@@ -17,9 +17,9 @@ pub const unreachable: Rank = 1 << 126
 
 // Returns a rank whose tag is 0.
 pub inline fn of(cost: Cost) -> Rank {
-  (Rank(cost.overdue_days) << overdue_bit)
-    + (Rank(cost.misses) << miss_bit)
-    + (Rank(cost.lacking_days) << lacking_bit)
+  (Rank(cost.shortfall.overdue_days) << overdue_bit)
+    + (Rank(cost.shortfall.misses) << miss_bit)
+    + (Rank(cost.shortfall.lacking_days) << lacking_bit)
     + (Rank(cost.money) << money_bit)
 }
 
@@ -30,12 +30,13 @@ pub inline fn tag(rank: Rank) -> Int { Int(rank & max_tag) }
 pub inline fn overdue_days(rank: Rank) -> Int { Int(rank >> overdue_bit) }
 
 pub fn cost(rank: Rank) -> Cost {
-  Cost {
+  shortfall = Shortfall {
     overdue_days: overdue_days(rank),
     misses: part(rank, miss_bit, overdue_bit),
     lacking_days: part(rank, lacking_bit, miss_bit),
-    money: part(rank, money_bit, lacking_bit),
   }
+
+  Cost { shortfall, money: part(rank, money_bit, lacking_bit) }
 }
 
 fn part(rank: Rank, low_bit: Int, high_bit: Int) -> Int {

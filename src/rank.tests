@@ -1,11 +1,12 @@
 // Each part is nothing, one, or the most that a job can come to in a year.
 fn each_cost() -> Cost {
-  Cost {
+  shortfall = Shortfall {
     overdue_days: each(0, 1, 3_652_424),
     misses: each(0, 1, 367),
     lacking_days: each(0, 1, 366 * 90),
-    money: each(0, 1, Int.max_value()),
   }
+
+  Cost { shortfall, money: each(0, 1, Int.max_value()) }
 }
 
 test "a rank keeps its cost and its tag" {

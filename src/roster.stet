@@ -2,22 +2,14 @@
 // lifted out of it and placed again. A job is known by its id in `Routes.jobs`.
 import ./calendar { Day, Period }
 import ./cheapest { Choice }
-import ./costs { Cost, Shortfall }
+import ./costs
 import ./deadlines
 import ./moves { SiteView }
 import ./people { Person }
 import ./plan { Dates }
 import ./routes { Routes }
+import ./score { Shortfall, Total }
 import ./sites { Job, Margin, Price, Site }
-
-// This is like a `Cost`, but the money of all the sites together may not fit in an Int.
-pub data Total { overdue_days: Int = 0, misses: Int = 0, lacking_days: Int = 0, money: i128 = 0 }
-
-pub Total is Ordered
-
-pub fn Total.shortfall(self) -> Shortfall {
-  Shortfall { overdue_days: @overdue_days, misses: @misses, lacking_days: @lacking_days }
-}
 
 pub type Roster {
   pub readonly all_sites: [Site],
@@ -84,7 +76,7 @@ pub fn Roster.dates_of(self, id: Size) -> [Day] {
 }
 
 pub fn Roster.shortfall_of(self, id: Size) -> Shortfall {
-  if @placements[id] is some(choice) { choice.cost.shortfall() } else { Shortfall {} }
+  if @placements[id] is some(choice) { choice.cost.shortfall } else { Shortfall {} }
 }
 
 pub fn Roster.view(self, site: Size) -> SiteView {
@@ -93,7 +85,7 @@ pub fn Roster.view(self, site: Size) -> SiteView {
     trip_money: @trip_money[site],
     jobs: @ids_by_site[site],
     placements: @placements,
-    falls_short: @total.overdue_days > 0 or @total.lacking_days > 0,
+    shortfall: @total.shortfall,
   }
 }
 
@@ -144,10 +136,7 @@ pub fn Roster.place_by(
     }
   }
 
-  @total.overdue_days += choice.cost.overdue_days
-  @total.misses += choice.cost.misses
-  @total.lacking_days += choice.cost.lacking_days
-  @total.money += choice.cost.money
+  @total.add(choice.cost)
   @placements[id] = choice
 }
 
@@ -180,10 +169,7 @@ fn Roster.remove(edit self, id: Size) -> Choice {
     @change(Change { id, day, person: @routes.person_for(id, day), is_added: false })
   }
 
-  @total.overdue_days -= choice.cost.overdue_days
-  @total.misses -= choice.cost.misses
-  @total.lacking_days -= choice.cost.lacking_days
-  @total.money -= choice.cost.money
+  @total.subtract(choice.cost)
   choice
 }
 
@@ -228,14 +214,14 @@ pub fn Roster.change_margin(edit self, margin: Margin) {
   for id in 0..@placements.size {
     job = @all_sites[@site_of(id)].jobs[@routes.jobs[id].position]
     edit choice = @placements[id] else panic("every job is placed")
-    @total.lacking_days -= choice.cost.lacking_days
-    choice.cost.lacking_days = 0
+    @total.subtract(choice.cost)
+    choice.cost.shortfall.lacking_days = 0
     for index, day in choice.dates {
       due = deadlines.deadline(job, choice.dates, index)
-      choice.cost.lacking_days += costs.lacking_days(due, day, job.margin(margin))
+      choice.cost.shortfall.lacking_days += costs.lacking_days(due, day, job.margin(margin))
     }
 
-    @total.lacking_days += choice.cost.lacking_days
+    @total.add(choice.cost)
   }
 
   @settle()

@@ -22,13 +22,13 @@ fn recount(firm: Firm, roster: Roster) -> Total {
   var total = Total {}
   for work in roster.routes.jobs {
     lapses = plans[work.site].lapses[work.position]
-    total.overdue_days += firm.overdue_days(work.site, work.position, lapses)
-    total.misses += lapses.size
+    total.shortfall.overdue_days += firm.overdue_days(work.site, work.position, lapses)
+    total.shortfall.misses += lapses.size
   }
 
   for site, laid_out in plans {
     for visit in laid_out.visits {
-      total.lacking_days += visit.tasks.sum(task => {
+      total.shortfall.lacking_days += visit.tasks.sum(task => {
         made_up.lacking_days(firm.sites[site].jobs[task.job], task.due, visit.day, roster.margin)
       })
 
@@ -81,5 +81,5 @@ test "the total of many sites may be too large for an Int" {
   var roster = Roster(all_sites, staff, Period { first: 0, last: 364 }, 100)
   for id in roster.ids() { roster.place(id, id) }
 
-  expect roster.total.overdue_days == 0 and roster.total.money > Int.max_value()
+  expect roster.total.shortfall.overdue_days == 0 and roster.total.money > Int.max_value()
 }

@@ -7,11 +7,11 @@
 // it grows stricter as it goes (simulated annealing).
 import random { Rng }
 import ./calendar { Day, Period }
-import ./costs { Cost, Shortfall }
 import ./draft { Draft }
 import ./moves { Move }
 import ./on_time
 import ./plan { Dates }
+import ./score { Cost, Total }
 import ./sites { Margin, Price, Site }
 
 // These were tuned on generated sites. On those of up to a dozen jobs, ten times the rounds saved
@@ -36,7 +36,7 @@ pub fn choose_dates(
 ) -> Dates {
   limit = limit_with(margin, round_limit)
   cheap = search_afresh(site, period, hourly_rate, margin, limit)
-  if cheap.cost.shortfall() == Shortfall {} { return cheap.dates() }
+  if cheap.total.shortfall.is_zero() { return cheap.dates() }
 
   // Prices can lead the search away from plans that fall less short, so look again without them.
   dates = if margin == 0 {
@@ -47,7 +47,7 @@ pub fn choose_dates(
 
   var timely = Draft(site, period, hourly_rate, margin)
   timely.follow(dates)
-  if timely.cost.shortfall() < cheap.cost.shortfall() {
+  if timely.total.shortfall < cheap.total.shortfall {
     // That search scatters the whole year's jobs, even if only a few days are crowded.
     timely.gather_like(cheap)
 
@@ -93,7 +93,7 @@ fn least_overdue(draft: Draft, round_limit: Int) -> Draft {
   if not on_time.may_be_less_overdue(draft) { return draft }
   var plain = Draft(draft.site, draft.period, draft.hourly_rate, draft.margin)
   plain.follow(choose_dates(draft.site, draft.period, draft.hourly_rate, round_limit))
-  if plain.cost < draft.cost { plain } else { draft }
+  if plain.total < draft.total { plain } else { draft }
 }
 
 // Returns the best plan that it comes across, which is never worse than the one that it's given.
@@ -105,7 +105,7 @@ fn anneal(take draft: Draft, round_limit: Int, slack_in_days: F64) -> Draft {
     share_of_rounds_left = F64(rounds - round) / F64(rounds)
     slack = moves.draw_slack(slack_in_days, draft.trip_money, share_of_rounds_left, edit rng)
     attempt(edit draft, move, slack, edit rng)
-    if draft.cost < best.cost { best = copy draft }
+    if draft.total < best.total { best = copy draft }
   }
 
   // A move only improves the jobs that it lifts, and may have made room for another that's overdue.
@@ -116,7 +116,7 @@ fn anneal(take draft: Draft, round_limit: Int, slack_in_days: F64) -> Draft {
 // Makes a move, and undoes it if it adds more than `slack` to the cost.
 fn attempt(edit draft: Draft, take move: Move, slack: Cost, edit rng: Rng) {
   moves.line_up(edit move.jobs, edit rng)
-  before = draft.cost
+  before = draft.total
   first_day = draft.period.first
 
   lifted = move.jobs.map(index => draft.lift(index))
@@ -126,18 +126,19 @@ fn attempt(edit draft: Draft, take move: Move, slack: Cost, edit rng: Rng) {
   }
 
   draft.improve(move.jobs)
-  if not is_within(draft.cost.minus(before), slack) { draft.undo(move.jobs, lifted) }
+  if not is_within(draft.total, before, slack) { draft.undo(move.jobs, lifted) }
 }
 
 // Only the first part of the cost that has changed counts.
-fn is_within(rise: Cost, slack: Cost) -> Bool {
+fn is_within(after: Total, before: Total, slack: Cost) -> Bool {
+  rise = after.shortfall.minus(before.shortfall)
   if rise.overdue_days != 0 {
-    rise.overdue_days <= slack.overdue_days
+    rise.overdue_days <= slack.shortfall.overdue_days
   } else if rise.misses != 0 {
-    rise.misses <= slack.misses
+    rise.misses <= slack.shortfall.misses
   } else if rise.lacking_days != 0 {
-    rise.lacking_days <= slack.lacking_days
+    rise.lacking_days <= slack.shortfall.lacking_days
   } else {
-    rise.money <= slack.money
+    after.money - before.money <= slack.money
   }
 }

@@ -10,8 +10,9 @@ import ./calendar { Day, Period }
 import ./catch_up
 import ./moves { Move }
 import ./people { Person }
-import ./roster { Roster, Total }
+import ./roster { Roster }
 import ./rota { Trip }
+import ./score { Total }
 import ./search
 import ./sites { Margin, Price, Site }
 
