@@ -4,6 +4,7 @@
 // It works like `on_time`, but the jobs in the way may be at any site, and it prices each choice by
 // how much of people's time it uses up.
 import random { Rng }
+import ./annealing
 import ./deadlines
 import ./moves
 import ./roster { Roster }
@@ -13,15 +14,25 @@ import ./score { Shortfall }
 const effort_per_job = 250_000
 const max_rival_visits = 4
 const max_reach_days = 15
-const starting_slack_in_days = 3.0
+const starting_slack_in_days = 3
 
 // Prices here are in thousandths of a minute.
 const minute = 1000
 const noise = 30 * minute
 const early_work_weight = 3
 
+// Looks for fewer overdue days and missed deadlines, in a roster that has no margin.
+pub fn meet_deadlines(take roster: Roster, effort_limit: Int) -> Roster {
+  search(roster, effort_limit, annealing.loose_by(starting_slack_in_days))
+}
+
+// Looks for fewer lacking days too. It keeps no move that makes the plan later.
+pub fn leave_margin(take roster: Roster, effort_limit: Int) -> Roster {
+  search(roster, effort_limit, Shortfall { lacking_days: starting_slack_in_days })
+}
+
 // Returns a roster that falls no further short than the one that it's given. The seed is fixed.
-pub fn search(take roster: Roster, effort_limit: Int) -> Roster {
+fn search(take roster: Roster, effort_limit: Int, starting_slack: Shortfall) -> Roster {
   ids = roster.ids()
   unavoidable = shortfalls_if_alone(roster)
   var best = copy roster, rng = random.new(0), round = 0
@@ -32,7 +43,7 @@ pub fn search(take roster: Roster, effort_limit: Int) -> Roster {
     held_up = ids.filter(id => roster.shortfall_of(id) > unavoidable[id])
     lead = rng.choice(held_up) else return roster
     group = draw_group(roster, lead, edit rng)
-    slack = -(1.0 - rng.float()).ln() * starting_slack_in_days * F64(left) / F64(effort)
+    slack = annealing.draw_unpriced_slack(starting_slack, left, effort, edit rng)
     attempt(edit roster, group, slack, edit rng)
 
     left -= roster.effort_for(group)
@@ -86,8 +97,8 @@ fn draw_group(roster: Roster, lead: Size, edit rng: Rng) -> List<Size> {
   group
 }
 
-// Places a group again, and undoes that if it adds more than `slack` days to the shortfall.
-fn attempt(edit roster: Roster, group: [Size], slack: F64, edit rng: Rng) {
+// Places a group again, and undoes that if it adds more than `slack` to the shortfall.
+fn attempt(edit roster: Roster, group: [Size], slack: Shortfall, edit rng: Rng) {
   first_day = roster.period.first
   prices = List.filled_by(roster.period.size(), _ => rng.below(noise))
 
@@ -107,7 +118,5 @@ fn attempt(edit roster: Roster, group: [Size], slack: F64, edit rng: Rng) {
     }, per_early_day)
   }
 
-  if not roster.total.shortfall.is_within(lifted.total.shortfall, slack, roster.margin) {
-    roster.undo(lifted)
-  }
+  if not roster.total.shortfall.is_within(lifted.total.shortfall, slack) { roster.undo(lifted) }
 }

@@ -2,13 +2,12 @@
 import random { Rng }
 import ./calendar { Day, Period }
 import ./cheapest { Choice }
-import ./score { Cost, Shortfall }
+import ./score { Shortfall }
 
 // These were tuned on generated sites.
 const usual_max_group = 24
 const whole_group_work = 0.25  // What larger groups may add, as a share of a round's work.
 const max_reach_days = 30
-const starting_slack_in_trips = 0.4
 
 // What's planned at a site so far. `jobs` has those that can move, as positions in `placements`.
 pub data SiteView {
@@ -72,20 +71,6 @@ fn regroup(site: SiteView, edit rng: Rng) -> Move {
 // Many dates tie for a job by itself, and the noise gets each of them tried.
 fn noisy_prices(site: SiteView, trip_money: Int, edit rng: Rng) -> List<Int> {
   List.filled_by(site.period.size(), _ => trip_money + rng.below(trip_money / 4 + 1))
-}
-
-// Returns how much more a move may cost and still be kept.
-pub fn draw_slack(
-  slack_in_days: F64,
-  trip_money: Int,
-  share_of_rounds_left: F64,
-  edit rng: Rng,
-) -> Cost {
-  scale = -(1.0 - rng.float()).ln() * share_of_rounds_left
-  days = (scale * slack_in_days).to_int() else panic("the slack is a few days")
-  money = (scale * starting_slack_in_trips * F64(trip_money)).to_int()
-    else panic("the slack is a few trips")
-  Cost { shortfall: Shortfall { overdue_days: days, misses: days, lacking_days: days }, money }
 }
 
 // Puts a group in a random order, and usually cuts a large one short.

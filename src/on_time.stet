@@ -4,6 +4,7 @@
 // It keeps lifting out a job that falls short and a few that are in its way, and placing them again
 // with a random price on each day. Like the search for a cheap plan, it grows stricter as it goes.
 import random { Rng }
+import ./annealing
 import ./calendar { Period }
 import ./deadlines
 import ./draft { Draft }
@@ -16,30 +17,36 @@ import ./sites { Job, Price, Site }
 const rounds_per_job = 2500
 const max_rivals = 6
 const max_reach_days = 30
-const starting_slack_in_days = 5.0
+const starting_slack_in_days = 5
 
 // These made-up prices only break ties. They keep jobs from using up open hours by coming early.
 const nominal_trip_cost: Price = 10
 const nominal_rate: Price = 100
 const noise_in_trips = 3
 
-// The seed is fixed, so the same jobs and hours always get the same dates.
-pub fn choose_dates(jobs: List<Job>, opening: Opening, period: Period, round_limit: Int) -> Dates {
+// Returns dates with few overdue days and missed deadlines, and no thought of a margin. The seed is
+// fixed, so the same jobs and hours always get the same dates.
+pub fn meet_deadlines(
+  jobs: List<Job>,
+  opening: Opening,
+  period: Period,
+  round_limit: Int,
+) -> Dates {
   site = Site { name: "", trip_cost: nominal_trip_cost, opening, jobs }
   var draft = Draft(site, period, nominal_rate, margin: 0)
   draft.fill()
-  search(draft, round_limit)
+  search(draft, round_limit, annealing.loose_by(starting_slack_in_days))
 }
 
-// Returns dates that are no more overdue than the draft's, and may lack less of its margin.
+// Returns dates that are no later than the draft's, and may lack less of its margin.
 pub fn leave_margin(given: Draft, round_limit: Int) -> Dates {
   site = Site { ..given.site, trip_cost: nominal_trip_cost }
   var draft = Draft(site, given.period, nominal_rate, given.margin)
   draft.follow(given.dates())
-  search(draft, round_limit)
+  search(draft, round_limit, Shortfall { lacking_days: starting_slack_in_days })
 }
 
-fn search(take draft: Draft, round_limit: Int) -> Dates {
+fn search(take draft: Draft, round_limit: Int, starting_slack: Shortfall) -> Dates {
   unavoidable = shortfalls_if_alone(draft)
   var best = copy draft, rng = random.new(0)
   rounds = min(rounds_per_job * draft.possible_jobs.size, round_limit)
@@ -48,7 +55,7 @@ fn search(take draft: Draft, round_limit: Int) -> Dates {
     held_up = draft.possible_jobs.filter(index => draft.shortfall_of(index) > unavoidable[index])
     lead = rng.choice(held_up) else break
     group = draw_group(draft, lead, edit rng)
-    slack = -(1.0 - rng.float()).ln() * starting_slack_in_days * F64(rounds - round) / F64(rounds)
+    slack = annealing.draw_unpriced_slack(starting_slack, rounds - round, rounds, edit rng)
     attempt(edit draft, group, slack, edit rng)
     if draft.total.shortfall < best.total.shortfall { best = copy draft }
   }
@@ -100,8 +107,8 @@ fn draw_group(draft: Draft, lead: Size, edit rng: Rng) -> List<Size> {
   group
 }
 
-// Places a group again, and undoes that if it adds more than `slack` days to the shortfall.
-fn attempt(edit draft: Draft, group: [Size], slack: F64, edit rng: Rng) {
+// Places a group again, and undoes that if it adds more than `slack` to the shortfall.
+fn attempt(edit draft: Draft, group: [Size], slack: Shortfall, edit rng: Rng) {
   before = draft.total.shortfall
   first_day = draft.period.first
   prices = List.filled_by(draft.period.size(), _ => rng.below(noise_in_trips * draft.trip_money))
@@ -109,5 +116,5 @@ fn attempt(edit draft: Draft, group: [Size], slack: F64, edit rng: Rng) {
   lifted = group.map(index => draft.lift(index))
   for index in group { draft.place_by(index, (day, _) => prices[day - first_day]) }
 
-  if not draft.total.shortfall.is_within(before, slack, draft.margin) { draft.undo(group, lifted) }
+  if not draft.total.shortfall.is_within(before, slack) { draft.undo(group, lifted) }
 }

@@ -1,6 +1,5 @@
 // How good a plan is, or one job's part of it. Less is better. Each record here compares by its
 // fields in turn, so no saving of money can make up for any shortfall.
-import ./sites { Margin }
 
 // How far some jobs are from meeting every deadline with the margin in hand.
 pub data Shortfall {
@@ -36,6 +35,18 @@ pub fn Shortfall.is_less_late(self, other: Shortfall) -> Bool {
   (@overdue_days, @misses) < (other.overdue_days, other.misses)
 }
 
+// Whether a move from `before` adds no more than `slack`. Only the first part that changed counts.
+pub fn Shortfall.is_within(self, before: Shortfall, slack: Shortfall) -> Bool {
+  rise = @minus(before)
+  if rise.overdue_days != 0 {
+    rise.overdue_days <= slack.overdue_days
+  } else if rise.misses != 0 {
+    rise.misses <= slack.misses
+  } else {
+    rise.lacking_days <= slack.lacking_days
+  }
+}
+
 pub fn sum(parts: [Shortfall]) -> Shortfall {
   var whole = Shortfall {}
   for part in parts { whole = whole.plus(part) }
@@ -65,15 +76,9 @@ pub fn Total.subtract(edit self, cost: Cost) {
   @money -= cost.money
 }
 
-// Whether a search that ignores prices may go to this from `before`. Only the first part that has
-// changed counts. With a margin, the slack is only for the days that services lack.
-pub fn Shortfall.is_within(self, before: Shortfall, slack: F64, margin: Margin) -> Bool {
-  late_slack = if margin == 0 { slack } else { 0.0 }
-  if @overdue_days != before.overdue_days {
-    F64(@overdue_days - before.overdue_days) <= late_slack
-  } else if @misses != before.misses {
-    F64(@misses - before.misses) <= late_slack
-  } else {
-    F64(@lacking_days - before.lacking_days) <= slack
-  }
+// Whether a move from `before` adds no more than `slack`. Money only counts if the shortfall stays
+// the same.
+pub fn Total.is_within(self, before: Total, slack: Cost) -> Bool {
+  if @shortfall == before.shortfall { return @money - before.money <= slack.money }
+  @shortfall.is_within(before.shortfall, slack.shortfall)
 }

@@ -6,12 +6,13 @@
 // them again at distorted trip prices. At first it accepts a result that costs a little more, and
 // it grows stricter as it goes (simulated annealing).
 import random { Rng }
+import ./annealing
 import ./calendar { Day, Period }
 import ./draft { Draft }
 import ./moves { Move }
 import ./on_time
 import ./plan { Dates }
-import ./score { Cost, Total }
+import ./score { Cost, Shortfall }
 import ./sites { Margin, Price, Site }
 
 // These were tuned on generated sites. On those of up to a dozen jobs, ten times the rounds saved
@@ -21,7 +22,7 @@ const max_rounds = 30_000
 const on_time_round_ratio = 3  // The rounds of `on_time` are quicker, so it may have more.
 const margin_round_ratio = 3   // With a margin, rounds are slower and more searches may run.
 const last_round_ratio = 3     // A search that only has to lower a good plan's cost needs fewer.
-const starting_slack_in_days = 2.0
+const first_search_slack = annealing.loose_by(2)
 
 // If sites of up to a dozen jobs counted as small, an overloaded firm would take twice as long.
 const max_small_site_jobs = 6
@@ -40,7 +41,7 @@ pub fn choose_dates(
 
   // Prices can lead the search away from plans that fall less short, so look again without them.
   dates = if margin == 0 {
-    on_time.choose_dates(site.jobs, site.opening, period, on_time_round_ratio * limit)
+    on_time.meet_deadlines(site.jobs, site.opening, period, on_time_round_ratio * limit)
   } else {
     on_time.leave_margin(least_overdue(cheap, round_limit), on_time_round_ratio * limit)
   }
@@ -52,12 +53,12 @@ pub fn choose_dates(
     timely.gather_like(cheap)
 
     // With any slack in days, the search might never get back to so few, and so save nothing.
-    return anneal(timely, limit, 0.0).dates()
+    return anneal(timely, limit, annealing.strict).dates()
   }
 
   // While jobs make each other late, most moves are judged by that and not by what they cost.
   if not on_time.may_be_less_overdue(cheap) { return cheap.dates() }
-  anneal(cheap, limit / last_round_ratio, 0.0).dates()
+  anneal(cheap, limit / last_round_ratio, annealing.strict).dates()
 }
 
 // Returns the dates that the search for people's trips starts from. At a large site, it takes long
@@ -84,7 +85,7 @@ fn search_afresh(
 ) -> Draft {
   var draft = Draft(site, period, hourly_rate, margin)
   draft.fill()
-  anneal(draft, round_limit, starting_slack_in_days)
+  anneal(draft, round_limit, first_search_slack)
 }
 
 // A margin can lead the search away from plans that are less late. So this returns the plan that
@@ -97,13 +98,12 @@ fn least_overdue(draft: Draft, round_limit: Int) -> Draft {
 }
 
 // Returns the best plan that it comes across, which is never worse than the one that it's given.
-fn anneal(take draft: Draft, round_limit: Int, slack_in_days: F64) -> Draft {
+fn anneal(take draft: Draft, round_limit: Int, starting_slack: Shortfall) -> Draft {
   var best = copy draft, rng = random.new(0)
   rounds = min(rounds_per_job * draft.possible_jobs.size, round_limit)
   for round in 0..rounds {
     move = moves.draw(draft.view(), edit rng)
-    share_of_rounds_left = F64(rounds - round) / F64(rounds)
-    slack = moves.draw_slack(slack_in_days, draft.trip_money, share_of_rounds_left, edit rng)
+    slack = annealing.draw_slack(starting_slack, draft.trip_money, rounds - round, rounds, edit rng)
     attempt(edit draft, move, slack, edit rng)
     if draft.total < best.total { best = copy draft }
   }
@@ -113,7 +113,7 @@ fn anneal(take draft: Draft, round_limit: Int, slack_in_days: F64) -> Draft {
   best
 }
 
-// Makes a move, and undoes it if it adds more than `slack` to the cost.
+// Makes a move, and undoes it if it adds more than `slack` to the total.
 fn attempt(edit draft: Draft, take move: Move, slack: Cost, edit rng: Rng) {
   moves.line_up(edit move.jobs, edit rng)
   before = draft.total
@@ -126,19 +126,5 @@ fn attempt(edit draft: Draft, take move: Move, slack: Cost, edit rng: Rng) {
   }
 
   draft.improve(move.jobs)
-  if not is_within(draft.total, before, slack) { draft.undo(move.jobs, lifted) }
-}
-
-// Only the first part of the cost that has changed counts.
-fn is_within(after: Total, before: Total, slack: Cost) -> Bool {
-  rise = after.shortfall.minus(before.shortfall)
-  if rise.overdue_days != 0 {
-    rise.overdue_days <= slack.shortfall.overdue_days
-  } else if rise.misses != 0 {
-    rise.misses <= slack.shortfall.misses
-  } else if rise.lacking_days != 0 {
-    rise.lacking_days <= slack.shortfall.lacking_days
-  } else {
-    after.money - before.money <= slack.money
-  }
+  if not draft.total.is_within(before, slack) { draft.undo(move.jobs, lifted) }
 }

@@ -374,7 +374,7 @@ test "no prices give a later plan than a search that doesn't know them" (
   rounds = Int(round_limit % 32)
   priced = choose_dates(crowded, two_months, hourly_rate, rounds)
   unpriced =
-    on_time.choose_dates(crowded.jobs, crowded.opening, two_months, on_time_round_ratio * rounds)
+    on_time.meet_deadlines(crowded.jobs, crowded.opening, two_months, on_time_round_ratio * rounds)
   expect total_lateness(crowded, two_months, priced)
     <= total_lateness(crowded, two_months, unpriced)
 }

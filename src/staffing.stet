@@ -6,13 +6,14 @@
 // that, `catch_up` has done what it can about all but the cost.
 import parallel
 import random { Rng }
+import ./annealing
 import ./calendar { Day, Period }
 import ./catch_up
 import ./moves { Move }
 import ./people { Person }
 import ./roster { Roster }
 import ./rota { Trip }
-import ./score { Total }
+import ./score { Cost }
 import ./search
 import ./sites { Margin, Price, Site }
 
@@ -38,34 +39,52 @@ pub fn choose_trips(
   effort_limit: Int = usual_max_effort,
   margin: Margin = 0,
 ) -> List<Trip> {
-  choose_roster(all_sites, staff, period, hourly_rate, effort_limit, margin).routes.trips()
+  firm = Firm { all_sites, staff, period, hourly_rate }
+  chosen = if margin == 0 {
+    plan_without_margin(firm, effort_limit)
+  } else {
+    plan_with_margin(firm, effort_limit, margin)
+  }
+
+  chosen.routes.trips()
 }
 
-fn choose_roster(
-  all_sites: [Site],
-  staff: [Person],
-  period: Period,
-  hourly_rate: Price,
-  effort_limit: Int,
-  margin: Margin,
-) -> Roster {
-  // In an ordinary year with people enough, this start is as good as the plan without staff.
+data Firm { all_sites: [Site], staff: [Person], period: Period, hourly_rate: Price }
+
+fn plan_without_margin(firm: Firm, effort_limit: Int) -> Roster {
+  start = fit_sites_to_people(firm, margin: 0)
+  effort = scale_to_jobs(effort_limit, start)
+  timely = catch_up.meet_deadlines(start, catch_up_effort_ratio * effort)
+  anneal(timely, effort)
+}
+
+fn plan_with_margin(firm: Firm, effort_limit: Int, margin: Margin) -> Roster {
+  start = fit_sites_to_people(firm, margin)
+  effort = scale_to_jobs(effort_limit, start)
+  var timely = catch_up.leave_margin(start, effort)
+
+  // A margin can lead the search away from plans that are less late, so look again without it.
+  if catch_up.may_be_less_overdue(timely) {
+    var plain = plan_without_margin(firm, effort_limit)
+    plain.change_margin(margin)
+    if plain.total < timely.total { timely = catch_up.leave_margin(plain, effort) }
+  }
+
+  anneal(timely, effort)
+}
+
+// Plans each site by itself, and gives that work to the people. In an ordinary year with people
+// enough, this is already as good as the plan without staff.
+fn fit_sites_to_people(firm: Firm, margin: Margin) -> Roster {
+  Firm { all_sites, staff, period, hourly_rate } = firm
   apart = parallel.map(all_sites, site => search.choose_start(site, period, hourly_rate, margin))
   var roster = Roster(all_sites, staff, period, hourly_rate, margin)
   roster.follow(apart)
+  roster
+}
 
-  limit = effort_limit * max(roster.routes.jobs.size, usual_max_jobs) / usual_max_jobs
-  catch_up_limit = if margin == 0 { catch_up_effort_ratio * limit } else { limit }
-  var timely = catch_up.search(roster, catch_up_limit)
-
-  // A margin can lead the search away from plans that are less late, so look again without it.
-  if margin > 0 and catch_up.may_be_less_overdue(timely) {
-    var plain = choose_roster(all_sites, staff, period, hourly_rate, effort_limit, margin: 0)
-    plain.change_margin(margin)
-    if plain.total < timely.total { timely = catch_up.search(plain, catch_up_limit) }
-  }
-
-  anneal(timely, limit)
+fn scale_to_jobs(effort_limit: Int, roster: Roster) -> Int {
+  effort_limit * max(roster.routes.jobs.size, usual_max_jobs) / usual_max_jobs
 }
 
 // Returns the best plan that it comes across. It never accepts one that falls further short.
@@ -78,8 +97,8 @@ fn anneal(take roster: Roster, effort_limit: Int) -> Roster {
     var move = moves.draw(roster.view(site), edit rng)
     moves.line_up(edit move.jobs, edit rng)
     rivals = if rng.chance(0.5) { draw_rivals(roster, move.jobs, edit rng) } else { [] }
-    slack = moves.draw_slack(0.0, roster.trip_money[site], F64(left) / F64(effort), edit rng)
-    attempt(edit roster, move, rivals, slack.money, rng.below(roster.routes.staff_size()))
+    slack = annealing.draw_slack(annealing.strict, roster.trip_money[site], left, effort, edit rng)
+    attempt(edit roster, move, rivals, slack, rng.below(roster.routes.staff_size()))
 
     left -= roster.effort_for(move.jobs) + roster.effort_for(rivals)
     round += 1
@@ -93,8 +112,8 @@ fn anneal(take roster: Roster, effort_limit: Int) -> Roster {
   best
 }
 
-// Makes a move, and undoes it if it adds to the shortfall, or only adds more money than `slack`.
-fn attempt(edit roster: Roster, move: Move, rivals: [Size], slack: Int, turn: Size) {
+// Makes a move, and undoes it if it adds more than `slack` to the total.
+fn attempt(edit roster: Roster, move: Move, rivals: [Size], slack: Cost, turn: Size) {
   first_day = roster.period.first
   group = move.jobs + rivals
   lifted = roster.lift(group)
@@ -114,9 +133,7 @@ fn attempt(edit roster: Roster, move: Move, rivals: [Size], slack: Int, turn: Si
   for id in rivals { roster.place(id, turn) }
 
   roster.improve(group, turn)
-  if roster.total > Total { ..lifted.total, money: lifted.total.money + slack } {
-    roster.undo(lifted)
-  }
+  if not roster.total.is_within(lifted.total, slack) { roster.undo(lifted) }
 }
 
 // Returns other jobs that may keep the first of these from a better day.
