@@ -40,7 +40,7 @@ fn search(take roster: Roster, effort_limit: Int, starting_slack: Shortfall) -> 
   var left = effort
   while left > 0 {
     // If no job is held up by the others, no plan falls less short.
-    held_up = ids.filter(id => roster.shortfall_of(id) > unavoidable[id])
+    held_up = ids.filter(id => roster.placements.shortfall_of(id) > unavoidable[id])
     lead = rng.choice(held_up) else return roster
     group = draw_group(roster, lead, edit rng)
     slack = annealing.draw_unpriced_slack(starting_slack, left, effort, edit rng)
@@ -68,7 +68,7 @@ fn shortfalls_if_alone(full: Roster) -> List<Shortfall> {
   _ = roster.lift(full.ids())
   full.ids().map(id => {
     roster.place_by(id, 0, (_, _) => 0, per_early_day: 1)
-    shortfall = roster.shortfall_of(id)
+    shortfall = roster.placements.shortfall_of(id)
     _ = roster.lift([id])
     shortfall
   })
@@ -78,7 +78,8 @@ fn shortfalls_if_alone(full: Roster) -> List<Shortfall> {
 fn draw_group(roster: Roster, lead: Size, edit rng: Rng) -> List<Size> {
   job = roster.job(lead)
   period = roster.period
-  at_risk = deadlines.at_risk(job, roster.dates_of(lead), roster.counted[lead], roster.margin)
+  at_risk =
+    deadlines.at_risk(job, roster.placements.dates_of(lead), roster.counted[lead], roster.margin)
   due = rng.choice(at_risk) else panic("the job falls short")
 
   // A missed deadline may come from where the job was put in another cycle.
@@ -103,7 +104,12 @@ fn attempt(edit roster: Roster, group: [Size], slack: Shortfall, edit rng: Rng) 
   prices = List.filled_by(roster.period.size(), _ => rng.below(noise))
 
   // The best plan may have each job give way a little, so some days are kept for the last one.
-  dates = if rng.chance(0.1) { roster.dates_of(group[rng.below(group.size)]) } else { [] }
+  dates = if rng.chance(0.1) {
+    roster.placements.dates_of(group[rng.below(group.size)])
+  } else {
+    []
+  }
+
   reserved = rng.sample(dates, min(rng.between(1, 4), dates.size))
 
   lifted = roster.lift(group)

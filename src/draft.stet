@@ -4,6 +4,7 @@ import ./cheapest { Choice }
 import ./costs
 import ./deadlines
 import ./moves { SiteView }
+import ./placements { Lifted, Placements }
 import ./plan { Dates }
 import ./score { Shortfall, Total }
 import ./sites { Margin, Price, Site }
@@ -15,6 +16,7 @@ pub type Draft {
   pub readonly hourly_rate: Price,
   pub readonly margin: Margin,
   pub readonly trip_money: Int,
+  pub readonly placements: Placements,
 
   // The positions of the jobs that fit in at least one of the site's days.
   pub readonly possible_jobs: List<Size>,
@@ -22,8 +24,7 @@ pub type Draft {
   // This covers the trips and the jobs that are placed.
   pub readonly total: Total = Total {},
 
-  slots: List<Slot>,          // There's one for each day of the period.
-  placements: List<Choice?>,  // There's one for each job. Its cost leaves out the trips.
+  slots: List<Slot>,  // There's one for each day of the period.
 }
 
 data Slot { open_minutes: Int, used_minutes: Int = 0 }
@@ -48,16 +49,12 @@ pub fn Draft.new(site: Site, period: Period, hourly_rate: Price, margin: Margin)
     trip_money: costs.trip_money(site.trip_cost, hourly_rate),
     possible_jobs,
     slots,
-    placements: List.filled_by(site.jobs.size, _ => none),
+    placements: Placements(site.jobs.size),
   }
 }
 
 pub fn Draft.dates(self) -> Dates {
-  @placements.map(placed => if placed is some(choice) { copy choice.dates } else { [] })
-}
-
-pub fn Draft.dates_of(self, index: Size) -> [Day] {
-  if @placements[index] is some(choice) { choice.dates } else { [] }
+  List.filled_by(@site.jobs.size, index => copy @placements.dates_of(index))
 }
 
 pub fn Draft.view(self) -> SiteView {
@@ -68,10 +65,6 @@ pub fn Draft.view(self) -> SiteView {
     placements: @placements,
     shortfall: @total.shortfall,
   }
-}
-
-pub fn Draft.shortfall_of(self, index: Size) -> Shortfall {
-  if @placements[index] is some(choice) { choice.cost.shortfall } else { Shortfall {} }
 }
 
 // Gives a job its cheapest dates beside the jobs that are already placed. It rides along free on
@@ -101,7 +94,7 @@ pub fn Draft.place_by(edit self, index: Size, price_on: fn(Day, Bool) -> Int?) {
     choice.cost.money -= price_on(day, has_visit) else panic("a chosen day has a price")
   }
 
-  @put_back(index, choice)
+  @add(index, choice)
 }
 
 // Places every job. Those that can move least go first, so that the others can join their visits.
@@ -114,7 +107,7 @@ pub fn Draft.fill(edit self) {
 }
 
 // Places every job on the dates that are given for it, apart from any that it's better off without.
-pub fn Draft.follow(edit self, dates: Dates) {
+pub fn Draft.fill_from(edit self, dates: Dates) {
   for index in copy @possible_jobs {
     @place_by(index, (day, _) => if dates[index].has(day) { 0 } else { none })
   }
@@ -125,22 +118,27 @@ pub fn Draft.follow(edit self, dates: Dates) {
 pub fn Draft.gather_like(edit self, other: Draft) {
   trip_money = @trip_money
   for index in copy @possible_jobs {
-    _ = @lift(index)
+    _ = @remove(index)
     @place_by(index, (day, _) => {
       if other.slots[day - other.period.first].used_minutes > 0 { 0 } else { trip_money }
     })
   }
 }
 
-// Moves these jobs back to where they were lifted from.
-pub fn Draft.undo(edit self, jobs: [Size], take lifted: List<Choice>) {
-  for index in jobs { _ = @lift(index) }
-  for position, choice in take lifted { @put_back(jobs[position], choice) }
+// Removes these jobs, and any visit that leaves empty.
+pub fn Draft.lift(edit self, jobs: [Size]) -> Lifted {
+  total = @total
+  Lifted { total, choices: jobs.map(index => (index, @remove(index))) }
 }
 
-// Removes a job, and any visit that leaves empty. The result is for `put_back`.
-pub fn Draft.lift(edit self, index: Size) -> Choice {
-  choice = @placements[index].take() else panic("only a placed job is lifted")
+// Goes back to before the last `lift`. Just the lifted jobs have to have been placed since then.
+pub fn Draft.undo(edit self, take lifted: Lifted) {
+  for (index, _) in lifted.choices { _ = @remove(index) }
+  for (index, choice) in take lifted.choices { @add(index, choice) }
+}
+
+fn Draft.remove(edit self, index: Size) -> Choice {
+  choice = @placements.remove(index)
   for day in choice.dates {
     edit slot = @slots[day - @period.first]
     slot.used_minutes -= @site.jobs[index].minutes
@@ -151,8 +149,8 @@ pub fn Draft.lift(edit self, index: Size) -> Choice {
   choice
 }
 
-pub fn Draft.put_back(edit self, index: Size, take choice: Choice) {
-  require @placements[index] is none
+fn Draft.add(edit self, index: Size, take choice: Choice) {
+  require not @placements.has(index)
 
   for day in choice.dates {
     edit slot = @slots[day - @period.first]
@@ -161,14 +159,14 @@ pub fn Draft.put_back(edit self, index: Size, take choice: Choice) {
   }
 
   @total.add(choice.cost)
-  @placements[index] = choice
+  @placements.put(index, choice)
 }
 
 // Places each of these jobs again at true prices, which can't raise the total.
 pub fn Draft.improve(edit self, jobs: [Size]) {
   trip_money = @trip_money
   for index in jobs {
-    _ = @lift(index)
+    _ = @remove(index)
     @place(index, [], _ => trip_money)
   }
 }
@@ -188,12 +186,8 @@ pub fn Draft.settle(edit self, jobs: [Size]) {
 }
 
 fn Draft.move_if_cheaper(edit self, index: Size) {
-  before = @total
   trip_money = @trip_money
-  kept = @lift(index)
+  lifted = @lift([index])
   @place(index, [], _ => trip_money)
-  if @total < before { return }
-
-  _ = @lift(index)
-  @put_back(index, kept)
+  if @total >= lifted.total { @undo(lifted) }
 }

@@ -1,7 +1,7 @@
 // The random changes that a search tries at one site.
 import random { Rng }
 import ./calendar { Day, Period }
-import ./cheapest { Choice }
+import ./placements { Placements }
 import ./score { Shortfall }
 
 // These were tuned on generated sites.
@@ -14,12 +14,8 @@ pub data SiteView {
   period: Period,
   trip_money: Int,
   jobs: [Size],
-  placements: [Choice?],
+  placements: read Placements,
   shortfall: Shortfall,  // This is the whole plan's, so with staff it covers every site.
-}
-
-fn SiteView.dates_of(self, index: Size) -> [Day] {
-  if @placements[index] is some(choice) { choice.dates } else { [] }
 }
 
 pub data Move {
@@ -34,7 +30,7 @@ pub fn draw(site: SiteView, edit rng: Rng) -> Move {
   // Where jobs compete for open hours, the best plan may have each of them give way a little, and
   // no price would make them do that.
   if not site.shortfall.is_zero() and rng.chance(0.5) {
-    taken = site.dates_of(rng.choice(move.jobs) else panic("every move has a job"))
+    taken = site.placements.dates_of(rng.choice(move.jobs) else panic("every move has a job"))
     move.reserved = rng.sample(taken, min(rng.between(1, 4), taken.size))
   }
 
@@ -45,7 +41,7 @@ pub fn draw(site: SiteView, edit rng: Rng) -> Move {
 fn shift_visit(site: SiteView, edit rng: Rng) -> Move {
   period = site.period
   lead = rng.choice(site.jobs) else panic("a site with no jobs has no rounds")
-  day = rng.choice(site.dates_of(lead)) else rng.between(period.first, period.last)
+  day = rng.choice(site.placements.dates_of(lead)) else rng.between(period.first, period.last)
   reach = if rng.chance(0.5) { 0 } else { rng.between(1, max_reach_days) }
 
   var trip_prices = noisy_prices(site, site.trip_money, edit rng)
@@ -54,7 +50,7 @@ fn shift_visit(site: SiteView, edit rng: Rng) -> Move {
   trip_prices[day - period.first] = 10 * site.trip_money
 
   jobs = site.jobs.filter(index => {
-    index == lead or site.dates_of(index).any(date => (date - day).abs() <= reach)
+    index == lead or site.placements.dates_of(index).any(date => (date - day).abs() <= reach)
   })
 
   Move { jobs, trip_prices }

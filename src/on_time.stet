@@ -42,7 +42,7 @@ pub fn meet_deadlines(
 pub fn leave_margin(given: Draft, round_limit: Int) -> Dates {
   site = Site { ..given.site, trip_cost: nominal_trip_cost }
   var draft = Draft(site, given.period, nominal_rate, given.margin)
-  draft.follow(given.dates())
+  draft.fill_from(given.dates())
   search(draft, round_limit, Shortfall { lacking_days: starting_slack_in_days })
 }
 
@@ -52,7 +52,8 @@ fn search(take draft: Draft, round_limit: Int, starting_slack: Shortfall) -> Dat
   rounds = min(rounds_per_job * draft.possible_jobs.size, round_limit)
   for round in 0..rounds {
     // If no job is held up by the others, no plan falls less short.
-    held_up = draft.possible_jobs.filter(index => draft.shortfall_of(index) > unavoidable[index])
+    held_up =
+      draft.possible_jobs.filter(index => draft.placements.shortfall_of(index) > unavoidable[index])
     lead = rng.choice(held_up) else break
     group = draw_group(draft, lead, edit rng)
     slack = annealing.draw_unpriced_slack(starting_slack, rounds - round, rounds, edit rng)
@@ -74,7 +75,8 @@ fn shortfalls_if_alone(given: Draft) -> List<Shortfall> {
   var shortfalls = List.filled(given.site.jobs.size, Shortfall {})
   for index in given.possible_jobs {
     draft.place(index, [], _ => 0)
-    shortfalls[index] = draft.lift(index).cost.shortfall
+    shortfalls[index] = draft.placements.shortfall_of(index)
+    _ = draft.lift([index])
   }
 
   shortfalls
@@ -84,7 +86,8 @@ fn shortfalls_if_alone(given: Draft) -> List<Shortfall> {
 fn draw_group(draft: Draft, lead: Size, edit rng: Rng) -> List<Size> {
   job = draft.site.jobs[lead]
   period = draft.period
-  at_risk = deadlines.at_risk(job, draft.dates_of(lead), draft.counted[lead], draft.margin)
+  at_risk =
+    deadlines.at_risk(job, draft.placements.dates_of(lead), draft.counted[lead], draft.margin)
   due = rng.choice(at_risk) else panic("the job falls short")
 
   // A missed deadline may come from where the job was put in another cycle.
@@ -98,7 +101,7 @@ fn draw_group(draft: Draft, lead: Size, edit rng: Rng) -> List<Size> {
   first = day - job.early_limit - reach
   last = day + rng.between(0, reach)
   rivals = draft.possible_jobs.filter(index => {
-    index != lead and draft.dates_of(index).any(date => first <= date <= last)
+    index != lead and draft.placements.dates_of(index).any(date => first <= date <= last)
   })
 
   var group = rng.sample(rivals, min(rng.between(1, max_rivals), rivals.size))
@@ -109,12 +112,11 @@ fn draw_group(draft: Draft, lead: Size, edit rng: Rng) -> List<Size> {
 
 // Places a group again, and undoes that if it adds more than `slack` to the shortfall.
 fn attempt(edit draft: Draft, group: [Size], slack: Shortfall, edit rng: Rng) {
-  before = draft.total.shortfall
   first_day = draft.period.first
   prices = List.filled_by(draft.period.size(), _ => rng.below(noise_in_trips * draft.trip_money))
 
-  lifted = group.map(index => draft.lift(index))
+  lifted = draft.lift(group)
   for index in group { draft.place_by(index, (day, _) => prices[day - first_day]) }
 
-  if not draft.total.shortfall.is_within(before, slack) { draft.undo(group, lifted) }
+  if not draft.total.shortfall.is_within(lifted.total.shortfall, slack) { draft.undo(lifted) }
 }

@@ -6,6 +6,7 @@ import ./costs
 import ./deadlines
 import ./moves { SiteView }
 import ./people { Person }
+import ./placements { Lifted, Placements }
 import ./plan { Dates }
 import ./routes { Routes }
 import ./score { Shortfall, Total }
@@ -19,19 +20,16 @@ pub type Roster {
   pub readonly margin: Margin,
   pub readonly trip_money: List<Int>,  // By site.
   pub readonly routes: Routes,
+  pub readonly placements: Placements,
 
   // This covers the trips and the jobs that are placed.
   pub readonly total: Total = Total {},
 
   ids_by_site: List<List<Size>>,
-  placements: List<Choice?>,   // By job. Its cost leaves out the trips.
   changes: List<Change> = [],  // What's been done to the routes since `lift` was last called.
 }
 
 data Change { id: Size, day: Day, person: Size, is_added: Bool }
-
-// What `undo` needs.
-pub type Lifted { pub readonly total: Total, placements: List<(Size, Choice)> }
 
 // Returns a roster with no job placed.
 pub fn Roster.new(
@@ -58,25 +56,17 @@ pub fn Roster.new(
     margin,
     trip_money: costs.trip_money_by_site(all_sites, hourly_rate),
     ids_by_site,
-    placements: List.filled_by(routes.jobs.size, _ => none),
+    placements: Placements(routes.jobs.size),
     routes,
   }
 }
 
-pub fn Roster.ids(self) -> List<Size> { List.filled_by(@placements.size, id => id) }
+pub fn Roster.ids(self) -> List<Size> { List.filled_by(@routes.jobs.size, id => id) }
 
 pub fn Roster.site_of(self, id: Size) -> Size { @routes.jobs[id].site }
 
 pub fn Roster.job(self, id: Size) -> read Job {
   @all_sites[@site_of(id)].jobs[@routes.jobs[id].position]
-}
-
-pub fn Roster.dates_of(self, id: Size) -> [Day] {
-  if @placements[id] is some(choice) { choice.dates } else { [] }
-}
-
-pub fn Roster.shortfall_of(self, id: Size) -> Shortfall {
-  if @placements[id] is some(choice) { choice.cost.shortfall } else { Shortfall {} }
 }
 
 pub fn Roster.view(self, site: Size) -> SiteView {
@@ -91,7 +81,9 @@ pub fn Roster.view(self, site: Size) -> SiteView {
 
 // Returns about how long it takes to move these jobs, so that a search can last the same time for
 // any mix of jobs. Looking through the year is like booking twenty services.
-pub fn Roster.effort_for(self, jobs: [Size]) -> Int { jobs.sum(id => 20 + @dates_of(id).size) }
+pub fn Roster.effort_for(self, jobs: [Size]) -> Int {
+  jobs.sum(id => 20 + @placements.dates_of(id).size)
+}
 
 // A copy takes longer the more sites and people there are, and a round of a search doesn't.
 pub fn Roster.rounds_per_copy(self) -> Int { 1 + (@all_sites.size + @routes.staff_size()) / 10 }
@@ -137,7 +129,7 @@ pub fn Roster.place_by(
   }
 
   @total.add(choice.cost)
-  @placements[id] = choice
+  @placements.put(id, choice)
 }
 
 // Gives a lifted job its cheapest dates at true prices.
@@ -146,25 +138,25 @@ pub fn Roster.place(edit self, id: Size, turn: Size) {
   @place_by(id, turn, (_, has_visit) => if has_visit { 0 } else { trip_money })
 }
 
-// Removes these jobs, and any visit that leaves empty. Until the next call, `undo` can take the
-// roster back to how it was, provided that no other job gets new dates.
+// Removes these jobs, and any visit that leaves empty.
 pub fn Roster.lift(edit self, jobs: [Size]) -> Lifted {
   @changes.clear()
   total = @total
-  Lifted { total, placements: jobs.map(id => (id, @remove(id))) }
+  Lifted { total, choices: jobs.map(id => (id, @remove(id))) }
 }
 
+// Goes back to before the last `lift`. Just the lifted jobs have to have been placed since then.
 pub fn Roster.undo(edit self, take lifted: Lifted) {
   while @changes.pop() is some(change) {
     @apply(Change { ..change, is_added: not change.is_added })
   }
 
   @total = lifted.total
-  for (id, choice) in take lifted.placements { @placements[id] = choice }
+  for (id, choice) in take lifted.choices { @placements.put(id, choice) }
 }
 
 fn Roster.remove(edit self, id: Size) -> Choice {
-  choice = @placements[id].take() else panic("only a placed job is lifted")
+  choice = @placements.remove(id)
   for day in choice.dates {
     @change(Change { id, day, person: @routes.person_for(id, day), is_added: false })
   }
@@ -198,7 +190,7 @@ pub fn Roster.improve(edit self, jobs: [Size], turn: Size) {
 // Places every job on the dates that are given for its site, as far as people have room. It only
 // leaves them otherwise if that saves more than its new trips cost. Those that can move least go
 // first.
-pub fn Roster.follow(edit self, dates_by_site: [Dates]) {
+pub fn Roster.fill_near(edit self, dates_by_site: [Dates]) {
   for id in @ids().sorted_by(id => @job(id).early_limit) {
     dates = dates_by_site[@site_of(id)][@routes.jobs[id].position]
     trip_money = @trip_money[@site_of(id)]
@@ -211,9 +203,9 @@ pub fn Roster.follow(edit self, dates_by_site: [Dates]) {
 // Weighs the same trips by another margin, and then settles them.
 pub fn Roster.change_margin(edit self, margin: Margin) {
   @margin = margin
-  for id in 0..@placements.size {
+  for id in 0..@routes.jobs.size {
     job = @all_sites[@site_of(id)].jobs[@routes.jobs[id].position]
-    edit choice = @placements[id] else panic("every job is placed")
+    var choice = @placements.remove(id)
     @total.subtract(choice.cost)
     choice.cost.shortfall.lacking_days = 0
     for index, day in choice.dates {
@@ -222,6 +214,7 @@ pub fn Roster.change_margin(edit self, margin: Margin) {
     }
 
     @total.add(choice.cost)
+    @placements.put(id, choice)
   }
 
   @settle()
@@ -231,7 +224,7 @@ pub fn Roster.change_margin(edit self, margin: Margin) {
 pub fn Roster.settle(edit self) {
   loop {
     before = @total
-    for id in 0..@placements.size {
+    for id in 0..@routes.jobs.size {
       lifted = @lift([id])
       @place(id, 0)
       if @total >= lifted.total { @undo(lifted) }

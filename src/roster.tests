@@ -12,7 +12,7 @@ fn no_dates(firm: Firm) -> List<Dates> { firm.sites.map(site => site.jobs.map(_ 
 test "a full roster keeps the rules, and no job is overdue when moving it would help" (seed: Int) {
   firm = busy_firm(seed)
   var roster = Roster(firm.sites, firm.staff, firm.period, 60)
-  roster.follow(no_dates(firm))
+  roster.fill_near(no_dates(firm))
   expect firm.better_moved_alone(roster.routes.trips()) == []
 }
 
@@ -45,7 +45,7 @@ fn recount(firm: Firm, roster: Roster) -> Total {
 test "the total stays true at any prices, and a move can be undone" (seed: Int) {
   firm = busy_firm(seed)
   var roster = Roster(firm.sites, firm.staff, firm.period, 60, each(0, 3)), rng = random.new(seed)
-  roster.follow(no_dates(firm))
+  roster.fill_near(no_dates(firm))
   for _ in 0..10 {
     before = roster.routes.trips()
     group = rng.sample(roster.ids(), min(3, roster.ids().size))
@@ -67,7 +67,7 @@ test "the total stays true at any prices, and a move can be undone" (seed: Int) 
 test "the total stays true when the margin changes" (seed: Int, before: Margin, after: Margin) {
   firm = busy_firm(seed)
   var roster = Roster(firm.sites, firm.staff, firm.period, 60, before)
-  roster.follow(no_dates(firm))
+  roster.fill_near(no_dates(firm))
   roster.change_margin(after)
   expect roster.margin == after and roster.total == recount(firm, roster)
 }

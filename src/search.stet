@@ -47,7 +47,7 @@ pub fn choose_dates(
   }
 
   var timely = Draft(site, period, hourly_rate, margin)
-  timely.follow(dates)
+  timely.fill_from(dates)
   if timely.total.shortfall < cheap.total.shortfall {
     // That search scatters the whole year's jobs, even if only a few days are crowded.
     timely.gather_like(cheap)
@@ -93,7 +93,7 @@ fn search_afresh(
 fn least_overdue(draft: Draft, round_limit: Int) -> Draft {
   if not on_time.may_be_less_overdue(draft) { return draft }
   var plain = Draft(draft.site, draft.period, draft.hourly_rate, draft.margin)
-  plain.follow(choose_dates(draft.site, draft.period, draft.hourly_rate, round_limit))
+  plain.fill_from(choose_dates(draft.site, draft.period, draft.hourly_rate, round_limit))
   if plain.total < draft.total { plain } else { draft }
 }
 
@@ -116,15 +116,13 @@ fn anneal(take draft: Draft, round_limit: Int, starting_slack: Shortfall) -> Dra
 // Makes a move, and undoes it if it adds more than `slack` to the total.
 fn attempt(edit draft: Draft, take move: Move, slack: Cost, edit rng: Rng) {
   moves.line_up(edit move.jobs, edit rng)
-  before = draft.total
   first_day = draft.period.first
-
-  lifted = move.jobs.map(index => draft.lift(index))
+  lifted = draft.lift(move.jobs)
   for position, index in move.jobs {
     reserved: [Day] = if position == move.jobs.size - 1 { [] } else { move.reserved }
     draft.place(index, reserved, day => move.trip_prices[day - first_day])
   }
 
   draft.improve(move.jobs)
-  if not draft.total.is_within(before, slack) { draft.undo(move.jobs, lifted) }
+  if not draft.total.is_within(lifted.total, slack) { draft.undo(lifted) }
 }

@@ -79,7 +79,7 @@ fn fit_sites_to_people(firm: Firm, margin: Margin) -> Roster {
   Firm { all_sites, staff, period, hourly_rate } = firm
   apart = parallel.map(all_sites, site => search.choose_start(site, period, hourly_rate, margin))
   var roster = Roster(all_sites, staff, period, hourly_rate, margin)
-  roster.follow(apart)
+  roster.fill_near(apart)
   roster
 }
 
@@ -139,7 +139,7 @@ fn attempt(edit roster: Roster, move: Move, rivals: [Size], slack: Cost, turn: S
 // Returns other jobs that may keep the first of these from a better day.
 fn draw_rivals(roster: Roster, jobs: [Size], edit rng: Rng) -> List<Size> {
   period = roster.period
-  day = rng.choice(roster.dates_of(jobs[0])) else rng.between(period.first, period.last)
+  day = rng.choice(roster.placements.dates_of(jobs[0])) else rng.between(period.first, period.last)
   reach = rng.between(0, max_reach_days)
   var rivals =
     roster.routes.draw_rivals(jobs[0], day - reach, day + reach, max_rival_visits, edit rng)
