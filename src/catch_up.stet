@@ -6,7 +6,7 @@
 import random { Rng }
 import ./annealing
 import ./deadlines
-import ./moves
+import ./moves { Move }
 import ./roster { Roster }
 import ./score { Shortfall }
 
@@ -44,9 +44,10 @@ fn search(take roster: Roster, effort_limit: Int, starting_slack: Shortfall) -> 
     lead = rng.choice(held_up) else return roster
     group = draw_group(roster, lead, edit rng)
     slack = annealing.draw_unpriced_slack(starting_slack, left, effort, edit rng)
-    attempt(edit roster, group, slack, edit rng)
+    move = draw_move(roster, group, edit rng)
+    attempt(edit roster, move, slack, edit rng)
 
-    left -= roster.effort_for(group)
+    left -= roster.effort_for(move.jobs)
     round += 1
     if (left <= 0 or round % roster.rounds_per_copy() == 0)
         and roster.total.shortfall < best.total.shortfall {
@@ -77,50 +78,39 @@ fn shortfalls_if_alone(full: Roster) -> List<Shortfall> {
 // Returns a job that falls short and some that compete with it for people, in a random order.
 fn draw_group(roster: Roster, lead: Size, edit rng: Rng) -> List<Size> {
   job = roster.job(lead)
-  period = roster.period
   at_risk =
     deadlines.at_risk(job, roster.placements.dates_of(lead), roster.counted[lead], roster.margin)
-  due = rng.choice(at_risk) else panic("the job falls short")
-
-  // A missed deadline may come from where the job was put in another cycle.
-  day = if rng.chance(0.7) {
-    max(due, period.first)
-  } else {
-    rng.between(period.first, period.last)
-  }
-
-  reach = rng.between(0, max_reach_days)
-  first = day - job.early_limit - reach
-  last = day + rng.between(0, reach)
+  (first, last) = moves.draw_contested_days(job, at_risk, roster.period, max_reach_days, edit rng)
   var group = roster.routes.draw_rivals(lead, first, last, max_rival_visits, edit rng)
   moves.line_up(edit group, edit rng)
   group.insert(rng.between(0, group.size), lead)
   group
 }
 
-// Places a group again, and undoes that if it adds more than `slack` to the shortfall.
-fn attempt(edit roster: Roster, group: [Size], slack: Shortfall, edit rng: Rng) {
-  first_day = roster.period.first
+// Returns a move with a random price on each day, which now and then has days reserved.
+fn draw_move(roster: Roster, take group: List<Size>, edit rng: Rng) -> Move {
   prices = List.filled_by(roster.period.size(), _ => rng.below(noise))
-
-  // The best plan may have each job give way a little, so some days are kept for the last one.
   dates = if rng.chance(0.1) {
     roster.placements.dates_of(group[rng.below(group.size)])
   } else {
     []
   }
 
-  reserved = rng.sample(dates, min(rng.between(1, 4), dates.size))
+  reserved = moves.draw_reserved(dates, edit rng)
+  Move { jobs: group, period: roster.period, prices, reserved }
+}
 
-  lifted = roster.lift(group)
-  for position, id in group {
+// Makes a move, and undoes it if it adds more than `slack` to the shortfall.
+fn attempt(edit roster: Roster, move: Move, slack: Shortfall, edit rng: Rng) {
+  lifted = roster.lift(move.jobs)
+  for position, id in move.jobs {
     travel = 2 * roster.all_sites[roster.site_of(id)].travel_minutes * minute
     per_early_day =
       max(early_work_weight * roster.job(id).minutes * minute / roster.job(id).interval, 1)
     turn = rng.below(roster.routes.staff_size())
     roster.place_by(id, turn, (day, has_visit) => {
-      if position < group.size - 1 and reserved.has(day) { return none }
-      prices[day - first_day] + if has_visit { 0 } else { travel }
+      price = try move.price_on(position, day)
+      if has_visit { price } else { price + travel }
     }, per_early_day)
   }
 

@@ -67,13 +67,10 @@ pub fn Draft.view(self) -> SiteView {
   }
 }
 
-// Gives a job its cheapest dates beside the jobs that are already placed. It rides along free on
-// their visits, and takes a new visit to cost what `trip_price` says for that day. It stays off the
-// days in `reserved`, even if that makes it late.
-pub fn Draft.place(edit self, index: Size, reserved: [Day], trip_price: fn(Day) -> Int) {
-  @place_by(index, (day, has_visit) => {
-    if reserved.has(day) { none } else if has_visit { 0 } else { trip_price(day) }
-  })
+// Gives a lifted job its cheapest dates at true prices. It rides along free on others' visits.
+pub fn Draft.place(edit self, index: Size) {
+  trip_money = @trip_money
+  @place_by(index, (_, has_visit) => if has_visit { 0 } else { trip_money })
 }
 
 // Gives a job the dates that are cheapest by `price_on`, among those that have room. That's told
@@ -99,9 +96,8 @@ pub fn Draft.place_by(edit self, index: Size, price_on: fn(Day, Bool) -> Int?) {
 
 // Places every job. Those that can move least go first, so that the others can join their visits.
 pub fn Draft.fill(edit self) {
-  trip_money = @trip_money
   jobs = @possible_jobs.sorted_by(index => @site.jobs[index].early_limit)
-  for index in jobs { @place(index, [], _ => trip_money) }
+  for index in jobs { @place(index) }
 
   @settle(jobs)
 }
@@ -164,10 +160,9 @@ fn Draft.add(edit self, index: Size, take choice: Choice) {
 
 // Places each of these jobs again at true prices, which can't raise the total.
 pub fn Draft.improve(edit self, jobs: [Size]) {
-  trip_money = @trip_money
   for index in jobs {
     _ = @remove(index)
-    @place(index, [], _ => trip_money)
+    @place(index)
   }
 }
 
@@ -186,8 +181,7 @@ pub fn Draft.settle(edit self, jobs: [Size]) {
 }
 
 fn Draft.move_if_cheaper(edit self, index: Size) {
-  trip_money = @trip_money
   lifted = @lift([index])
-  @place(index, [], _ => trip_money)
+  @place(index)
   if @total >= lifted.total { @undo(lifted) }
 }

@@ -8,6 +8,7 @@ import ./annealing
 import ./calendar { Period }
 import ./deadlines
 import ./draft { Draft }
+import ./moves
 import ./opening { Opening }
 import ./plan { Dates }
 import ./score { Shortfall }
@@ -74,7 +75,7 @@ fn shortfalls_if_alone(given: Draft) -> List<Shortfall> {
   var draft = Draft(given.site, given.period, nominal_rate, given.margin)
   var shortfalls = List.filled(given.site.jobs.size, Shortfall {})
   for index in given.possible_jobs {
-    draft.place(index, [], _ => 0)
+    draft.place_by(index, (_, _) => 0)
     shortfalls[index] = draft.placements.shortfall_of(index)
     _ = draft.lift([index])
   }
@@ -85,21 +86,9 @@ fn shortfalls_if_alone(given: Draft) -> List<Shortfall> {
 // Returns a job that falls short and some that compete with it for days, in a random order.
 fn draw_group(draft: Draft, lead: Size, edit rng: Rng) -> List<Size> {
   job = draft.site.jobs[lead]
-  period = draft.period
   at_risk =
     deadlines.at_risk(job, draft.placements.dates_of(lead), draft.counted[lead], draft.margin)
-  due = rng.choice(at_risk) else panic("the job falls short")
-
-  // A missed deadline may come from where the job was put in another cycle.
-  day = if rng.chance(0.7) {
-    max(due, period.first)
-  } else {
-    rng.between(period.first, period.last)
-  }
-
-  reach = rng.between(0, max_reach_days)
-  first = day - job.early_limit - reach
-  last = day + rng.between(0, reach)
+  (first, last) = moves.draw_contested_days(job, at_risk, draft.period, max_reach_days, edit rng)
   rivals = draft.possible_jobs.filter(index => {
     index != lead and draft.placements.dates_of(index).any(date => first <= date <= last)
   })

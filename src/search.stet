@@ -7,7 +7,7 @@
 // it grows stricter as it goes (simulated annealing).
 import random { Rng }
 import ./annealing
-import ./calendar { Day, Period }
+import ./calendar { Period }
 import ./draft { Draft }
 import ./moves { Move }
 import ./on_time
@@ -102,9 +102,10 @@ fn anneal(take draft: Draft, round_limit: Int, starting_slack: Shortfall) -> Dra
   var best = copy draft, rng = random.new(0)
   rounds = min(rounds_per_job * draft.possible_jobs.size, round_limit)
   for round in 0..rounds {
-    move = moves.draw(draft.view(), edit rng)
+    var move = moves.draw(draft.view(), edit rng)
     slack = annealing.draw_slack(starting_slack, draft.trip_money, rounds - round, rounds, edit rng)
-    attempt(edit draft, move, slack, edit rng)
+    moves.line_up(edit move.jobs, edit rng)
+    attempt(edit draft, move, slack)
     if draft.total < best.total { best = copy draft }
   }
 
@@ -114,13 +115,10 @@ fn anneal(take draft: Draft, round_limit: Int, starting_slack: Shortfall) -> Dra
 }
 
 // Makes a move, and undoes it if it adds more than `slack` to the total.
-fn attempt(edit draft: Draft, take move: Move, slack: Cost, edit rng: Rng) {
-  moves.line_up(edit move.jobs, edit rng)
-  first_day = draft.period.first
+fn attempt(edit draft: Draft, move: Move, slack: Cost) {
   lifted = draft.lift(move.jobs)
   for position, index in move.jobs {
-    reserved: [Day] = if position == move.jobs.size - 1 { [] } else { move.reserved }
-    draft.place(index, reserved, day => move.trip_prices[day - first_day])
+    draft.place_by(index, (day, has_visit) => move.trip_price_on(position, day, has_visit))
   }
 
   draft.improve(move.jobs)

@@ -7,7 +7,7 @@
 import parallel
 import random { Rng }
 import ./annealing
-import ./calendar { Day, Period }
+import ./calendar { Period }
 import ./catch_up
 import ./moves { Move }
 import ./people { Person }
@@ -114,20 +114,10 @@ fn anneal(take roster: Roster, effort_limit: Int) -> Roster {
 
 // Makes a move, and undoes it if it adds more than `slack` to the total.
 fn attempt(edit roster: Roster, move: Move, rivals: [Size], slack: Cost, turn: Size) {
-  first_day = roster.period.first
   group = move.jobs + rivals
   lifted = roster.lift(group)
   for position, id in move.jobs {
-    reserved: [Day] = if position == move.jobs.size - 1 { [] } else { move.reserved }
-    roster.place_by(id, turn, (day, has_visit) => {
-      if reserved.has(day) {
-        none
-      } else if has_visit {
-        0
-      } else {
-        move.trip_prices[day - first_day]
-      }
-    })
+    roster.place_by(id, turn, (day, has_visit) => move.trip_price_on(position, day, has_visit))
   }
 
   for id in rivals { roster.place(id, turn) }

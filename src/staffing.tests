@@ -1,3 +1,4 @@
+import ./calendar { Day }
 import ./made_up { Firm }
 import ./opening { Opening }
 import ./plan { Plan }
