@@ -4,7 +4,7 @@ import ./calendar { Period }
 import ./deadlines { Lapse }
 import ./opening { Opening }
 import ./people { Person }
-import ./rota { Trip }
+import ./staff_plan { Trip }
 import ./sites { Job, Price, Site }
 
 pub data Firm { sites: List<Site>, staff: List<Person>, period: Period }
@@ -166,7 +166,7 @@ fn Firm.fewest_faults(self, trips: [Trip], site: Size, position: Size, margin: I
 // if the trips break a rule.
 pub fn Firm.better_moved_alone(self, trips: [Trip], margin: Int = 0) -> List<(Size, Size)> {
   var found = List<(Size, Size)>()
-  for site, laid_out in rota.lay_out(@sites, @staff, @period, trips) {
+  for site, laid_out in staff_plan.lay_out(@sites, @staff, @period, trips) {
     for position, lapses in laid_out.lapses {
       job = @sites[site].jobs[position]
       lacking = laid_out.visits.sum(visit => visit.tasks.sum(task => {

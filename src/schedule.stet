@@ -5,10 +5,10 @@ import ./costs
 import ./deadlines { Lapse }
 import ./people { Person }
 import ./plan { Plan, Visit }
-import ./rota
-import ./search
+import ./staff_plan
+import ./site_search
 import ./sites { Job, Margin, Money, Price, Site }
-import ./staffing
+import ./staff_search
 
 pub type Schedule {
   pub readonly period: Period,
@@ -44,10 +44,13 @@ pub fn Schedule.new(
 fn plan_site(site: Site, period: Period, hourly_rate: Price, margin: Margin) -> PlannedSite {
   // The plan is one that `lay_out` made for this site, so all of its claims apply.
   claim result.site == site
-  claim result.plan
-    == plan.lay_out(site, period, search.choose_dates(site, period, hourly_rate, margin: margin))
+  claim result.plan == plan.lay_out(
+    site,
+    period,
+    site_search.choose_dates(site, period, hourly_rate, margin: margin),
+  )
 
-  dates = search.choose_dates(site, period, hourly_rate, margin: margin)
+  dates = site_search.choose_dates(site, period, hourly_rate, margin: margin)
   checked = plan.lay_out(site, period, dates) catch _ { panic("the search broke a rule") }
   PlannedSite { site, plan: checked }
 }
@@ -64,15 +67,18 @@ pub fn Schedule.with_staff(
 
   // The plans are those that `lay_out` made for these sites and people, so all of its claims apply.
   claim result.sites.map(planned => planned.site) == all_sites
-  claim result.sites.map(planned => planned.plan) == rota.lay_out(
+  claim result.sites.map(planned => planned.plan) == staff_plan.lay_out(
     all_sites,
     old staff,
     period,
-    staffing.choose_trips(all_sites, old staff, period, hourly_rate, margin: margin),
+    staff_search.choose_trips(all_sites, old staff, period, hourly_rate, margin: margin),
   )
 
-  trips = staffing.choose_trips(all_sites, staff, period, hourly_rate, margin: margin)
-  plans = rota.lay_out(all_sites, staff, period, trips) catch _ { panic("the search broke a rule") }
+  trips = staff_search.choose_trips(all_sites, staff, period, hourly_rate, margin: margin)
+  plans = staff_plan.lay_out(all_sites, staff, period, trips) catch _ {
+    panic("the search broke a rule")
+  }
+
   planned = List.filled_by(all_sites.size, index => PlannedSite {
     site: all_sites[index],
     plan: plans[index],

@@ -373,8 +373,12 @@ test "no prices give a later plan than a search that doesn't know them" (
   crowded = Site { ..crowded_site(seed), trip_cost }
   rounds = Int(round_limit % 32)
   priced = choose_dates(crowded, two_months, hourly_rate, rounds)
-  unpriced =
-    on_time.meet_deadlines(crowded.jobs, crowded.opening, two_months, on_time_round_ratio * rounds)
+  unpriced = site_unpriced.meet_deadlines(
+    crowded.jobs,
+    crowded.opening,
+    two_months,
+    unpriced_round_ratio * rounds,
+  )
   expect total_lateness(crowded, two_months, priced)
     <= total_lateness(crowded, two_months, unpriced)
 }

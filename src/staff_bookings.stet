@@ -4,13 +4,13 @@ import random { Rng }
 import ./calendar { Day, Period }
 import ./opening { Hours }
 import ./people { Person }
-import ./rota { Trip }
+import ./staff_plan { Trip }
 import ./sites { Site }
 
 // A job at any site. `position` is in `Site.jobs`, and `able` has the people who could ever do it.
 pub data Work { site: Size, position: Size, minutes: Int, able: List<Size> }
 
-pub type Routes {
+pub type Bookings {
   // This has the jobs that somebody could do. A job's position here is its id.
   pub readonly jobs: Frozen<List<Work>>,
 
@@ -34,7 +34,7 @@ pub type Offer =
   | take_over(person: Size, from: Size)  // They make another's visit, which then has room for it.
   | new_visit(person: Size)
 
-pub fn Routes.new(all_sites: [Site], staff: [Person], period: Period) -> Routes {
+pub fn Bookings.new(all_sites: [Site], staff: [Person], period: Period) -> Bookings {
   var jobs = List<Work>()
   for index, site in all_sites {
     for position, job in site.jobs {
@@ -60,12 +60,12 @@ pub fn Routes.new(all_sites: [Site], staff: [Person], period: Period) -> Routes 
     SiteDay { place: hours_then.map(hours => Place { site, hours, travel_minutes }) }
   }))
 
-  Routes { jobs: Frozen.of(jobs), first_day: period.first, routes, site_days }
+  Bookings { jobs: Frozen.of(jobs), first_day: period.first, routes, site_days }
 }
 
 // Returns a way to do the job on this day with no new visit, or else one with a new visit, or else
 // none. `turn` can be any number, and decides who's asked first.
-pub fn Routes.offer(self, id: Size, day: Day, turn: Size) -> Offer? {
+pub fn Bookings.offer(self, id: Size, day: Day, turn: Size) -> Offer? {
   job = @jobs[id]
   site_day = @site_days[job.site][day - @first_day]
   place = try site_day.place
@@ -95,7 +95,7 @@ pub fn Routes.offer(self, id: Size, day: Day, turn: Size) -> Offer? {
 }
 
 // Gives the job to this person, who has to have room for it. Returns whether that's a new visit.
-pub fn Routes.add(edit self, id: Size, day: Day, person: Size) -> Bool {
+pub fn Bookings.add(edit self, id: Size, day: Day, person: Size) -> Bool {
   job = @jobs[id]
   edit site_day = @site_days[job.site][day - @first_day]
   edit route = @routes[day - @first_day][person]
@@ -115,7 +115,7 @@ pub fn Routes.add(edit self, id: Size, day: Day, person: Size) -> Bool {
 }
 
 // Takes the job away from this person. Returns whether that was the last of its visit.
-pub fn Routes.remove(edit self, id: Size, day: Day, person: Size) -> Bool {
+pub fn Bookings.remove(edit self, id: Size, day: Day, person: Size) -> Bool {
   job = @jobs[id]
   edit route = @routes[day - @first_day][person]
   at = route.stops.find_where(stop => stop.place.site == job.site) else panic("the job was added")
@@ -130,22 +130,22 @@ pub fn Routes.remove(edit self, id: Size, day: Day, person: Size) -> Bool {
 }
 
 // Returns who does the job on this day, which has to be one of its dates.
-pub fn Routes.person_for(self, id: Size, day: Day) -> Size {
+pub fn Bookings.person_for(self, id: Size, day: Day) -> Size {
   site = @jobs[id].site
   visitors = @site_days[site][day - @first_day].visitors
   visitors.first_where(person => @jobs_of_visit(site, day, person).has(id))
     else panic("the job was added")
 }
 
-pub fn Routes.jobs_of_visit(self, site: Size, day: Day, person: Size) -> [Size] {
+pub fn Bookings.jobs_of_visit(self, site: Size, day: Day, person: Size) -> [Size] {
   @routes[day - @first_day][person].stop_at(site).jobs
 }
 
-pub fn Routes.staff_size(self) -> Size { @routes[0].size }
+pub fn Bookings.staff_size(self) -> Size { @routes[0].size }
 
 // Returns jobs that take up the time of someone who could do this one, from `first` to `last`.
 // They come from up to `max_visits` visits, and are either one job of a visit or all of them.
-pub fn Routes.draw_rivals(
+pub fn Bookings.draw_rivals(
   self,
   id: Size,
   first: Int,
@@ -171,7 +171,7 @@ pub fn Routes.draw_rivals(
   rivals
 }
 
-pub fn Routes.trips(self) -> List<Trip> {
+pub fn Bookings.trips(self) -> List<Trip> {
   var trips = List<Trip>()
   for step, routes in @routes {
     for person, route in routes {

@@ -2,7 +2,7 @@ import ./calendar { Day }
 import ./made_up { Firm }
 import ./opening { Opening }
 import ./plan { Plan }
-import ./rota
+import ./staff_plan
 import ./sites { Job }
 
 // The overdue days, the missed deadlines, the days that services lack of the margin, and the money
@@ -36,7 +36,7 @@ fn score_of(firm: Firm, plans: [Plan], margin: Int) -> Score {
 
 fn score_of_search(firm: Firm, margin: Margin) -> Score {
   trips = choose_trips(firm.sites, firm.staff, firm.period, 60, margin: margin)
-  score_of(firm, rota.lay_out(firm.sites, firm.staff, firm.period, trips), margin)
+  score_of(firm, staff_plan.lay_out(firm.sites, firm.staff, firm.period, trips), margin)
 }
 
 test "where staff are never the limit, the plan is as good as the one without them" (seed: Int) {
@@ -48,7 +48,7 @@ test "where staff are never the limit, the plan is as good as the one without th
 
   margin = each(0, 2)
   plans = firm.sites.map(site => {
-    plan.lay_out(site, firm.period, search.choose_dates(site, firm.period, 60, margin: margin))
+    plan.lay_out(site, firm.period, site_search.choose_dates(site, firm.period, 60, margin: margin))
   })
 
   apart = score_of(firm, plans, margin)
@@ -198,7 +198,7 @@ test "no margin gives more overdue days than the plan without one, or as many an
   firm = made_up.firm(seed, max_sites: 5, max_jobs_at_site: 3, max_people: 3, days: 21)
   lateness = [margin, 0].map(tried => {
     trips = choose_trips(firm.sites, firm.staff, firm.period, 60, 20 * Int(effort), tried)
-    score = score_of(firm, rota.lay_out(firm.sites, firm.staff, firm.period, trips), tried)
+    score = score_of(firm, staff_plan.lay_out(firm.sites, firm.staff, firm.period, trips), tried)
     (score.0, score.1)
   })
 

@@ -1,4 +1,5 @@
-// One site's plan while it's being searched for. Jobs can be lifted out of it and placed again.
+// One site's plan, without staff, while it's being searched for. Jobs can be lifted out of it and
+// placed again. A job is known by its position in `Site.jobs`.
 import ./calendar { Day, Period }
 import ./cheapest { Choice }
 import ./costs
@@ -9,7 +10,7 @@ import ./plan { Dates }
 import ./score { Shortfall, Total }
 import ./sites { Margin, Price, Site }
 
-pub type Draft {
+pub type SiteDraft {
   pub readonly site: read Site,
   pub readonly period: Period,
   pub readonly counted: List<Period>,  // By job. Its deadlines count on these days.
@@ -30,7 +31,7 @@ pub type Draft {
 data Slot { open_minutes: Int, used_minutes: Int = 0 }
 
 // Returns a draft with no job placed.
-pub fn Draft.new(site: Site, period: Period, hourly_rate: Price, margin: Margin) -> Draft {
+pub fn SiteDraft.new(site: Site, period: Period, hourly_rate: Price, margin: Margin) -> SiteDraft {
   slots = List.filled_by(period.size(), step => Slot {
     open_minutes: site.opening.minutes_on(period.first + step),
   })
@@ -40,7 +41,7 @@ pub fn Draft.new(site: Site, period: Period, hourly_rate: Price, margin: Margin)
     if slots.any(slot => job.minutes <= slot.open_minutes) { possible_jobs.push(index) }
   }
 
-  Draft {
+  SiteDraft {
     site,
     period,
     counted: site.jobs.map(job => deadlines.counted_period(site, job, [], period)),
@@ -53,11 +54,11 @@ pub fn Draft.new(site: Site, period: Period, hourly_rate: Price, margin: Margin)
   }
 }
 
-pub fn Draft.dates(self) -> Dates {
+pub fn SiteDraft.dates(self) -> Dates {
   List.filled_by(@site.jobs.size, index => copy @placements.dates_of(index))
 }
 
-pub fn Draft.view(self) -> SiteView {
+pub fn SiteDraft.view(self) -> SiteView {
   SiteView {
     period: @period,
     trip_money: @trip_money,
@@ -68,7 +69,7 @@ pub fn Draft.view(self) -> SiteView {
 }
 
 // Gives a lifted job its cheapest dates at true prices. It rides along free on others' visits.
-pub fn Draft.place(edit self, index: Size) {
+pub fn SiteDraft.place(edit self, index: Size) {
   trip_money = @trip_money
   @place_by(index, (_, has_visit) => if has_visit { 0 } else { trip_money })
 }
@@ -76,7 +77,7 @@ pub fn Draft.place(edit self, index: Size) {
 // Gives a job the dates that are cheapest by `price_on`, among those that have room. That's told
 // whether the day already has a visit, and returns none to rule it out. The prices only steer the
 // choice, and the total stays true.
-pub fn Draft.place_by(edit self, index: Size, price_on: fn(Day, Bool) -> Int?) {
+pub fn SiteDraft.place_by(edit self, index: Size, price_on: fn(Day, Bool) -> Int?) {
   job = @site.jobs[index]
   per_early_day = costs.money_per_early_day(job, @hourly_rate)
   last_deadline = @counted[index].last
@@ -95,7 +96,7 @@ pub fn Draft.place_by(edit self, index: Size, price_on: fn(Day, Bool) -> Int?) {
 }
 
 // Places every job. Those that can move least go first, so that the others can join their visits.
-pub fn Draft.fill(edit self) {
+pub fn SiteDraft.fill(edit self) {
   jobs = @possible_jobs.sorted_by(index => @site.jobs[index].early_limit)
   for index in jobs { @place(index) }
 
@@ -103,7 +104,7 @@ pub fn Draft.fill(edit self) {
 }
 
 // Places every job on the dates that are given for it, apart from any that it's better off without.
-pub fn Draft.fill_from(edit self, dates: Dates) {
+pub fn SiteDraft.fill_from(edit self, dates: Dates) {
   for index in copy @possible_jobs {
     @place_by(index, (day, _) => if dates[index].has(day) { 0 } else { none })
   }
@@ -111,7 +112,7 @@ pub fn Draft.fill_from(edit self, dates: Dates) {
 
 // Moves each job in turn onto the days when `other` has visits, as far as it can without falling
 // further short.
-pub fn Draft.gather_like(edit self, other: Draft) {
+pub fn SiteDraft.gather_like(edit self, other: SiteDraft) {
   trip_money = @trip_money
   for index in copy @possible_jobs {
     _ = @remove(index)
@@ -122,18 +123,18 @@ pub fn Draft.gather_like(edit self, other: Draft) {
 }
 
 // Removes these jobs, and any visit that leaves empty.
-pub fn Draft.lift(edit self, jobs: [Size]) -> Lifted {
+pub fn SiteDraft.lift(edit self, jobs: [Size]) -> Lifted {
   total = @total
   Lifted { total, choices: jobs.map(index => (index, @remove(index))) }
 }
 
 // Goes back to before the last `lift`. Just the lifted jobs have to have been placed since then.
-pub fn Draft.undo(edit self, take lifted: Lifted) {
+pub fn SiteDraft.undo(edit self, take lifted: Lifted) {
   for (index, _) in lifted.choices { _ = @remove(index) }
   for (index, choice) in take lifted.choices { @add(index, choice) }
 }
 
-fn Draft.remove(edit self, index: Size) -> Choice {
+fn SiteDraft.remove(edit self, index: Size) -> Choice {
   choice = @placements.remove(index)
   for day in choice.dates {
     edit slot = @slots[day - @period.first]
@@ -145,7 +146,7 @@ fn Draft.remove(edit self, index: Size) -> Choice {
   choice
 }
 
-fn Draft.add(edit self, index: Size, take choice: Choice) {
+fn SiteDraft.add(edit self, index: Size, take choice: Choice) {
   require not @placements.has(index)
 
   for day in choice.dates {
@@ -159,7 +160,7 @@ fn Draft.add(edit self, index: Size, take choice: Choice) {
 }
 
 // Places each of these jobs again at true prices, which can't raise the total.
-pub fn Draft.improve(edit self, jobs: [Size]) {
+pub fn SiteDraft.improve(edit self, jobs: [Size]) {
   for index in jobs {
     _ = @remove(index)
     @place(index)
@@ -167,7 +168,7 @@ pub fn Draft.improve(edit self, jobs: [Size]) {
 }
 
 // Improves these jobs until none of them can do better by itself.
-pub fn Draft.settle(edit self, jobs: [Size]) {
+pub fn SiteDraft.settle(edit self, jobs: [Size]) {
   loop {
     before = @total
     @improve(jobs)
@@ -180,7 +181,7 @@ pub fn Draft.settle(edit self, jobs: [Size]) {
   }
 }
 
-fn Draft.move_if_cheaper(edit self, index: Size) {
+fn SiteDraft.move_if_cheaper(edit self, index: Size) {
   lifted = @lift([index])
   @place(index)
   if @total >= lifted.total { @undo(lifted) }

@@ -7,7 +7,7 @@ import random { Rng }
 import ./annealing
 import ./calendar { Period }
 import ./deadlines
-import ./draft { Draft }
+import ./site_draft { SiteDraft }
 import ./moves
 import ./opening { Opening }
 import ./plan { Dates }
@@ -34,20 +34,20 @@ pub fn meet_deadlines(
   round_limit: Int,
 ) -> Dates {
   site = Site { name: "", trip_cost: nominal_trip_cost, opening, jobs }
-  var draft = Draft(site, period, nominal_rate, margin: 0)
+  var draft = SiteDraft(site, period, nominal_rate, margin: 0)
   draft.fill()
   search(draft, round_limit, annealing.loose_by(starting_slack_in_days))
 }
 
 // Returns dates that are no later than the draft's, and may lack less of its margin.
-pub fn leave_margin(given: Draft, round_limit: Int) -> Dates {
+pub fn leave_margin(given: SiteDraft, round_limit: Int) -> Dates {
   site = Site { ..given.site, trip_cost: nominal_trip_cost }
-  var draft = Draft(site, given.period, nominal_rate, given.margin)
+  var draft = SiteDraft(site, given.period, nominal_rate, given.margin)
   draft.fill_from(given.dates())
   search(draft, round_limit, Shortfall { lacking_days: starting_slack_in_days })
 }
 
-fn search(take draft: Draft, round_limit: Int, starting_slack: Shortfall) -> Dates {
+fn search(take draft: SiteDraft, round_limit: Int, starting_slack: Shortfall) -> Dates {
   unavoidable = shortfalls_if_alone(draft)
   var best = copy draft, rng = random.new(0)
   rounds = min(rounds_per_job * draft.possible_jobs.size, round_limit)
@@ -66,13 +66,13 @@ fn search(take draft: Draft, round_limit: Int, starting_slack: Shortfall) -> Dat
 }
 
 // If this is false, no plan has fewer overdue days, or as many and fewer missed deadlines.
-pub fn may_be_less_overdue(draft: Draft) -> Bool {
+pub fn may_be_less_late(draft: SiteDraft) -> Bool {
   score.sum(shortfalls_if_alone(draft)).is_less_late(draft.total.shortfall)
 }
 
 // Returns each job's shortfall if it had the site to itself.
-fn shortfalls_if_alone(given: Draft) -> List<Shortfall> {
-  var draft = Draft(given.site, given.period, nominal_rate, given.margin)
+fn shortfalls_if_alone(given: SiteDraft) -> List<Shortfall> {
+  var draft = SiteDraft(given.site, given.period, nominal_rate, given.margin)
   var shortfalls = List.filled(given.site.jobs.size, Shortfall {})
   for index in given.possible_jobs {
     draft.place_by(index, (_, _) => 0)
@@ -84,7 +84,7 @@ fn shortfalls_if_alone(given: Draft) -> List<Shortfall> {
 }
 
 // Returns a job that falls short and some that compete with it for days, in a random order.
-fn draw_group(draft: Draft, lead: Size, edit rng: Rng) -> List<Size> {
+fn draw_group(draft: SiteDraft, lead: Size, edit rng: Rng) -> List<Size> {
   job = draft.site.jobs[lead]
   at_risk =
     deadlines.at_risk(job, draft.placements.dates_of(lead), draft.counted[lead], draft.margin)
@@ -100,7 +100,7 @@ fn draw_group(draft: Draft, lead: Size, edit rng: Rng) -> List<Size> {
 }
 
 // Places a group again, and undoes that if it adds more than `slack` to the shortfall.
-fn attempt(edit draft: Draft, group: [Size], slack: Shortfall, edit rng: Rng) {
+fn attempt(edit draft: SiteDraft, group: [Size], slack: Shortfall, edit rng: Rng) {
   first_day = draft.period.first
   prices = List.filled_by(draft.period.size(), _ => rng.below(noise_in_trips * draft.trip_money))
 

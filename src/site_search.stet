@@ -8,9 +8,9 @@
 import random { Rng }
 import ./annealing
 import ./calendar { Period }
-import ./draft { Draft }
+import ./site_draft { SiteDraft }
 import ./moves { Move }
-import ./on_time
+import ./site_unpriced
 import ./plan { Dates }
 import ./score { Cost, Shortfall }
 import ./sites { Margin, Price, Site }
@@ -19,9 +19,9 @@ import ./sites { Margin, Price, Site }
 // less than 1% on average.
 const rounds_per_job = 300
 const max_rounds = 30_000
-const on_time_round_ratio = 3  // The rounds of `on_time` are quicker, so it may have more.
-const margin_round_ratio = 3   // With a margin, rounds are slower and more searches may run.
-const last_round_ratio = 3     // A search that only has to lower a good plan's cost needs fewer.
+const unpriced_round_ratio = 3  // The rounds of `site_unpriced` are quicker, so it may have more.
+const margin_round_ratio = 3    // With a margin, rounds are slower and more searches may run.
+const last_round_ratio = 3      // A search that only has to lower a good plan's cost needs fewer.
 const first_search_slack = annealing.loose_by(2)
 
 // If sites of up to a dozen jobs counted as small, an overloaded firm would take twice as long.
@@ -41,12 +41,12 @@ pub fn choose_dates(
 
   // Prices can lead the search away from plans that fall less short, so look again without them.
   dates = if margin == 0 {
-    on_time.meet_deadlines(site.jobs, site.opening, period, on_time_round_ratio * limit)
+    site_unpriced.meet_deadlines(site.jobs, site.opening, period, unpriced_round_ratio * limit)
   } else {
-    on_time.leave_margin(least_overdue(cheap, round_limit), on_time_round_ratio * limit)
+    site_unpriced.leave_margin(least_late_start(cheap, round_limit), unpriced_round_ratio * limit)
   }
 
-  var timely = Draft(site, period, hourly_rate, margin)
+  var timely = SiteDraft(site, period, hourly_rate, margin)
   timely.fill_from(dates)
   if timely.total.shortfall < cheap.total.shortfall {
     // That search scatters the whole year's jobs, even if only a few days are crowded.
@@ -57,7 +57,7 @@ pub fn choose_dates(
   }
 
   // While jobs make each other late, most moves are judged by that and not by what they cost.
-  if not on_time.may_be_less_overdue(cheap) { return cheap.dates() }
+  if not site_unpriced.may_be_less_late(cheap) { return cheap.dates() }
   anneal(cheap, limit / last_round_ratio, annealing.strict).dates()
 }
 
@@ -82,23 +82,23 @@ fn search_afresh(
   hourly_rate: Price,
   margin: Margin,
   round_limit: Int,
-) -> Draft {
-  var draft = Draft(site, period, hourly_rate, margin)
+) -> SiteDraft {
+  var draft = SiteDraft(site, period, hourly_rate, margin)
   draft.fill()
   anneal(draft, round_limit, first_search_slack)
 }
 
 // A margin can lead the search away from plans that are less late. So this returns the plan that
 // the site gets without one, if that's better than the draft.
-fn least_overdue(draft: Draft, round_limit: Int) -> Draft {
-  if not on_time.may_be_less_overdue(draft) { return draft }
-  var plain = Draft(draft.site, draft.period, draft.hourly_rate, draft.margin)
+fn least_late_start(draft: SiteDraft, round_limit: Int) -> SiteDraft {
+  if not site_unpriced.may_be_less_late(draft) { return draft }
+  var plain = SiteDraft(draft.site, draft.period, draft.hourly_rate, draft.margin)
   plain.fill_from(choose_dates(draft.site, draft.period, draft.hourly_rate, round_limit))
   if plain.total < draft.total { plain } else { draft }
 }
 
 // Returns the best plan that it comes across, which is never worse than the one that it's given.
-fn anneal(take draft: Draft, round_limit: Int, starting_slack: Shortfall) -> Draft {
+fn anneal(take draft: SiteDraft, round_limit: Int, starting_slack: Shortfall) -> SiteDraft {
   var best = copy draft, rng = random.new(0)
   rounds = min(rounds_per_job * draft.possible_jobs.size, round_limit)
   for round in 0..rounds {
@@ -115,7 +115,7 @@ fn anneal(take draft: Draft, round_limit: Int, starting_slack: Shortfall) -> Dra
 }
 
 // Makes a move, and undoes it if it adds more than `slack` to the total.
-fn attempt(edit draft: Draft, move: Move, slack: Cost) {
+fn attempt(edit draft: SiteDraft, move: Move, slack: Cost) {
   lifted = draft.lift(move.jobs)
   for position, index in move.jobs {
     draft.place_by(index, (day, has_visit) => move.trip_price_on(position, day, has_visit))

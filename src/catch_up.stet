@@ -1,118 +1,0 @@
-// Moves a roster's jobs for the fewest overdue days, then missed deadlines, and then days that
-// they lack of its margin. It never looks at what a trip or an hour costs.
-//
-// It works like `on_time`, but the jobs in the way may be at any site, and it prices each choice by
-// how much of people's time it uses up.
-import random { Rng }
-import ./annealing
-import ./deadlines
-import ./moves { Move }
-import ./roster { Roster }
-import ./score { Shortfall }
-
-// These were tuned on generated firms that have barely enough people, or too few.
-const effort_per_job = 250_000
-const max_rival_visits = 4
-const max_reach_days = 15
-const starting_slack_in_days = 3
-
-// Prices here are in thousandths of a minute.
-const minute = 1000
-const noise = 30 * minute
-const early_work_weight = 3
-
-// Looks for fewer overdue days and missed deadlines, in a roster that has no margin.
-pub fn meet_deadlines(take roster: Roster, effort_limit: Int) -> Roster {
-  search(roster, effort_limit, annealing.loose_by(starting_slack_in_days))
-}
-
-// Looks for fewer lacking days too. It keeps no move that makes the plan later.
-pub fn leave_margin(take roster: Roster, effort_limit: Int) -> Roster {
-  search(roster, effort_limit, Shortfall { lacking_days: starting_slack_in_days })
-}
-
-// Returns a roster that falls no further short than the one that it's given. The seed is fixed.
-fn search(take roster: Roster, effort_limit: Int, starting_slack: Shortfall) -> Roster {
-  ids = roster.ids()
-  unavoidable = shortfalls_if_alone(roster)
-  var best = copy roster, rng = random.new(0), round = 0
-  effort = min(effort_per_job * ids.size, effort_limit)
-  var left = effort
-  while left > 0 {
-    // If no job is held up by the others, no plan falls less short.
-    held_up = ids.filter(id => roster.placements.shortfall_of(id) > unavoidable[id])
-    lead = rng.choice(held_up) else return roster
-    group = draw_group(roster, lead, edit rng)
-    slack = annealing.draw_unpriced_slack(starting_slack, left, effort, edit rng)
-    move = draw_move(roster, group, edit rng)
-    attempt(edit roster, move, slack, edit rng)
-
-    left -= roster.effort_for(move.jobs)
-    round += 1
-    if (left <= 0 or round % roster.rounds_per_copy() == 0)
-        and roster.total.shortfall < best.total.shortfall {
-      best = copy roster
-    }
-  }
-
-  best
-}
-
-// If this is false, no plan has fewer overdue days, or as many and fewer missed deadlines.
-pub fn may_be_less_overdue(roster: Roster) -> Bool {
-  score.sum(shortfalls_if_alone(roster)).is_less_late(roster.total.shortfall)
-}
-
-// Returns each job's shortfall if nobody had any other work.
-fn shortfalls_if_alone(full: Roster) -> List<Shortfall> {
-  var roster = copy full
-  _ = roster.lift(full.ids())
-  full.ids().map(id => {
-    roster.place_by(id, 0, (_, _) => 0, per_early_day: 1)
-    shortfall = roster.placements.shortfall_of(id)
-    _ = roster.lift([id])
-    shortfall
-  })
-}
-
-// Returns a job that falls short and some that compete with it for people, in a random order.
-fn draw_group(roster: Roster, lead: Size, edit rng: Rng) -> List<Size> {
-  job = roster.job(lead)
-  at_risk =
-    deadlines.at_risk(job, roster.placements.dates_of(lead), roster.counted[lead], roster.margin)
-  (first, last) = moves.draw_contested_days(job, at_risk, roster.period, max_reach_days, edit rng)
-  var group = roster.routes.draw_rivals(lead, first, last, max_rival_visits, edit rng)
-  moves.line_up(edit group, edit rng)
-  group.insert(rng.between(0, group.size), lead)
-  group
-}
-
-// Returns a move with a random price on each day, which now and then has days reserved.
-fn draw_move(roster: Roster, take group: List<Size>, edit rng: Rng) -> Move {
-  prices = List.filled_by(roster.period.size(), _ => rng.below(noise))
-  dates = if rng.chance(0.1) {
-    roster.placements.dates_of(group[rng.below(group.size)])
-  } else {
-    []
-  }
-
-  reserved = moves.draw_reserved(dates, edit rng)
-  Move { jobs: group, period: roster.period, prices, reserved }
-}
-
-// Makes a move, and undoes it if it adds more than `slack` to the shortfall.
-fn attempt(edit roster: Roster, move: Move, slack: Shortfall, edit rng: Rng) {
-  lifted = roster.lift(move.jobs)
-  for position, id in move.jobs {
-    travel = 2 * roster.all_sites[roster.site_of(id)].travel_minutes * minute
-    per_early_day =
-      max(early_work_weight * roster.job(id).minutes * minute / roster.job(id).interval, 1)
-    turn = rng.below(roster.routes.staff_size())
-    roster.place_by(id, turn, (day, has_visit) => {
-      price = try move.price_on(position, day)
-      if has_visit { price } else { price + travel }
-    }, per_early_day)
-  }
-
-  if not roster.total.shortfall.is_within(lifted.total.shortfall, slack) { roster.undo(lifted) }
-}
