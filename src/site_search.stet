@@ -1,10 +1,10 @@
 // Chooses the dates of all of a site's jobs, for the fewest overdue days, then the fewest missed
 // deadlines, then the fewest days that they lack of the margin, and then the lowest cost.
 //
-// One job can be placed exactly, but jobs that share a visit hold each other there, even when they
-// would all be better off elsewhere. So the search keeps lifting out a group of jobs and placing
-// them again at distorted trip prices. At first it accepts a result that costs a little more, and
-// it grows stricter as it goes (simulated annealing).
+// Up to three searches run, in this order:
+// 1. `search_afresh` looks for a cheap plan. If nothing in it falls short, that's the answer.
+// 2. `site_unpriced` looks for less shortfall, since prices can lead a search away from that.
+// 3. `finish` takes whichever of their plans falls less short, and lowers its cost.
 import random { Rng }
 import ./annealing
 import ./calendar { Period }
@@ -19,13 +19,23 @@ import ./sites { Margin, Price, Site }
 // less than 1% on average.
 const rounds_per_job = 300
 const max_rounds = 30_000
-const unpriced_round_ratio = 3  // The rounds of `site_unpriced` are quicker, so it may have more.
-const margin_round_ratio = 3    // With a margin, rounds are slower and more searches may run.
-const last_round_ratio = 3      // A search that only has to lower a good plan's cost needs fewer.
 const first_search_slack = annealing.loose_by(2)
 
 // If sites of up to a dozen jobs counted as small, an overloaded firm would take twice as long.
 const max_small_site_jobs = 6
+
+// The most rounds that each search may have.
+data Rounds {
+  priced: Int,
+  unpriced: Int,  // These are quicker, so there may be more.
+  polish: Int,    // A search that only has to lower a good plan's cost needs fewer.
+}
+
+fn Rounds.new(round_limit: Int, margin: Margin) -> Rounds {
+  // With a margin, rounds are slower and more searches may run.
+  priced = if margin == 0 { round_limit } else { round_limit / 3 }
+  Rounds { priced, unpriced: 3 * priced, polish: priced / 3 }
+}
 
 // The seed is fixed, so the same site always gets the same dates.
 pub fn choose_dates(
@@ -35,30 +45,13 @@ pub fn choose_dates(
   round_limit: Int = max_rounds,
   margin: Margin = 0,
 ) -> Dates {
-  limit = limit_with(margin, round_limit)
-  cheap = search_afresh(site, period, hourly_rate, margin, limit)
-  if cheap.total.shortfall.is_zero() { return cheap.dates() }
-
-  // Prices can lead the search away from plans that fall less short, so look again without them.
-  dates = if margin == 0 {
-    site_unpriced.meet_deadlines(site.jobs, site.opening, period, unpriced_round_ratio * limit)
+  chosen = if margin == 0 {
+    plan_without_margin(site, period, hourly_rate, round_limit)
   } else {
-    site_unpriced.leave_margin(least_late_start(cheap, round_limit), unpriced_round_ratio * limit)
+    plan_with_margin(site, period, hourly_rate, round_limit, margin)
   }
 
-  var timely = SiteDraft(site, period, hourly_rate, margin)
-  timely.fill_from(dates)
-  if timely.total.shortfall < cheap.total.shortfall {
-    // That search scatters the whole year's jobs, even if only a few days are crowded.
-    timely.gather_like(cheap)
-
-    // With any slack in days, the search might never get back to so few, and so save nothing.
-    return anneal(timely, limit, annealing.strict).dates()
-  }
-
-  // While jobs make each other late, most moves are judged by that and not by what they cost.
-  if not site_unpriced.may_be_less_late(cheap) { return cheap.dates() }
-  anneal(cheap, limit / last_round_ratio, annealing.strict).dates()
+  chosen.dates()
 }
 
 // Returns the dates that the search for people's trips starts from. At a large site, it takes long
@@ -69,35 +62,74 @@ pub fn choose_start(site: Site, period: Period, hourly_rate: Price, margin: Marg
     return choose_dates(site, period, hourly_rate, margin: margin)
   }
 
-  search_afresh(site, period, hourly_rate, margin, limit_with(margin, max_rounds)).dates()
+  search_afresh(SiteDraft(site, period, hourly_rate, margin), Rounds(max_rounds, margin)).dates()
 }
 
-fn limit_with(margin: Margin, round_limit: Int) -> Int {
-  if margin == 0 { round_limit } else { round_limit / margin_round_ratio }
-}
-
-fn search_afresh(
+fn plan_without_margin(
   site: Site,
   period: Period,
   hourly_rate: Price,
-  margin: Margin,
   round_limit: Int,
 ) -> SiteDraft {
-  var draft = SiteDraft(site, period, hourly_rate, margin)
-  draft.fill()
-  anneal(draft, round_limit, first_search_slack)
+  rounds = Rounds(round_limit, margin: 0)
+  cheap = search_afresh(SiteDraft(site, period, hourly_rate, margin: 0), rounds)
+  if cheap.total.shortfall.is_zero() { return cheap }
+
+  timely_dates = site_unpriced.meet_deadlines(site.jobs, site.opening, period, rounds.unpriced)
+  finish(cheap, timely_dates, rounds)
 }
 
-// A margin can lead the search away from plans that are less late. So this returns the plan that
-// the site gets without one, if that's better than the draft.
-fn least_late_start(draft: SiteDraft, round_limit: Int) -> SiteDraft {
-  if not site_unpriced.may_be_less_late(draft) { return draft }
-  var plain = SiteDraft(draft.site, draft.period, draft.hourly_rate, draft.margin)
-  plain.fill_from(choose_dates(draft.site, draft.period, draft.hourly_rate, round_limit))
-  if plain.total < draft.total { plain } else { draft }
+fn plan_with_margin(
+  site: Site,
+  period: Period,
+  hourly_rate: Price,
+  round_limit: Int,
+  margin: Margin,
+) -> SiteDraft {
+  rounds = Rounds(round_limit, margin)
+  cheap = search_afresh(SiteDraft(site, period, hourly_rate, margin), rounds)
+  if cheap.total.shortfall.is_zero() { return cheap }
+
+  // A margin can lead the search away from plans that are less late. So go on from the plan that
+  // the site gets without one, if that's better.
+  var start = copy cheap
+  if site_unpriced.may_be_less_late(cheap) {
+    var plain = SiteDraft(site, period, hourly_rate, margin)
+    plain.fill_from(plan_without_margin(site, period, hourly_rate, round_limit).dates())
+    if plain.total < cheap.total { start = plain }
+  }
+
+  timely_dates = site_unpriced.leave_margin(start, rounds.unpriced)
+  finish(cheap, timely_dates, rounds)
+}
+
+fn search_afresh(take draft: SiteDraft, rounds: Rounds) -> SiteDraft {
+  draft.fill()
+  anneal(draft, rounds.priced, first_search_slack)
+}
+
+// These searches are strict, since one that fell further short might never get back, and so would
+// save nothing.
+fn finish(take cheap: SiteDraft, timely_dates: Dates, rounds: Rounds) -> SiteDraft {
+  var timely = SiteDraft(cheap.site, cheap.period, cheap.hourly_rate, cheap.margin)
+  timely.fill_from(timely_dates)
+  if timely.total.shortfall < cheap.total.shortfall {
+    // Ignoring prices scatters the whole year's jobs, even if only a few days are crowded.
+    timely.gather_like(cheap)
+    anneal(timely, rounds.priced, annealing.strict)
+  } else if site_unpriced.may_be_less_late(cheap) {
+    // While jobs made each other late, most moves were judged by that and not by what they cost.
+    anneal(cheap, rounds.polish, annealing.strict)
+  } else {
+    cheap
+  }
 }
 
 // Returns the best plan that it comes across, which is never worse than the one that it's given.
+//
+// One job can be placed exactly, but jobs that share a visit hold each other there, even when they
+// would all be better off elsewhere. So this keeps lifting out a group of jobs and placing them
+// again at distorted trip prices.
 fn anneal(take draft: SiteDraft, round_limit: Int, starting_slack: Shortfall) -> SiteDraft {
   var best = copy draft, rng = random.new(0)
   rounds = min(rounds_per_job * draft.possible_jobs.size, round_limit)

@@ -377,7 +377,7 @@ test "no prices give a later plan than a search that doesn't know them" (
     crowded.jobs,
     crowded.opening,
     two_months,
-    unpriced_round_ratio * rounds,
+    Rounds(rounds, margin: 0).unpriced,
   )
   expect total_lateness(crowded, two_months, priced)
     <= total_lateness(crowded, two_months, unpriced)
