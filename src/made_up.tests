@@ -4,8 +4,8 @@ import ./calendar { Period }
 import ./deadlines { Lapse }
 import ./opening { Opening }
 import ./people { Person }
-import ./staff_plan { Trip }
 import ./sites { Job, Price, Site }
+import ./staff_plan { Trip }
 
 pub data Firm { sites: List<Site>, staff: List<Person>, period: Period }
 

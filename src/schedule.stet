@@ -5,9 +5,9 @@ import ./costs
 import ./deadlines { Lapse }
 import ./people { Person }
 import ./plan { Plan, Visit }
-import ./staff_plan
 import ./site_search
 import ./sites { Job, Margin, Money, Price, Site }
+import ./staff_plan
 import ./staff_search
 
 pub type Schedule {

@@ -8,11 +8,11 @@
 import random { Rng }
 import ./annealing
 import ./calendar { Period }
-import ./site_draft { SiteDraft }
 import ./moves { Move }
-import ./site_unpriced
 import ./plan { Dates }
 import ./score { Cost, Shortfall }
+import ./site_draft { SiteDraft }
+import ./site_unpriced
 import ./sites { Margin, Price, Site }
 
 // These were tuned on generated sites. On those of up to a dozen jobs, ten times the rounds saved

@@ -7,11 +7,11 @@ import random { Rng }
 import ./annealing
 import ./calendar { Period }
 import ./deadlines
-import ./site_draft { SiteDraft }
 import ./moves
 import ./opening { Opening }
 import ./plan { Dates }
 import ./score { Shortfall }
+import ./site_draft { SiteDraft }
 import ./sites { Job, Price, Site }
 
 // These were tuned on generated sites that have just enough room for their jobs.

@@ -4,8 +4,8 @@ import random { Rng }
 import ./calendar { Day, Period }
 import ./opening { Hours }
 import ./people { Person }
-import ./staff_plan { Trip }
 import ./sites { Site }
+import ./staff_plan { Trip }
 
 // A job at any site. `position` is in `Site.jobs`, and `able` has the people who could ever do it.
 pub data Work { site: Size, position: Size, minutes: Int, able: List<Size> }

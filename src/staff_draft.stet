@@ -8,9 +8,9 @@ import ./moves { SiteView }
 import ./people { Person }
 import ./placements { Lifted, Placements }
 import ./plan { Dates }
-import ./staff_bookings { Bookings }
 import ./score { Shortfall, Total }
 import ./sites { Job, Margin, Price, Site }
+import ./staff_bookings { Bookings }
 
 pub type StaffDraft {
   pub readonly all_sites: [Site],

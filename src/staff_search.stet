@@ -9,14 +9,14 @@ import parallel
 import random { Rng }
 import ./annealing
 import ./calendar { Period }
-import ./staff_unpriced
 import ./moves { Move }
 import ./people { Person }
-import ./staff_draft { StaffDraft }
-import ./staff_plan { Trip }
 import ./score { Cost }
 import ./site_search
 import ./sites { Margin, Price, Site }
+import ./staff_draft { StaffDraft }
+import ./staff_plan { Trip }
+import ./staff_unpriced
 
 // These were tuned on generated firms of 40 sites and 4 people. Effort is as in
 // `StaffDraft.effort_for`.

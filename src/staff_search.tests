@@ -2,8 +2,8 @@ import ./calendar { Day }
 import ./made_up { Firm }
 import ./opening { Opening }
 import ./plan { Plan }
-import ./staff_plan
 import ./sites { Job }
+import ./staff_plan
 
 // The overdue days, the missed deadlines, the days that services lack of the margin, and the money
 // in units of 1/`scale` of a cent.

@@ -7,8 +7,8 @@ import random { Rng }
 import ./annealing
 import ./deadlines
 import ./moves { Move }
-import ./staff_draft { StaffDraft }
 import ./score { Shortfall }
+import ./staff_draft { StaffDraft }
 
 // These were tuned on generated firms that have barely enough people, or too few.
 const effort_per_job = 250_000
