@@ -1,13 +1,15 @@
 // Finds the cheapest dates for one job, given what each day would cost it.
 //
-// This is a shortest path through the days, on which each step is a service. A step can come from
-// an earlier service whose deadline leaves the whole margin, leaves less, or has passed. In each
-// group, the costs all change at the same rate from day to day, so the best of a group stays the
-// best while it's there. That lets the search take constant time for each day.
+// This is a shortest path through the days, from one service to the next. Seen from any day, the
+// earlier services are in three groups. Doing the job now would leave the margin in hand, or be on
+// time but short of the margin, or be late. In each group, the costs all change at the same rate
+// from day to day, so the best of a group stays the best while it's there. That lets the search
+// take constant time for each day.
 //
-// Nearly all of a run's time is spent here, so little is worked out for each day. A path is charged
-// for an early day on every day that passes, and gets that back at the end. Then any service that's
-// on time adds the same money, which is that of a whole interval, however early it is.
+// Nearly all of a run's time is spent here, so little is worked out for each day. A path pays a
+// toll of one early day's price for every day that passes, and gets it all back at the end. A
+// service that's a day earlier wastes a day more and pays a day's toll less. So any service that's
+// on time adds the same money, which is that of a whole interval.
 import ./calendar { Day, Period }
 import ./costs
 import ./rank { Rank, Window, max_tag, unreachable }
@@ -26,9 +28,24 @@ data Paths {
 const before_plan = -1  // The step of the job's last service before the plan.
 
 // A later step has a lower tag, so a tie goes to it. That puts off early work.
-inline fn from_step(path: Rank, step: Int) -> Rank { rank.with_tag(path, max_tag - 1 - step) }
+inline fn tagged(path: Rank, step: Int) -> Rank { rank.with_tag(path, max_tag - 1 - step) }
 
 inline fn step_of(path: Rank) -> Int { max_tag - 1 - rank.tag(path) }
+
+// What a service adds to a path, with the toll since the one before, and without the day's price.
+data Charges {
+  service: Rank,      // Every service adds this.
+  miss: Rank,         // A late one also misses a deadline, and lacks the whole margin.
+  overdue_day: Rank,  // It adds this too, for each day that it's late.
+}
+
+inline fn Charges.new(job: Job, per_early_day: Int, margin: Margin) -> Charges {
+  Charges {
+    service: rank.of_money(per_early_day * job.interval),
+    miss: rank.of_shortfall(Shortfall { misses: 1, lacking_days: margin }),
+    overdue_day: overdue(1) + rank.of_money(per_early_day),
+  }
+}
 
 // The dates are in `period`, and deadlines count up to `last_deadline`, which may be after it.
 // `price_on` returns the price of using a day, or none if the job can't be done then.
@@ -50,72 +67,91 @@ pub fn choose(
   size = max(period.last + 1 - start, 0)
   var ranks = List.filled(size, unreachable), previous = List.filled(size, before_plan)
 
-  on_time_cost = rank.of(Cost { money: per_early_day * interval })
-  lateness = Cost { shortfall: Shortfall { misses: 1, lacking_days: margin } }
-  late_day = rank.of(Cost { shortfall: Shortfall { overdue_days: 1 }, money: per_early_day })
-  day_late_cost = on_time_cost + rank.of(lateness) + late_day
+  charges = Charges(job, per_early_day, margin)
+  one_day_late = charges.service + charges.miss + charges.overdue_day
+  unserved = path_with_no_service(first_due, start, per_early_day)
 
-  // The first deadline is on no step, so the paths from it are worked out by themselves.
-  eve = max(first_due, start - 1)  // The day before the first on which a service would be late.
-  waiting = Cost {
-    shortfall: Shortfall { overdue_days: eve - first_due },
-    money: per_early_day * (eve - start),
-  }
+  // A path passes through these groups in turn, and never leaves the last.
+  var in_hand = Window(min(job.early_limit - margin, size) + 1)
+  var short = Window(margin)
+  var best_late = unserved + charges.miss
 
-  first = from_step(rank.of(waiting), before_plan)
-
-  var in_hand = Window(min(job.early_limit - margin, size) + 1), short = Window(margin)
-  var late = first + rank.of(lateness)
   for step in 0..size {
     day = start + step
     var best = if day <= first_due {
-      first + lacking(costs.lacking_days(first_due, day, margin))
+      unserved + lacking(costs.lacking_days(first_due, day, margin))
     } else {
-      late += late_day
-      if step > interval { late = min(late, ranks[step - interval - 1] + day_late_cost) }
-      late
+      best_late += charges.overdue_day
+      if step > interval {
+        best_late = min(best_late, ranks[step - interval - 1] + one_day_late)
+      }
+
+      best_late
     }
 
     if step >= least_gap {
-      var on_time = in_hand.slide(ranks[step - least_gap])
-      newest = step - interval + margin - 1  // A service after this step would lack one day.
-      if margin > 0 and newest >= 0 {
-        on_time = min(on_time, short.slide(ranks[newest] - lacking(newest)) + lacking(newest + 1))
+      var best_on_time = in_hand.slide(ranks[step - least_gap])
+      oldest_in_hand = step - interval + margin
+      if margin > 0 and oldest_in_hand > 0 {
+        best_on_time = min(best_on_time, slide_short(edit short, ranks, oldest_in_hand))
       }
 
-      best = min(best, on_time + on_time_cost)
+      best = min(best, best_on_time + charges.service)
     }
 
     price = price_on(day) else continue
     previous[step] = step_of(best)
-    ranks[step] = from_step(best + rank.of(Cost { money: price }), step)
+    ranks[step] = tagged(best + rank.of_money(price), step)
   }
 
   Paths { start, ranks, previous }.trace_back(job, last_deadline, per_early_day)
 }
 
-inline fn lacking(days: Int) -> Rank {
-  rank.of(Cost { shortfall: Shortfall { lacking_days: days } })
+// Returns the path that has only waited, up to the last day before a service would be late. That's
+// its deadline, unless it's already overdue at the start.
+inline fn path_with_no_service(first_due: Int, start: Int, per_early_day: Int) -> Rank {
+  until = max(first_due, start - 1)
+  toll = rank.of_money(per_early_day * (until - start))
+  tagged(overdue(until - first_due) + toll, before_plan)
 }
+
+// Adds the path that has just stopped leaving the margin in hand. Returns the best of those that
+// are short of it, with the days that a service would now lack.
+//
+// After a given step, it would lack `oldest_in_hand - step` days. That changes daily, and a rank in
+// a window can't. So a path goes in with its own step taken off, and the part that's the same for
+// all of them is added to the one that comes out.
+inline fn slide_short(edit short: Window, ranks: [Rank], oldest_in_hand: Int) -> Rank {
+  step = oldest_in_hand - 1
+  short.slide(ranks[step] - lacking(step)) + lacking(oldest_in_hand)
+}
+
+inline fn overdue(days: Int) -> Rank { rank.of_shortfall(Shortfall { overdue_days: days }) }
+
+inline fn lacking(days: Int) -> Rank { rank.of_shortfall(Shortfall { lacking_days: days }) }
 
 // Returns the cost of leaving a job undone when it's due on this day.
 inline fn undone(due: Int, last_deadline: Day) -> Rank {
   if due > last_deadline { return 0 }
-  rank.of(Cost { shortfall: Shortfall { overdue_days: last_deadline + 1 - due, misses: 1 } })
+  rank.of_shortfall(Shortfall { overdue_days: last_deadline + 1 - due, misses: 1 })
 }
 
-// Returns the cheapest whole path. Here a tie goes to the one that ends sooner.
+// Returns the cheapest whole path. Here a tie goes to the one that ends sooner, and not by the
+// tags.
 fn Paths.trace_back(self, job: Job, last_deadline: Day, per_early_day: Int) -> Choice {
-  var best = undone(job.last_done + job.interval, last_deadline)
+  var best = undone(job.last_done + job.interval, last_deadline), last_step = before_plan
   for step in reverse 0..@ranks.size {
     due = @start + step + job.interval
     if last_deadline + 1 - due > rank.overdue_days(best) { break }  // Any earlier end is worse.
-    whole =
-      @ranks[step] - rank.of(Cost { money: step * per_early_day }) + undone(due, last_deadline)
-    best = min(best, rank.with_tag(whole, step - before_plan))
+    toll = rank.of_money(step * per_early_day)
+    whole = rank.with_tag(@ranks[step], 0) - toll + undone(due, last_deadline)
+    if (whole, step) < (best, last_step) {
+      best = whole
+      last_step = step
+    }
   }
 
-  var dates = List<Day>(), step = before_plan + rank.tag(best)
+  var dates = List<Day>(), step = last_step
   while step != before_plan {
     dates.push(@start + step)
     step = @previous[step]

@@ -1,5 +1,4 @@
 // What a trip and early work cost, so that one can be weighed against the other.
-import ./score { Cost, Shortfall }
 import ./sites { Job, Margin, Money, Price, Site }
 
 const units_per_cent = 1000  // The units are those of `Cost.money`.
@@ -34,6 +33,11 @@ pub fn money_per_early_day(job: Job, hourly_rate: Price) -> Int {
   max(hourly_rate.units * units_per_cent * job.minutes / (60 * job.interval), 1)
 }
 
+// Returns what a search charges for doing a job on `day`, apart from the trip.
+pub fn early_money(due: Int, day: Int, per_early_day: Int) -> Int {
+  max(due - day, 0) * per_early_day
+}
+
 // Returns how many days a service on `day` lacks of the margin.
 pub fn lacking_days(due: Int, day: Int, margin: Margin) -> Int {
   claim if day >= due { result == margin }
@@ -41,16 +45,6 @@ pub fn lacking_days(due: Int, day: Int, margin: Margin) -> Int {
   claim if due - margin <= day <= due { day - result == due - margin }
 
   if day > due { margin } else { max(margin - (due - day), 0) }
-}
-
-// Returns the cost of doing a job on `day`, apart from the trip.
-pub fn of_service(due: Int, day: Int, per_early_day: Int, margin: Margin) -> Cost {
-  lacking = lacking_days(due, day, margin)
-  if day > due {
-    Cost { shortfall: Shortfall { overdue_days: day - due, misses: 1, lacking_days: lacking } }
-  } else {
-    Cost { shortfall: Shortfall { lacking_days: lacking }, money: (due - day) * per_early_day }
-  }
 }
 
 // The labor's cost in cents, times the share of the interval that's lost, with a half rounded up.
@@ -73,8 +67,7 @@ test "waste is the share of the interval that's thrown away" {
   expect waste(job, 100, 90, 100) == 20
   expect waste(job, 100, 100, 100) == 0
   expect waste(job, 100, 110, 100) == 0
-  expect of_service(100, 90, money_per_early_day(job, 100), 0)
-    == Cost { money: 2000 * units_per_cent }
+  expect early_money(100, 90, money_per_early_day(job, 100)) == 2000 * units_per_cent
 }
 
 test "waste is rounded to the nearest cent, and half a cent goes up" {

@@ -9,6 +9,8 @@ fn each_cost() -> Cost {
   Cost { shortfall, money: each(0, 1, Int.max_value()) }
 }
 
+fn of(given: Cost) -> Rank { of_shortfall(given.shortfall) + of_money(given.money) }
+
 test "a rank keeps its cost and its tag" {
   given = each_cost()
   given_tag = each(0, max_tag)

@@ -116,7 +116,7 @@ pub fn StaffDraft.place_by(
   choice.cost.money = 0
   for index, day in choice.dates {
     due = deadlines.deadline(job, choice.dates, index)
-    choice.cost.money += costs.of_service(due, day, true_price, @margin).money
+    choice.cost.money += costs.early_money(due, day, true_price)
     match @bookings.offer(id, day, turn) else panic("a chosen day has room") {
       :join(person) | :new_visit(person) => @change(Change { id, day, person, is_added: true })
       :take_over(person, from) => {
