@@ -136,22 +136,26 @@ inline fn undone(due: Int, last_deadline: Day) -> Rank {
   rank.of_shortfall(Shortfall { overdue_days: last_deadline + 1 - due, misses: 1 })
 }
 
-// Returns the cheapest whole path. Here a tie goes to the one that ends sooner, and not by the
-// tags.
+// Returns the cheaper of two whole paths. Here a tie goes to the one that ends sooner.
+inline fn better_end(sooner: Rank, later: Rank) -> Rank {
+  if rank.with_tag(sooner, 0) <= later { sooner } else { later }
+}
+
+// Returns the cheapest whole path, which may have no service.
 fn Paths.trace_back(self, job: Job, last_deadline: Day, per_early_day: Int) -> Choice {
-  var best = undone(job.last_done + job.interval, last_deadline), last_step = before_plan
+  never_done = tagged(undone(job.last_done + job.interval, last_deadline), before_plan)
+  var best = never_done
   for step in reverse 0..@ranks.size {
+    if @ranks[step] == unreachable { continue }
     due = @start + step + job.interval
     if last_deadline + 1 - due > rank.overdue_days(best) { break }  // Any earlier end is worse.
     toll = rank.of_money(step * per_early_day)
-    whole = rank.with_tag(@ranks[step], 0) - toll + undone(due, last_deadline)
-    if (whole, step) < (best, last_step) {
-      best = whole
-      last_step = step
-    }
+    best = better_end(@ranks[step] - toll + undone(due, last_deadline), best)
   }
 
-  var dates = List<Day>(), step = last_step
+  best = better_end(never_done, best)
+
+  var dates = List<Day>(), step = step_of(best)
   while step != before_plan {
     dates.push(@start + step)
     step = @previous[step]

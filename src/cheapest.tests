@@ -52,6 +52,11 @@ test "a job gives up a day of the margin if that spares it a service that lacks 
     == Choice { dates: [13], cost: Cost { shortfall: Shortfall { lacking_days: 1 }, money: 2 } }
 }
 
+test "of two equal plans, the one that ends sooner is chosen, and its other services are put off" {
+  expect choose(job(0, 10, 3), month, 27, 0, 0, _ => 0).dates == [10, 18]
+  expect choose(job(0, 30, 3), month, month.last, 0, 0, _ => 0).dates == []
+}
+
 type Small = Int where 0 <= it <= 5
 
 // Returns the cost of some dates, or none if they aren't possible.
