@@ -1,10 +1,8 @@
-import ./opening { Opening }
+import ./samples { job, open, person }
 
 const period = Period { first: 0, last: 29 }
 
-fn ten_day_job(last_done: Day) -> Job {
-  Job { name: "test", last_done, interval: 10, early_limit: 3, minutes: 60 }
-}
+fn ten_day_job(last_done: Day) -> Job { job(last_done + 10, 10, 3) }
 
 test "a job that's done on each deadline is never overdue" {
   expect lapses(ten_day_job(0), [10, 20], period).is_empty()
@@ -43,8 +41,7 @@ test "a deadline is at risk if it's missed, or met with less than the margin" {
 
 // Day 29 is a Friday. The job takes an hour, and the site is half an hour away.
 fn last_counted(hours: Str, closed: List<Period> = [], staff: [Person] = []) -> Day {
-  open = Opening { week: opening.parse_week(hours), closed }
-  site = Site { name: "test", trip_cost: 1, opening: open, travel_minutes: 30 }
+  site = Site { name: "test", trip_cost: 1, opening: open(hours, closed), travel_minutes: 30 }
   counted_period(site, Job { ..ten_day_job(0), skills: ["Power"] }, staff, period).last
 }
 
@@ -58,21 +55,16 @@ test "deadlines count until the site is next open for long enough" {
   expect last_counted("Mon-Sun 09:00-17:00", [Period { first: 30, last: 500 }]) == 119
 }
 
-fn person(hours: Str, skills: List<Text> = ["power"], away: List<Period> = []) -> Person {
-  working = Opening { week: opening.parse_week(hours), closed: away }
-  Person { name: "test", skills, working }
-}
-
 test "with staff, they count until one person has the skills, and the time for both journeys" {
-  open = "Mon-Sun 09:00-17:00"
-  expect last_counted(open, staff: [person("Sat 08:30-10:30")]) == 29
+  hours = "Mon-Sun 09:00-17:00"
+  expect last_counted(hours, staff: [person("Sat 08:30-10:30", ["power"])]) == 29
   unable = each(
     person("Sat 08:30-10:30", skills: []),
-    person("Sat 08:30-10:30", away: [Period { first: 30, last: 30 }]),
-    person("Sat 08:31-10:30"),
-    person("Sat 06:00-10:29"),
-    person("Sat 15:31-20:00"),
+    person("Sat 08:30-10:30", ["power"], away: [Period { first: 30, last: 30 }]),
+    person("Sat 08:31-10:30", ["power"]),
+    person("Sat 06:00-10:29", ["power"]),
+    person("Sat 15:31-20:00", ["power"]),
   )
-  expect last_counted(open, staff: [unable, person("Wed 08:00-17:00")]) == 33
-  expect last_counted(open, staff: [person(open, skills: ["backup"])]) == 119
+  expect last_counted(hours, staff: [unable, person("Wed 08:00-17:00", ["power"])]) == 33
+  expect last_counted(hours, staff: [person(hours, skills: ["backup"])]) == 119
 }

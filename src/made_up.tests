@@ -18,21 +18,21 @@ pub fn firm(seed: Int, max_sites: Int, max_jobs_at_site: Int, max_people: Int, d
   all_sites = List.filled_by(rng.between(1, max_sites), _ => Site {
     name: "test",
     trip_cost: Price.units(rng.below(10_000)),
-    opening: opening_of(site_hours, days, edit rng),
+    opening: draw_opening(site_hours, days, edit rng),
     travel_minutes: 15 * rng.below(5),
-    jobs: List.filled_by(rng.between(1, max_jobs_at_site), _ => job(edit rng)),
+    jobs: List.filled_by(rng.between(1, max_jobs_at_site), _ => draw_job(edit rng)),
   })
 
   staff = List.filled_by(rng.between(1, max_people), _ => Person {
     name: "test",
-    skills: skills(0.7, edit rng),
-    working: opening_of(shifts, days, edit rng),
+    skills: draw_skills(0.7, edit rng),
+    working: draw_opening(shifts, days, edit rng),
   })
 
   Firm { sites: all_sites, staff, period: Period { first: 0, last: days - 1 } }
 }
 
-fn job(edit rng: Rng) -> Job {
+fn draw_job(edit rng: Rng) -> Job {
   interval = rng.between(3, 10)
   Job {
     name: "test",
@@ -40,11 +40,11 @@ fn job(edit rng: Rng) -> Job {
     interval,
     early_limit: rng.below(interval),
     minutes: 30 * rng.between(1, 5),
-    skills: skills(0.3, edit rng),
+    skills: draw_skills(0.3, edit rng),
   }
 }
 
-fn skills(chance: F64, edit rng: Rng) -> List<Text> {
+fn draw_skills(chance: F64, edit rng: Rng) -> List<Text> {
   var chosen = List<Text>()
   for skill in ["backup", "power"] {
     if rng.chance(chance) { chosen.push(skill) }
@@ -53,7 +53,7 @@ fn skills(chance: F64, edit rng: Rng) -> List<Text> {
   chosen
 }
 
-fn opening_of(weeks: [Str], days: Int, edit rng: Rng) -> Opening {
+fn draw_opening(weeks: [Str], days: Int, edit rng: Rng) -> Opening {
   first = rng.below(2 * days)
   closure = Period { first, last: first + rng.below(4) }
   Opening { week: opening.parse_week(weeks[rng.below(weeks.size)]), closed: [closure] }

@@ -1,16 +1,12 @@
 import ./calendar { Day }
 import ./deadlines { Lapse }
-import ./opening { Opening }
 import ./plan
+import ./samples { job, open }
 import ./sites { Job }
 
 // Day 4 is a Monday.
 fn site(trip_cost: Price, jobs: List<Job>, hours: Str = "Mon-Sun 09:00-17:00") -> Site {
-  Site { name: "test", trip_cost, opening: Opening { week: opening.parse_week(hours) }, jobs }
-}
-
-fn job(due: Int, interval: Int, early_limit: Int, minutes: Int = 60) -> Job {
-  Job { name: "test", last_done: due - interval, interval, early_limit, minutes }
+  Site { name: "test", trip_cost, opening: open(hours), jobs }
 }
 
 fn dates_for(site: Site, days: Int, margin: Margin = 0) -> Dates {

@@ -1,23 +1,17 @@
 import random
 import ./made_up
-import ./opening { Opening }
-import ./sites { Job }
+import ./samples { job, open, person }
 
 const one_day = Period { first: 0, last: 0 }
 
-fn open(hours: Str) -> Opening { Opening { week: opening.parse_week("Mon-Sun {hours}") } }
-
-fn job(skill: Text) -> Job {
-  Job { name: "test", last_done: 0, interval: 9, early_limit: 0, minutes: 60, skills: [skill] }
-}
-
 test "a job joins a visit if it can, even one that someone else has to take over" {
-  jobs: List<Job> = [job("power"), job("power"), job("backup"), job("diving"), job("flying")]
-  site = Site { name: "test", trip_cost: 1, opening: open("09:00-17:00"), jobs }
+  jobs = ["power", "power", "backup", "diving", "flying"].map(skill => job(9, 9, 0, 60, [skill]))
+  hours = "Mon-Sun 09:00-17:00"
+  site = Site { name: "test", trip_cost: 1, opening: open(hours), jobs }
   staff = [
-    Person { name: "Ann", skills: ["power"], working: open("09:00-17:00") },
-    Person { name: "Bo", skills: ["backup", "diving"], working: open("09:00-17:00") },
-    Person { name: "Cy", skills: ["backup", "power"], working: open("09:00-17:00") },
+    person(hours, ["power"]),
+    person(hours, ["backup", "diving"]),
+    person(hours, ["backup", "power"]),
   ]
   var bookings = Bookings([site], staff, one_day)
   expect bookings.jobs.map(work => work.position) == [0, 1, 2, 3]

@@ -1,6 +1,6 @@
 import random
 import ./made_up { Firm }
-import ./opening { Opening }
+import ./samples { job, open, person }
 import ./staff_plan
 
 fn busy_firm(seed: Int) -> Firm {
@@ -74,11 +74,11 @@ test "the total stays true when the margin changes" (seed: Int, before: Margin, 
 }
 
 test "the total of many sites may be too large for an Int" {
-  always = Opening { week: opening.parse_week("Mon-Sun 00:00-24:00") }
-  daily = Job { name: "test", last_done: -1, interval: 1, early_limit: 0, minutes: 60 }
-  site = Site { name: "test", trip_cost: 1_000_000_000, opening: always, jobs: [daily] }
+  always = "Mon-Sun 00:00-24:00"
+  daily = job(0, 1, 0)
+  site = Site { name: "test", trip_cost: 1_000_000_000, opening: open(always), jobs: [daily] }
   all_sites = List.filled(260, site)
-  staff = List.filled(11, Person { name: "test", skills: [], working: always })
+  staff = List.filled(11, person(always))
   var draft = StaffDraft(all_sites, staff, Period { first: 0, last: 364 }, 100)
   for id in draft.ids() { draft.place(id, id) }
 

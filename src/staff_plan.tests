@@ -1,25 +1,14 @@
 import ./deadlines { Lapse }
-import ./opening { Opening }
+import ./samples { job, open, person }
 import ./sites { Job }
 
 // Day 4 is a Monday.
 const period = Period { first: 4, last: 10 }
 
-fn job(minutes: Int, skills: List<Text> = []) -> Job {
-  Job { name: "test", last_done: -13, interval: 20, early_limit: 2, minutes, skills }
-}
+fn thursday_job(minutes: Int, skills: List<Text> = []) -> Job { job(7, 20, 2, minutes, skills) }
 
 fn site(hours: Str, travel_minutes: Minute, jobs: List<Job>) -> Site {
-  week = opening.parse_week("Mon-Fri {hours}")
-  Site { name: "test", trip_cost: 100, opening: Opening { week }, travel_minutes, jobs }
-}
-
-fn person(hours: Str, skills: List<Text> = [], away: List<Period> = []) -> Person {
-  Person {
-    name: "test",
-    skills,
-    working: Opening { week: opening.parse_week(hours), closed: away },
-  }
+  Site { name: "test", trip_cost: 100, opening: open("Mon-Fri {hours}"), travel_minutes, jobs }
 }
 
 fn trip(site: Size, jobs: List<Size> = [0], person: Size = 0, day: Day = 7) -> Trip {
@@ -37,7 +26,7 @@ fn times(all_sites: [Site], staff: [Person], trips: [Trip]) -> List<Text> {
 }
 
 test "a visit's jobs are lined up from when its person gets there" {
-  both = site("08:00-12:00", 30, [job(60, ["Power"]), job(120), job(5)])
+  both = site("08:00-12:00", 30, [thursday_job(60, ["Power"]), thursday_job(120), thursday_job(5)])
   ann = person("Thu 08:00-17:00", ["power"])
   expect lay_out([both], [ann], period, [trip(0, [0, 1])]) == [
     Plan {
@@ -58,23 +47,24 @@ test "a visit's jobs are lined up from when its person gets there" {
 }
 
 test "a person goes to sites in order of their midpoints, and then of the file" {
-  all_sites = ["09:00-15:01", "10:00-14:00", "08:00-16:00"].map(hours => site(hours, 10, [job(40)]))
+  all_sites =
+    ["09:00-15:01", "10:00-14:00", "08:00-16:00"].map(hours => site(hours, 10, [thursday_job(40)]))
   expect times(all_sites, [all_day()], [trip(2), trip(0), trip(1)])
     == ["11:50-12:50", "09:50-10:50", "10:50-11:50"]
 }
 
 test "one visit holds up no other person or day" {
-  all_sites = [site("09:00-12:00", 10, [job(160), job(160), job(160)])]
+  all_sites = [site("09:00-12:00", 10, [thursday_job(160), thursday_job(160), thursday_job(160)])]
   trips = [trip(0, [0]), trip(0, [1], person: 1), trip(0, [2], person: 1, day: 8)]
   expect times(all_sites, [all_day(), all_day()], trips) == List.filled(3, Text("08:50-11:50"))
 }
 
 test "the work has to fit the site's hours, even after another visit" {
-  first = site("09:00-10:00", 0, [job(60)])
+  first = site("09:00-10:00", 0, [thursday_job(60)])
   trips = [trip(0), trip(1)]
-  expect times([first, site("09:00-11:00", 5, [job(55)])], [all_day()], trips).size == 2
+  expect times([first, site("09:00-11:00", 5, [thursday_job(55)])], [all_day()], trips).size == 2
   expect times(
-    [first, site("09:00-11:00", 5, [job(56)])],
+    [first, site("09:00-11:00", 5, [thursday_job(56)])],
     [all_day()],
     trips,
   ) fails :outside_open_hours
@@ -82,7 +72,7 @@ test "the work has to fit the site's hours, even after another visit" {
 }
 
 test "the work and both journeys have to fit the person's hours" {
-  far = [site("00:00-24:00", 60, [job(60)])]
+  far = [site("00:00-24:00", 60, [thursday_job(60)])]
   expect times(far, [person("Thu 09:00-12:00")], [trip(0)]) == ["09:00-12:00"]
   unable = each(
     person("Thu 09:00-11:59"),
@@ -93,7 +83,7 @@ test "the work and both journeys have to fit the person's hours" {
 }
 
 test "a trip that breaks another rule is refused" {
-  one = [site("09:00-17:00", 0, [job(5), job(5), job(5, ["power"])])]
+  one = [site("09:00-17:00", 0, [thursday_job(5), thursday_job(5), thursday_job(5, ["power"])])]
   staff = [all_day(), all_day()]
   expect times(one, staff, [trip(0, [0, 2])]) fails :missing_skill
   expect times(one, staff, [trip(0, [0]), trip(0, [1])]) fails :repeated_visit

@@ -1,7 +1,7 @@
 import ./calendar { Day }
 import ./made_up { Firm }
-import ./opening { Opening }
 import ./plan { Plan }
+import ./samples
 import ./sites { Job }
 import ./staff_plan
 
@@ -42,9 +42,7 @@ fn score_of_search(firm: Firm, margin: Margin) -> Score {
 test "where staff are never the limit, the plan is as good as the one without them" (seed: Int) {
   set_time_limit(120s)
   var firm = made_up.firm(seed, max_sites: 3, max_jobs_at_site: 4, max_people: 1, days: 21)
-  always_in = Opening { week: opening.parse_week("Mon-Sun 00:00-24:00") }
-  firm.staff =
-    List.filled(12, Person { name: "test", skills: ["backup", "power"], working: always_in })
+  firm.staff = List.filled(12, samples.person("Mon-Sun 00:00-24:00", ["backup", "power"]))
 
   margin = each(0, 2)
   plans = firm.sites.map(site => {
@@ -222,21 +220,20 @@ test "once the margin exceeds every job's limit, raising it changes no trip" (
 }
 
 test "when labor is free, the cheaper of two sites gets the extra trip" {
-  job = Job { name: "test", last_done: -10, interval: 20, early_limit: 0, minutes: 60 }
-  jobs: List<Job> = [job, Job { ..job, early_limit: 5 }]
-  open = Opening { week: opening.parse_week("Mon-Sun 09:00-12:00") }
+  jobs: List<Job> = [samples.job(10, 20, 0), samples.job(10, 20, 5)]
+  hours = "Mon-Sun 09:00-12:00"
   costs = each([Price(0), Price(0.01)], [Price(999_999_999.99), Price(1_000_000_000)])
   cheaper = each(0, 1)
   all_sites = List.filled_by(2, index => {
     Site {
       name: "test",
       trip_cost: costs[if index == cheaper { 0 } else { 1 }],
-      opening: open,
+      opening: samples.open(hours),
       jobs,
     }
   })
 
-  ann = Person { name: "test", skills: [], working: open }
+  ann = samples.person(hours)
   trips = choose_trips(all_sites, [ann], Period { first: 0, last: 13 }, 0)
   expect trips.size == 3 and trips[0] == Trip { day: 9, person: 0, site: cheaper, jobs: [1] }
 }
