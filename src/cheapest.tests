@@ -1,3 +1,4 @@
+import ./model { Score }
 import ./samples { job }
 
 const month = Period { first: 0, last: 29 }
@@ -64,19 +65,19 @@ fn model_cost(
   margin: Int,
   prices: [Small?],
   days_after: Int,
-) -> (Int, Int, Int, Int)? {
-  var due = job.last_done + job.interval, overdue = 0, misses = 0, lacking = 0, money = 0
+) -> Score? {
+  var due = job.last_done + job.interval
+  var overdue_days = 0, misses = 0, lacking_days = 0, money = 0
   for date in dates {
     if date < due - job.early_limit { return none }
-    overdue += max(date - due, 0)
+    overdue_days += max(date - due, 0)
     misses += Int(date > due)
-    lacking += max(min(margin, job.early_limit) - max(due - date, 0), 0)
+    lacking_days += max(min(margin, job.early_limit) - max(due - date, 0), 0)
     money += max(due - date, 0) * per_early_day + try prices[date]
     due = date + job.interval
   }
 
-  undone = max(prices.size + days_after - due, 0)
-  (overdue + undone, misses + Int(undone > 0), lacking, money)
+  Score { overdue_days, misses, lacking_days, money }.later_by(prices.size + days_after - due)
 }
 
 test "no set of dates is cheaper" (
@@ -98,8 +99,8 @@ test "no set of dates is cheaper" (
     margin,
     day => prices[day],
   )
-  shortfall = choice.cost.shortfall
-  cost = (shortfall.overdue_days, shortfall.misses, shortfall.lacking_days, choice.cost.money)
+  Shortfall { overdue_days, misses, lacking_days } = choice.cost.shortfall
+  cost = Score { overdue_days, misses, lacking_days, money: choice.cost.money }
   expect model_cost(tried, choice.dates, per_early_day, margin, prices, days_after) == cost
 
   for mask in 0..1024 {

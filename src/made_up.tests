@@ -2,6 +2,7 @@
 import random { Rng }
 import ./calendar { Period }
 import ./deadlines { Lapse }
+import ./model { Score }
 import ./opening { Opening }
 import ./people { Person }
 import ./sites { Job, Price, Site }
@@ -126,43 +127,35 @@ pub fn lacking_days(job: Job, due: Int, day: Int, margin: Int) -> Int {
   List.filled_by(margin, step => step + 1).count(days => due - day < days <= job.early_limit)
 }
 
-// A job's overdue days, its missed deadlines, and the days that it lacks of the margin.
-type Faults = (Int, Int, Int)
-
-// Returns the least that a job could have of each in turn, if it alone moved to any days and
+// Returns the best score that a job could have, apart from money, if it alone moved to any days and
 // people.
-fn Firm.fewest_faults(self, trips: [Trip], site: Size, position: Size, margin: Int) -> Faults {
+fn Firm.best_alone(self, trips: [Trip], site: Size, position: Size, margin: Int) -> Score {
   moved = @sites[site].jobs[position]
   others = trips.map(trip => {
     Trip { ..trip, jobs: trip.jobs.filter(job => trip.site != site or job != position) }
   })
 
-  // A deadline, and the faults so far.
-  var ways: List<(Int, Faults)> = [(moved.last_done + moved.interval, (0, 0, 0))]
+  // A deadline, and the score so far.
+  var ways: List<(Int, Score)> = [(moved.last_done + moved.interval, Score {})]
   for day in @period.first..=@period.last {
     if not any person in 0..@staff.size { @has_room(others, person, day, site, position) } {
       continue
     }
 
     allowed = ways.filter(((due, _)) => due - day <= moved.early_limit)
-    reached = allowed.map(((due, (overdue, missed, lacking))) => {
-      lacks = lacking_days(moved, due, day, margin)
-      (overdue + max(day - due, 0), missed + Int(day > due), lacking + lacks)
+    reached = allowed.map(((due, so_far)) => {
+      so_far.later_by(day - due).plus(Score { lacking_days: lacking_days(moved, due, day, margin) })
     })
 
-    fewest = reached.min() else continue
-    ways.push((day + moved.interval, fewest))
+    best = reached.min() else continue
+    ways.push((day + moved.interval, best))
   }
 
   last = @last_deadline(site, position)
-  ended = ways.map(((due, (overdue, missed, lacking))) => {
-    (overdue + max(last + 1 - due, 0), missed + Int(due <= last), lacking)
-  })
-
-  ended.min() else panic("there's a way")
+  ways.map(((due, so_far)) => so_far.later_by(last + 1 - due)).min() else panic("there's a way")
 }
 
-// Returns the site and position of each job that would have fewer faults if it moved alone. Fails
+// Returns the site and position of each job that would fall less short if it moved alone. Fails
 // if the trips break a rule.
 pub fn Firm.better_moved_alone(self, trips: [Trip], margin: Int = 0) -> List<(Size, Size)> {
   var found = List<(Size, Size)>()
@@ -173,10 +166,9 @@ pub fn Firm.better_moved_alone(self, trips: [Trip], margin: Int = 0) -> List<(Si
         if task.job == position { lacking_days(job, task.due, visit.day, margin) } else { 0 }
       }))
 
-      overdue = @overdue_days(site, position, lapses)
-      if (overdue, lapses.size, lacking) != @fewest_faults(trips, site, position, margin) {
-        found.push((site, position))
-      }
+      overdue_days = @overdue_days(site, position, lapses)
+      score = Score { overdue_days, misses: lapses.size, lacking_days: lacking }
+      if score != @best_alone(trips, site, position, margin) { found.push((site, position)) }
     }
   }
 

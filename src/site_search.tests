@@ -1,5 +1,6 @@
 import ./calendar { Day }
 import ./deadlines { Lapse }
+import ./model { Score, scale }
 import ./plan
 import ./samples { job, open }
 import ./sites { Job }
@@ -104,13 +105,6 @@ test "a job goes without the margin if another needs the day to be on time" {
   expect dates_for(site(50, jobs), 30, margin: 3) == [[8], [7]]
 }
 
-// The overdue days, the missed deadlines, the days that services lack of the margin, and the money
-// in units of 1/`scale` of a cent.
-type Score = (Int, Int, Int, Int)
-
-// Every interval in these tests divides this, so the model's waste is exact.
-const scale = 2520
-
 // Returns the score of doing these jobs on `day`, at 60.00 an hour, or none if that's not allowed.
 fn model_visit(
   site: Site,
@@ -121,27 +115,27 @@ fn model_visit(
   chosen: [Int],
 ) -> Score? {
   if chosen.sum(index => site.jobs[index].minutes) > site.opening.minutes_on(day) { return none }
-  var money = if chosen.is_empty() { 0 } else { site.trip_cost.units * scale }, lacking = 0
+  var money = if chosen.is_empty() { 0 } else { site.trip_cost.units * scale }, lacking_days = 0
   for index in chosen {
     done = site.jobs[index]
     days_early = max(dues[index] - day, 0)
     if days_early > done.early_limit { return none }
-    lacking += max(min(margin, done.early_limit) - days_early, 0)
+    lacking_days += max(min(margin, done.early_limit) - days_early, 0)
     money += 100 * done.minutes * days_early * scale / done.interval
   }
 
   // These jobs will be overdue tomorrow.
-  overdue = indexes(dues.size).count(index => {
+  overdue_days = indexes(dues.size).count(index => {
     dues[index] <= day <= last_deadlines[index] and not chosen.has(index)
   })
 
   // A deadline is missed as its day ends, or at once if that was before the plan.
-  missed = indexes(dues.size).count(index => {
+  misses = indexes(dues.size).count(index => {
     (dues[index] < day == 0)
       or (dues[index] == day <= last_deadlines[index] and not chosen.has(index))
   })
 
-  (overdue, missed, lacking, money)
+  Score { overdue_days, misses, lacking_days, money }
 }
 
 fn indexes(count: Size) -> List<Int> { List.filled_by(count, index => index) }
@@ -162,7 +156,7 @@ fn model_best(
   may_do: fn(Day, [Int]) -> Bool,
 ) -> Score {
   var best = Map<List<Int>, Score>()  // By the jobs' deadlines.
-  best[site.jobs.map(each_job => each_job.last_done + each_job.interval)] = (0, 0, 0, 0)
+  best[site.jobs.map(each_job => each_job.last_done + each_job.interval)] = Score {}
   last_deadlines = site.jobs.map(each_job => model_last_deadline(site, each_job, days - 1))
   for day in 0..=(last_deadlines.max() else panic("a site has jobs")) {
     var next = Map<List<Int>, Score>()
@@ -171,7 +165,7 @@ fn model_best(
       if (day >= days and mask != 0) or not may_do(day, chosen) { continue }
       for dues, so_far in best {
         added = model_visit(site, last_deadlines, margin, day, dues, chosen) else continue
-        score = (so_far.0 + added.0, so_far.1 + added.1, so_far.2 + added.2, so_far.3 + added.3)
+        score = so_far.plus(added)
         if bound is some(worst) and score > worst { continue }
 
         var next_dues = copy dues
@@ -218,7 +212,7 @@ test "small sites get the best plan that there is, apart from two crowded ones" 
     found = model_score(small, 21, 0, choose_dates(small, three_weeks, 60))
     best = model_best(small, 21, 0, found, (_, _) => true)
     if found == best { continue }
-    expect best.0 > 0
+    expect best.overdue_days > 0
     missed.push(seed)
   }
 
@@ -234,7 +228,7 @@ test "with a margin, small sites get the best plan that there is, apart from two
     found = model_score(small, 21, margin, choose_dates(small, three_weeks, 60, margin: margin))
     best = model_best(small, 21, margin, found, (_, _) => true)
     if found == best { continue }
-    expect best.0 > 0
+    expect best.overdue_days > 0
     missed.push(seed)
   }
 
@@ -251,16 +245,18 @@ fn expect_none_better_moved_alone(small: Site, margin: Margin = 0, round_limit: 
       indexes(dates.size).all(index => index == moved or chosen.has(index) == dates[index].has(day))
     })
 
-    expect best.0 == found.0 and best.1 == found.1 and best.2 == found.2
+    expect best.without_money() == found.without_money()
   }
 }
 
-test "the dates keep the rules, and no job is overdue when moving it would help" (seed: Int) {
+test "the dates keep the rules, and moving one job saves no overdue day or missed deadline" (
+  seed: Int,
+) {
   set_time_limit(120s)
   expect_none_better_moved_alone(small_site(seed))
 }
 
-test "no job is overdue when moving it would help, at a site that's shut as the plan ends" (
+test "moving one job saves no overdue day or missed deadline, at a site that's shut at the end" (
   seed: Int,
   shuts: u8,
   length: u8,
@@ -296,34 +292,27 @@ fn crowded_site(seed: Int) -> Site {
   site(Price.units(rng.below(50_000)), jobs, hours[rng.below(2)])
 }
 
-// Overdue days, and then missed deadlines.
-type Late = (Int, Int)
-
-fn later_by(so_far: Late, days: Int) -> Late {
-  if days > 0 { (so_far.0 + days, so_far.1 + 1) } else { so_far }
-}
-
 // Returns the least late that a job can be, if it's only done on days that are `free`.
-fn least_late(moved: Job, period: Period, free: fn(Day) -> Bool) -> Late {
+fn least_late(moved: Job, period: Period, free: fn(Day) -> Bool) -> Score {
   // A deadline, and how late the job has been so far.
-  var ways: List<(Int, Late)> = [(moved.last_done + moved.interval, (0, 0))]
+  var ways: List<(Int, Score)> = [(moved.last_done + moved.interval, Score {})]
   for day in period.first..=period.last {
     if not free(day) { continue }
     allowed = ways.filter(((due, _)) => due - day <= moved.early_limit)
-    least = allowed.map(((due, late)) => later_by(late, day - due)).min() else continue
+    least = allowed.map(((due, late)) => late.later_by(day - due)).min() else continue
     ways.push((day + moved.interval, least))
   }
 
-  ways.map(((due, late)) => later_by(late, period.last + 1 - due)).min() else panic("there's a way")
+  ways.map(((due, late)) => late.later_by(period.last + 1 - due)).min() else panic("there's a way")
 }
 
-fn lateness_of(lapses: [Lapse], period: Period) -> Late {
+fn lateness_of(lapses: [Lapse], period: Period) -> Score {
   days = lapses.sum(lapse => (lapse.done.map(day => Int(day)) else period.last + 1) - lapse.due)
-  (days, lapses.size)
+  Score { overdue_days: days, misses: lapses.size }
 }
 
 // Returns the jobs that would be less late on other dates, at whatever cost.
-fn needlessly_overdue(site: Site, period: Period, dates: Dates) -> List<Int> {
+fn needlessly_late(site: Site, period: Period, dates: Dates) -> List<Int> {
   lapses = plan.lay_out(site, period, dates).lapses
   indexes(dates.size).filter(moved => {
     lateness_of(lapses[moved], period) != least_late(site.jobs[moved], period, day => {
@@ -333,30 +322,30 @@ fn needlessly_overdue(site: Site, period: Period, dates: Dates) -> List<Int> {
   })
 }
 
-fn expect_none_needlessly_overdue(seed: Int, round_limit: Int) {
+fn expect_none_needlessly_late(seed: Int, round_limit: Int) {
   crowded = crowded_site(seed)
   dates = choose_dates(crowded, two_months, 60, round_limit)
-  expect needlessly_overdue(crowded, two_months, dates) == []
+  expect needlessly_late(crowded, two_months, dates) == []
 }
 
 // A very large site gets only a few rounds for each job, as these do.
-test "no job is overdue when moving it would help, even if the search is cut short" (
+test "moving one job saves no overdue day or missed deadline, even if the search is cut short" (
   seed: Int,
   round_limit: u8,
 ) {
-  expect_none_needlessly_overdue(seed, round_limit % 32)
+  expect_none_needlessly_late(seed, round_limit % 32)
 }
 
 test "the search's last moves can make room for an overdue job" {
-  for seed in 0..40 { expect_none_needlessly_overdue(seed, 20) }
+  for seed in 0..40 { expect_none_needlessly_late(seed, 20) }
 }
 
 test "a job that moves at no gain can make room for an overdue one" {
-  expect_none_needlessly_overdue(134, 3)
-  expect_none_needlessly_overdue(497, 20)
+  expect_none_needlessly_late(134, 3)
+  expect_none_needlessly_late(497, 20)
 }
 
-fn total_lateness(site: Site, period: Period, dates: Dates) -> Late {
+fn total_lateness(site: Site, period: Period, dates: Dates) -> Score {
   lateness_of(plan.lay_out(site, period, dates).lapses.flat_map(lapses => lapses), period)
 }
 

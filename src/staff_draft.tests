@@ -9,7 +9,9 @@ fn busy_firm(seed: Int) -> Firm {
 
 fn no_dates(firm: Firm) -> List<Dates> { firm.sites.map(site => site.jobs.map(_ => List<Day>())) }
 
-test "a full draft keeps the rules, and no job is overdue when moving it would help" (seed: Int) {
+test "a full draft keeps the rules, and moving one job saves no overdue day or missed deadline" (
+  seed: Int,
+) {
   firm = busy_firm(seed)
   var draft = StaffDraft(firm.sites, firm.staff, firm.period, 60)
   draft.fill_near(no_dates(firm))

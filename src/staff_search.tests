@@ -1,25 +1,19 @@
 import ./calendar { Day }
 import ./made_up { Firm }
+import ./model { Score, scale }
 import ./plan { Plan }
 import ./samples
 import ./sites { Job }
 import ./staff_plan
 
-// The overdue days, the missed deadlines, the days that services lack of the margin, and the money
-// in units of 1/`scale` of a cent.
-type Score = (Int, Int, Int, Int)
-
-// Every interval of a made-up firm divides this, so the waste is exact.
-const scale = 2520
-
 // At 60.00 an hour, a minute costs 100 cents.
 fn score_of(firm: Firm, plans: [Plan], margin: Int) -> Score {
-  var overdue = 0, lacking = 0, money = 0
+  var overdue_days = 0, lacking_days = 0, money = 0
   for index, site in firm.sites {
-    for job, lapses in plans[index].lapses { overdue += firm.overdue_days(index, job, lapses) }
+    for job, lapses in plans[index].lapses { overdue_days += firm.overdue_days(index, job, lapses) }
 
     for visit in plans[index].visits {
-      lacking += visit.tasks.sum(task => {
+      lacking_days += visit.tasks.sum(task => {
         made_up.lacking_days(site.jobs[task.job], task.due, visit.day, margin)
       })
 
@@ -30,8 +24,8 @@ fn score_of(firm: Firm, plans: [Plan], margin: Int) -> Score {
     }
   }
 
-  missed = plans.sum(laid_out => laid_out.lapses.sum(lapses => lapses.size))
-  (overdue, missed, lacking, money)
+  misses = plans.sum(laid_out => laid_out.lapses.sum(lapses => lapses.size))
+  Score { overdue_days, misses, lacking_days, money }
 }
 
 fn score_of_search(firm: Firm, margin: Margin) -> Score {
@@ -53,7 +47,7 @@ test "where staff are never the limit, the plan is as good as the one without th
   together = score_of_search(firm, margin)
 
   // The search rounds each early day's price, which can add up to less than a cent.
-  expect together < (apart.0, apart.1, apart.2, apart.3 + scale)
+  expect together < apart.plus(Score { money: scale })
 }
 
 // A job's site, and its position there.
@@ -93,7 +87,7 @@ fn model_best(firm: Firm, margin: Int, bound: Score) -> Score {
   last_deadlines = places.map(((site, position)) => firm.last_deadline(site, position))
   indexes = List.filled_by(jobs.size, index => index)
   var best = Map<List<Int>, Score>()  // By the jobs' deadlines.
-  best[jobs.map(job => job.last_done + job.interval)] = (0, 0, 0, 0)
+  best[jobs.map(job => job.last_done + job.interval)] = Score {}
   for day in firm.period.first..=firm.period.last {
     var next = Map<List<Int>, Score>()
     for mask in 0..(1 << jobs.size) {
@@ -101,15 +95,16 @@ fn model_best(firm: Firm, margin: Int, bound: Score) -> Score {
       trips = model_trips(firm, day, chosen.map(index => places[index])) else continue
       for dues, so_far in best {
         if chosen.any(index => dues[index] - day > jobs[index].early_limit) { continue }
-        overdue = chosen.sum(index => max(day - dues[index], 0))
-        missed = chosen.count(index => day > dues[index])
-        lacking = chosen.sum(index => made_up.lacking_days(jobs[index], dues[index], day, margin))
+        overdue_days = chosen.sum(index => max(day - dues[index], 0))
+        misses = chosen.count(index => day > dues[index])
+        lacking_days =
+          chosen.sum(index => made_up.lacking_days(jobs[index], dues[index], day, margin))
         waste = chosen.sum(index => {
           100 * jobs[index].minutes * max(dues[index] - day, 0) * scale / jobs[index].interval
         })
 
-        score =
-          (so_far.0 + overdue, so_far.1 + missed, so_far.2 + lacking, so_far.3 + trips + waste)
+        added = Score { overdue_days, misses, lacking_days, money: trips + waste }
+        score = so_far.plus(added)
         if score > bound { continue }
         var next_dues = copy dues
         for index in chosen { next_dues[index] = day + jobs[index].interval }
@@ -124,8 +119,8 @@ fn model_best(firm: Firm, margin: Int, bound: Score) -> Score {
   best
       .map((dues, score) => {
         undone = indexes.sum(index => max(last_deadlines[index] + 1 - dues[index], 0))
-        missed = indexes.count(index => dues[index] <= last_deadlines[index])
-        (score.0 + undone, score.1 + missed, score.2, score.3)
+        misses = indexes.count(index => dues[index] <= last_deadlines[index])
+        score.plus(Score { overdue_days: undone, misses })
       })
       .min()
     else panic("no plan is as good as the one that was found")
@@ -146,7 +141,7 @@ fn dearer_than_best(seeds: Int, margin_for: fn(Int) -> Margin) -> List<Int> {
   for seed in 0..seeds {
     (found, best) = scores_if_small(seed, margin_for(seed)) else continue
     if found == best { continue }
-    expect found.0 == best.0 > 0 and found.1 == best.1 and found.2 == best.2
+    expect best.overdue_days > 0 and found.without_money() == best.without_money()
     missed.push(seed)
   }
 
@@ -165,7 +160,7 @@ test "with a margin, small firms get the best plan that there is, apart from two
 }
 
 // A very large firm gets only a few rounds for each job, as these do.
-test "no job is overdue when moving it would help, even if the search is cut short" (
+test "moving one job saves no overdue day or missed deadline, even if the search is cut short" (
   seed: Int,
   effort: u8,
 ) {
@@ -197,7 +192,7 @@ test "no margin gives more overdue days than the plan without one, or as many an
   lateness = [margin, 0].map(tried => {
     trips = choose_trips(firm.sites, firm.staff, firm.period, 60, 20 * Int(effort), tried)
     score = score_of(firm, staff_plan.lay_out(firm.sites, firm.staff, firm.period, trips), tried)
-    (score.0, score.1)
+    (score.overdue_days, score.misses)
   })
 
   expect lateness[0] <= lateness[1]
