@@ -1,9 +1,11 @@
-import ./calendar { Day }
-import ./deadlines { Lapse }
-import ./model { Score, scale }
 import ./plan
 import ./samples { job, open }
+import ./site_model { indexes }
 import ./sites { Job }
+
+const three_weeks = Period { first: 0, last: 20 }
+
+const two_months = Period { first: 0, last: 59 }
 
 // Day 4 is a Monday.
 fn site(trip_cost: Price, jobs: List<Job>, hours: Str = "Mon-Sun 09:00-17:00") -> Site {
@@ -12,6 +14,52 @@ fn site(trip_cost: Price, jobs: List<Job>, hours: Str = "Mon-Sun 09:00-17:00") -
 
 fn dates_for(site: Site, days: Int, margin: Margin = 0) -> Dates {
   choose_dates(site, Period { first: 0, last: days - 1 }, 100, margin: margin)
+}
+
+// Short hours and long jobs make many of these sites too busy to keep every deadline.
+fn small_site(seed: Int) -> Site {
+  var rng = random.new(seed), jobs = List<Job>()
+  for _ in 0..rng.between(2, 4) {
+    interval = rng.between(3, 10)
+    due = rng.between(-2, interval)
+    jobs.push(job(due, interval, rng.below(interval), 30 * rng.between(1, 4)))
+  }
+
+  hours = ["Mon-Sun 09:00-17:00", "Mon-Fri 09:00-12:00", "Mon,Wed,Fri 09:00-11:00; Sat 09:00-10:00"]
+  site(Price.units(rng.below(10_000)), jobs, hours[rng.below(3)])
+}
+
+fn expect_none_better_moved_alone(small: Site, margin: Margin = 0, round_limit: Int = max_rounds) {
+  dates = choose_dates(small, three_weeks, 60, round_limit, margin)
+  _ = plan.lay_out(small, three_weeks, dates)
+
+  found = site_model.score_of(small, 21, margin, dates)
+  for moved in 0..dates.size {
+    best = site_model.best_score(small, 21, margin, found, (day, chosen) => {
+      indexes(dates.size).all(index => index == moved or chosen.has(index) == dates[index].has(day))
+    })
+
+    expect best.without_money() == found.without_money()
+  }
+}
+
+// Most of these have more work than open hours. They're all open on the day after `two_months`.
+fn crowded_site(seed: Int) -> Site {
+  var rng = random.new(seed), jobs = List<Job>()
+  for _ in 0..rng.between(5, 30) {
+    interval = rng.between(5, 40)
+    due = rng.between(-2, interval)
+    jobs.push(job(due, interval, rng.below(interval), 30 * rng.between(1, 4)))
+  }
+
+  hours = ["Mon-Fri 09:00-12:00", "Mon,Wed,Fri 09:00-13:00; Sat 09:00-10:00"]
+  site(Price.units(rng.below(50_000)), jobs, hours[rng.below(2)])
+}
+
+fn expect_none_needlessly_late(seed: Int, round_limit: Int) {
+  crowded = crowded_site(seed)
+  dates = choose_dates(crowded, two_months, 60, round_limit)
+  expect site_model.needlessly_late(crowded, two_months, dates) == []
 }
 
 test "jobs share a visit only if the trip costs at least as much as the waste" {
@@ -105,103 +153,6 @@ test "a job goes without the margin if another needs the day to be on time" {
   expect dates_for(site(50, jobs), 30, margin: 3) == [[8], [7]]
 }
 
-// Returns the score of doing these jobs on `day`, at 60.00 an hour, or none if that's not allowed.
-fn model_visit(
-  site: Site,
-  last_deadlines: [Int],
-  margin: Int,
-  day: Day,
-  dues: [Int],
-  chosen: [Int],
-) -> Score? {
-  if chosen.sum(index => site.jobs[index].minutes) > site.opening.minutes_on(day) { return none }
-  var money = if chosen.is_empty() { 0 } else { site.trip_cost.units * scale }, lacking_days = 0
-  for index in chosen {
-    done = site.jobs[index]
-    days_early = max(dues[index] - day, 0)
-    if days_early > done.early_limit { return none }
-    lacking_days += max(min(margin, done.early_limit) - days_early, 0)
-    money += 100 * done.minutes * days_early * scale / done.interval
-  }
-
-  // These jobs will be overdue tomorrow.
-  overdue_days = indexes(dues.size).count(index => {
-    dues[index] <= day <= last_deadlines[index] and not chosen.has(index)
-  })
-
-  // A deadline is missed as its day ends, or at once if that was before the plan.
-  misses = indexes(dues.size).count(index => {
-    (dues[index] < day == 0)
-      or (dues[index] == day <= last_deadlines[index] and not chosen.has(index))
-  })
-
-  Score { overdue_days, misses, lacking_days, money }
-}
-
-fn indexes(count: Size) -> List<Int> { List.filled_by(count, index => index) }
-
-// Returns the day before the job could first be done after the plan's `last` day, up to 90 days on.
-fn model_last_deadline(site: Site, waiting: Job, last: Day) -> Int {
-  wait = indexes(90).find_where(step => site.opening.minutes_on(last + 1 + step) >= waiting.minutes)
-  last + (wait else 90)
-}
-
-// Returns the best score of any plan, by trying on each day every set of jobs that `may_do` allows.
-// A score never falls, so a plan is dropped as soon as it passes `bound`.
-fn model_best(
-  site: Site,
-  days: Int,
-  margin: Int,
-  bound: Score?,
-  may_do: fn(Day, [Int]) -> Bool,
-) -> Score {
-  var best = Map<List<Int>, Score>()  // By the jobs' deadlines.
-  best[site.jobs.map(each_job => each_job.last_done + each_job.interval)] = Score {}
-  last_deadlines = site.jobs.map(each_job => model_last_deadline(site, each_job, days - 1))
-  for day in 0..=(last_deadlines.max() else panic("a site has jobs")) {
-    var next = Map<List<Int>, Score>()
-    for mask in 0..(1 << site.jobs.size) {
-      chosen = indexes(site.jobs.size).filter(index => ((mask >> index) & 1) == 1)
-      if (day >= days and mask != 0) or not may_do(day, chosen) { continue }
-      for dues, so_far in best {
-        added = model_visit(site, last_deadlines, margin, day, dues, chosen) else continue
-        score = so_far.plus(added)
-        if bound is some(worst) and score > worst { continue }
-
-        var next_dues = copy dues
-        for index in chosen { next_dues[index] = day + site.jobs[index].interval }
-        edit known = next.get_or_insert(next_dues, score)
-        if score < known { known = score }
-      }
-    }
-
-    best = next
-  }
-
-  best.values().min() else panic("the dates break a rule")
-}
-
-fn model_score(site: Site, days: Int, margin: Int, dates: Dates) -> Score {
-  model_best(site, days, margin, none, (day, chosen) => {
-    chosen == indexes(dates.size).filter(index => dates[index].has(day))
-  })
-}
-
-// Short hours and long jobs make many of these sites too busy to keep every deadline.
-fn small_site(seed: Int) -> Site {
-  var rng = random.new(seed), jobs = List<Job>()
-  for _ in 0..rng.between(2, 4) {
-    interval = rng.between(3, 10)
-    due = rng.between(-2, interval)
-    jobs.push(job(due, interval, rng.below(interval), 30 * rng.between(1, 4)))
-  }
-
-  hours = ["Mon-Sun 09:00-17:00", "Mon-Fri 09:00-12:00", "Mon,Wed,Fri 09:00-11:00; Sat 09:00-10:00"]
-  site(Price.units(rng.below(10_000)), jobs, hours[rng.below(3)])
-}
-
-const three_weeks = Period { first: 0, last: 20 }
-
 // The search isn't sure to find the best plan, so these sites are fixed and not generated. The
 // two that it misses are so crowded that even their best plans have jobs overdue.
 test "small sites get the best plan that there is, apart from two crowded ones" {
@@ -209,8 +160,8 @@ test "small sites get the best plan that there is, apart from two crowded ones" 
   var missed = List<Int>()
   for seed in 0..200 {
     small = small_site(seed)
-    found = model_score(small, 21, 0, choose_dates(small, three_weeks, 60))
-    best = model_best(small, 21, 0, found, (_, _) => true)
+    found = site_model.score_of(small, 21, 0, choose_dates(small, three_weeks, 60))
+    best = site_model.best_score(small, 21, 0, found, (_, _) => true)
     if found == best { continue }
     expect best.overdue_days > 0
     missed.push(seed)
@@ -225,28 +176,15 @@ test "with a margin, small sites get the best plan that there is, apart from two
   for seed in 0..100 {
     small = small_site(seed)
     margin = 1 + seed % 4
-    found = model_score(small, 21, margin, choose_dates(small, three_weeks, 60, margin: margin))
-    best = model_best(small, 21, margin, found, (_, _) => true)
+    found =
+      site_model.score_of(small, 21, margin, choose_dates(small, three_weeks, 60, margin: margin))
+    best = site_model.best_score(small, 21, margin, found, (_, _) => true)
     if found == best { continue }
     expect best.overdue_days > 0
     missed.push(seed)
   }
 
   expect missed == [34, 93]
-}
-
-fn expect_none_better_moved_alone(small: Site, margin: Margin = 0, round_limit: Int = max_rounds) {
-  dates = choose_dates(small, three_weeks, 60, round_limit, margin)
-  _ = plan.lay_out(small, three_weeks, dates)
-
-  found = model_score(small, 21, margin, dates)
-  for moved in 0..dates.size {
-    best = model_best(small, 21, margin, found, (day, chosen) => {
-      indexes(dates.size).all(index => index == moved or chosen.has(index) == dates[index].has(day))
-    })
-
-    expect best.without_money() == found.without_money()
-  }
 }
 
 test "the dates keep the rules, and moving one job saves no overdue day or missed deadline" (
@@ -277,57 +215,6 @@ test "no job is short of the margin when moving it would help, even if the searc
   expect_none_better_moved_alone(small_site(seed), each(margin, 1 + margin % 5), round_limit % 32)
 }
 
-const two_months = Period { first: 0, last: 59 }
-
-// Most of these have more work than open hours. They're all open on the day after `two_months`.
-fn crowded_site(seed: Int) -> Site {
-  var rng = random.new(seed), jobs = List<Job>()
-  for _ in 0..rng.between(5, 30) {
-    interval = rng.between(5, 40)
-    due = rng.between(-2, interval)
-    jobs.push(job(due, interval, rng.below(interval), 30 * rng.between(1, 4)))
-  }
-
-  hours = ["Mon-Fri 09:00-12:00", "Mon,Wed,Fri 09:00-13:00; Sat 09:00-10:00"]
-  site(Price.units(rng.below(50_000)), jobs, hours[rng.below(2)])
-}
-
-// Returns the least late that a job can be, if it's only done on days that are `free`.
-fn least_late(moved: Job, period: Period, free: fn(Day) -> Bool) -> Score {
-  // A deadline, and how late the job has been so far.
-  var ways: List<(Int, Score)> = [(moved.last_done + moved.interval, Score {})]
-  for day in period.first..=period.last {
-    if not free(day) { continue }
-    allowed = ways.filter(((due, _)) => due - day <= moved.early_limit)
-    least = allowed.map(((due, late)) => late.later_by(day - due)).min() else continue
-    ways.push((day + moved.interval, least))
-  }
-
-  ways.map(((due, late)) => late.later_by(period.last + 1 - due)).min() else panic("there's a way")
-}
-
-fn lateness_of(lapses: [Lapse], period: Period) -> Score {
-  days = lapses.sum(lapse => (lapse.done.map(day => Int(day)) else period.last + 1) - lapse.due)
-  Score { overdue_days: days, misses: lapses.size }
-}
-
-// Returns the jobs that would be less late on other dates, at whatever cost.
-fn needlessly_late(site: Site, period: Period, dates: Dates) -> List<Int> {
-  lapses = plan.lay_out(site, period, dates).lapses
-  indexes(dates.size).filter(moved => {
-    lateness_of(lapses[moved], period) != least_late(site.jobs[moved], period, day => {
-      sharing = indexes(dates.size).filter(index => index == moved or dates[index].has(day))
-      sharing.sum(index => site.jobs[index].minutes) <= site.opening.minutes_on(day)
-    })
-  })
-}
-
-fn expect_none_needlessly_late(seed: Int, round_limit: Int) {
-  crowded = crowded_site(seed)
-  dates = choose_dates(crowded, two_months, 60, round_limit)
-  expect needlessly_late(crowded, two_months, dates) == []
-}
-
 // A very large site gets only a few rounds for each job, as these do.
 test "moving one job saves no overdue day or missed deadline, even if the search is cut short" (
   seed: Int,
@@ -345,10 +232,6 @@ test "a job that moves at no gain can make room for an overdue one" {
   expect_none_needlessly_late(497, 20)
 }
 
-fn total_lateness(site: Site, period: Period, dates: Dates) -> Score {
-  lateness_of(plan.lay_out(site, period, dates).lapses.flat_map(lapses => lapses), period)
-}
-
 test "no prices give a later plan than a search that doesn't know them" (
   seed: Int,
   trip_cost: Price,
@@ -364,8 +247,8 @@ test "no prices give a later plan than a search that doesn't know them" (
     two_months,
     Rounds(rounds, margin: 0).unpriced,
   )
-  expect total_lateness(crowded, two_months, priced)
-    <= total_lateness(crowded, two_months, unpriced)
+  expect site_model.total_lateness(crowded, two_months, priced)
+    <= site_model.total_lateness(crowded, two_months, unpriced)
 }
 
 test "no margin gives more overdue days than the plan without one, or as many and more misses" (
@@ -375,8 +258,11 @@ test "no margin gives more overdue days than the plan without one, or as many an
 ) {
   crowded = crowded_site(seed)
   rounds = Int(round_limit % 32)
-  expect total_lateness(crowded, two_months, choose_dates(crowded, two_months, 60, rounds, margin))
-    <= total_lateness(crowded, two_months, choose_dates(crowded, two_months, 60, rounds))
+  expect site_model.total_lateness(
+    crowded,
+    two_months,
+    choose_dates(crowded, two_months, 60, rounds, margin),
+  ) <= site_model.total_lateness(crowded, two_months, choose_dates(crowded, two_months, 60, rounds))
 }
 
 test "once the margin exceeds every job's limit, raising it changes no date" (

@@ -1,129 +1,14 @@
-import ./calendar { Day }
 import ./made_up { Firm }
 import ./model { Score, scale }
-import ./plan { Plan }
+import ./plan
 import ./samples
 import ./sites { Job }
+import ./staff_model
 import ./staff_plan
-
-// At 60.00 an hour, a minute costs 100 cents.
-fn score_of(firm: Firm, plans: [Plan], margin: Int) -> Score {
-  var overdue_days = 0, lacking_days = 0, money = 0
-  for index, site in firm.sites {
-    for job, lapses in plans[index].lapses { overdue_days += firm.overdue_days(index, job, lapses) }
-
-    for visit in plans[index].visits {
-      lacking_days += visit.tasks.sum(task => {
-        made_up.lacking_days(site.jobs[task.job], task.due, visit.day, margin)
-      })
-
-      money += site.trip_cost.units * scale + visit.tasks.sum(task => {
-        job = site.jobs[task.job]
-        100 * job.minutes * max(task.due - visit.day, 0) * scale / job.interval
-      })
-    }
-  }
-
-  misses = plans.sum(laid_out => laid_out.lapses.sum(lapses => lapses.size))
-  Score { overdue_days, misses, lacking_days, money }
-}
 
 fn score_of_search(firm: Firm, margin: Margin) -> Score {
   trips = choose_trips(firm.sites, firm.staff, firm.period, 60, margin: margin)
-  score_of(firm, staff_plan.lay_out(firm.sites, firm.staff, firm.period, trips), margin)
-}
-
-test "where staff are never the limit, the plan is as good as the one without them" (seed: Int) {
-  set_time_limit(120s)
-  var firm = made_up.firm(seed, max_sites: 3, max_jobs_at_site: 4, max_people: 1, days: 21)
-  firm.staff = List.filled(12, samples.person("Mon-Sun 00:00-24:00", ["backup", "power"]))
-
-  margin = each(0, 2)
-  plans = firm.sites.map(site => {
-    plan.lay_out(site, firm.period, site_search.choose_dates(site, firm.period, 60, margin: margin))
-  })
-
-  apart = score_of(firm, plans, margin)
-  together = score_of_search(firm, margin)
-
-  // The search rounds each early day's price, which can add up to less than a cent.
-  expect together < apart.plus(Score { money: scale })
-}
-
-// A job's site, and its position there.
-type JobAt = (Size, Size)
-
-// Returns the least that trips could cost to do just these jobs on `day`, by trying every way to
-// share them out. It's none if they can't all be done.
-fn model_trips(firm: Firm, day: Day, jobs: [JobAt]) -> Int? {
-  var cheapest: Int? = none
-  for way in 0..firm.staff.size.pow(jobs.size) {
-    var work = List.filled(firm.staff.size, List.filled(firm.sites.size, List<Size>()))
-    for index, (site, position) in jobs {
-      work[way / firm.staff.size.pow(index) % firm.staff.size][site].push(position)
-    }
-
-    if not every person, theirs in work { firm.is_workable(person, day, theirs) } { continue }
-    var money = 0
-    for index, site in firm.sites {
-      money += site.trip_cost.units * scale * work.count(theirs => not theirs[index].is_empty())
-    }
-
-    cheapest = min(money, cheapest else money)
-  }
-
-  cheapest
-}
-
-// Returns the best score of any plan, by trying every set of jobs on each day. A score never falls,
-// so a plan is dropped as soon as it passes `bound`.
-fn model_best(firm: Firm, margin: Int, bound: Score) -> Score {
-  var places = List<JobAt>()
-  for index, site in firm.sites {
-    for position in 0..site.jobs.size { places.push((index, position)) }
-  }
-
-  jobs = places.map(((site, position)) => copy firm.sites[site].jobs[position])
-  last_deadlines = places.map(((site, position)) => firm.last_deadline(site, position))
-  indexes = List.filled_by(jobs.size, index => index)
-  var best = Map<List<Int>, Score>()  // By the jobs' deadlines.
-  best[jobs.map(job => job.last_done + job.interval)] = Score {}
-  for day in firm.period.first..=firm.period.last {
-    var next = Map<List<Int>, Score>()
-    for mask in 0..(1 << jobs.size) {
-      chosen = indexes.filter(index => ((mask >> index) & 1) == 1)
-      trips = model_trips(firm, day, chosen.map(index => places[index])) else continue
-      for dues, so_far in best {
-        if chosen.any(index => dues[index] - day > jobs[index].early_limit) { continue }
-        overdue_days = chosen.sum(index => max(day - dues[index], 0))
-        misses = chosen.count(index => day > dues[index])
-        lacking_days =
-          chosen.sum(index => made_up.lacking_days(jobs[index], dues[index], day, margin))
-        waste = chosen.sum(index => {
-          100 * jobs[index].minutes * max(dues[index] - day, 0) * scale / jobs[index].interval
-        })
-
-        added = Score { overdue_days, misses, lacking_days, money: trips + waste }
-        score = so_far.plus(added)
-        if score > bound { continue }
-        var next_dues = copy dues
-        for index in chosen { next_dues[index] = day + jobs[index].interval }
-        edit known = next.get_or_insert(next_dues, score)
-        if score < known { known = score }
-      }
-    }
-
-    best = next
-  }
-
-  best
-      .map((dues, score) => {
-        undone = indexes.sum(index => max(last_deadlines[index] + 1 - dues[index], 0))
-        misses = indexes.count(index => dues[index] <= last_deadlines[index])
-        score.plus(Score { overdue_days: undone, misses })
-      })
-      .min()
-    else panic("no plan is as good as the one that was found")
+  staff_model.score_of(firm, staff_plan.lay_out(firm.sites, firm.staff, firm.period, trips), margin)
 }
 
 // Returns the score of the search's plan and the best one, or none if the firm is too large for
@@ -132,7 +17,7 @@ fn scores_if_small(seed: Int, margin: Margin) -> (Score, Score)? {
   firm = made_up.firm(seed, max_sites: 3, max_jobs_at_site: 2, max_people: 2, days: 14)
   if firm.sites.sum(site => site.jobs.size) > 4 { return none }
   found = score_of_search(firm, margin)
-  (found, model_best(firm, margin, found))
+  (found, staff_model.best_score(firm, margin, found))
 }
 
 // Returns the seeds whose plans aren't the best. Each has to be overworked, and worse only in cost.
@@ -146,6 +31,23 @@ fn dearer_than_best(seeds: Int, margin_for: fn(Int) -> Margin) -> List<Int> {
   }
 
   missed
+}
+
+test "where staff are never the limit, the plan is as good as the one without them" (seed: Int) {
+  set_time_limit(120s)
+  var firm = made_up.firm(seed, max_sites: 3, max_jobs_at_site: 4, max_people: 1, days: 21)
+  firm.staff = List.filled(12, samples.person("Mon-Sun 00:00-24:00", ["backup", "power"]))
+
+  margin = each(0, 2)
+  plans = firm.sites.map(site => {
+    plan.lay_out(site, firm.period, site_search.choose_dates(site, firm.period, 60, margin: margin))
+  })
+
+  apart = staff_model.score_of(firm, plans, margin)
+  together = score_of_search(firm, margin)
+
+  // The search rounds each early day's price, which can add up to less than a cent.
+  expect together < apart.plus(Score { money: scale })
 }
 
 // The search isn't sure to find the best plan, so these firms are fixed and not generated.
@@ -191,7 +93,11 @@ test "no margin gives more overdue days than the plan without one, or as many an
   firm = made_up.firm(seed, max_sites: 5, max_jobs_at_site: 3, max_people: 3, days: 21)
   lateness = [margin, 0].map(tried => {
     trips = choose_trips(firm.sites, firm.staff, firm.period, 60, 20 * Int(effort), tried)
-    score = score_of(firm, staff_plan.lay_out(firm.sites, firm.staff, firm.period, trips), tried)
+    score = staff_model.score_of(
+      firm,
+      staff_plan.lay_out(firm.sites, firm.staff, firm.period, trips),
+      tried,
+    )
     (score.overdue_days, score.misses)
   })
 
