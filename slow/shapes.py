@@ -10,8 +10,9 @@ from datetime import timedelta
 from pathlib import Path
 
 sys.path.insert(0, str(Path(__file__).resolve().parent.parent / "test"))
+from firm import FIRST, Job
 from made_up import SKILLS, ordinary_sites, ordinary_staff
-from program import FIRST, Job, run
+from program import run
 
 CYCLES = [(30, 60, 90, 180, 365), (1, 7, 14, 30), (7, 30, 90, 365), (180, 365)]
 LENGTHS = [(5, 10, 20), (30, 60, 90, 120), (120, 240, 300)]

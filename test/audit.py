@@ -3,8 +3,6 @@
 
 The checks share nothing with the program. An argument sets the number of ordinary sites.
 """
-import csv
-import io
 import random
 import re
 import sys
@@ -14,7 +12,9 @@ from decimal import Decimal
 from fractions import Fraction
 from itertools import zip_longest
 
-from program import DAYS, FIRST, LAST, WEEKDAYS, Job, Site, last_deadline, open_minutes, run
+from firm import DAYS, FIRST, LAST, WEEKDAYS, Job, Site
+from program import csv_rows, run
+from rules import last_deadline, open_minutes
 
 SKILLS = ["backup", "heights", "network", "power"]
 
@@ -236,7 +236,7 @@ def audit(sites, rate, margin=0):
     options = ["--rate", rate, *margin_options(margin)]
     export = run(sites, *options, "--csv", exit_code=1)  # Some jobs have to be overdue.
     report = run(sites, *options, exit_code=1)
-    rows = list(csv.DictReader(io.StringIO(export.stdout)))
+    rows = csv_rows(export.stdout)
     check_csv(sites, rows)
     check_report(report.stdout, report_lines(sites, rows, rate, margin))
 
@@ -249,7 +249,7 @@ def check_independence(sites, rows, rate):
     """A site gets the same rows in other company, and from another place in the files."""
     chosen = sites[::-4]
     export = run(chosen, "--rate", rate, "--csv", exit_code=1)
-    again = list(csv.DictReader(io.StringIO(export.stdout)))
+    again = csv_rows(export.stdout)
     for site in chosen:
         before, after = (
             [row for row in table if row["site"] == site.name] for table in (rows, again)

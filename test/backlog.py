@@ -2,10 +2,10 @@
 """Checks that clearing a backlog a little sooner doesn't scatter the rest of the year's work."""
 import random
 from datetime import timedelta
-from decimal import Decimal
 
+from firm import FIRST, Job
 from made_up import weekday_site
-from program import FIRST, Job, run
+from program import run, total_cost
 
 rng = random.Random(2)
 site = weekday_site("backlog", 300, 480)
@@ -17,6 +17,6 @@ for number in range(400):
 
 # As in search.py, each ceiling is 1% above what the search found when this was written.
 report = run([site], exit_code=1).stdout
-cost, missed = Decimal(report.splitlines()[-2].split()[-1]), report.count("planned for")
+cost, missed = total_cost(report), report.count("planned for")
 assert cost <= 25_350, f"a year that begins with a backlog costs {cost}"
 assert missed <= 117, f"it misses {missed} deadlines"

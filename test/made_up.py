@@ -1,7 +1,8 @@
 """Makes up sites that are known to have room for all of their jobs, and firms with staff."""
 from datetime import date, timedelta
 
-from program import DAYS, FIRST, Job, Person, Site, last_deadline, open_minutes
+from firm import DAYS, FIRST, Job, Person, Site
+from rules import last_deadline, open_minutes
 
 CHRISTMAS = (date(2027, 12, 24), date(2028, 1, 2))
 SKILLS = ["backup", "heights", "network", "power"]

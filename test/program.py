@@ -1,59 +1,13 @@
-"""Runs the built program on made-up sites, for the scripts beside this file."""
+"""Runs the built program on made-up sites, and reads what it prints."""
 import csv
+import io
 import os
+import re
 import subprocess
-from collections import namedtuple
-from datetime import date, timedelta
+from decimal import Decimal
 from itertools import zip_longest
 
-FIRST, LAST = date(2027, 6, 1), date(2028, 5, 31)  # This year has a leap day.
-DAYS = [FIRST + timedelta(step) for step in range(366)]
-WEEKDAYS = ["Mon", "Tue", "Wed", "Thu", "Fri", "Sat", "Sun"]
-
-Site = namedtuple("Site", "name trip_cost hours closed jobs travel", defaults=[0])
-Person = namedtuple("Person", "name skills hours closed")  # `closed` is when they're away.
-Job = namedtuple("Job", "name last_done every early minutes skills")
-
-
-def clock(minute):
-    return f"{minute // 60:02}:{minute % 60:02}"
-
-
-def open_minutes(site, day):
-    if site.closed[0] <= day <= site.closed[1] or day.weekday() not in site.hours:
-        return 0
-    opens, closes = site.hours[day.weekday()]
-    return closes - opens
-
-
-def is_skilled(person, job):
-    return set(job.skills) <= {skill.lower() for skill in person.skills}
-
-
-def time_visit(site, person, day, minutes, back_at=0):
-    """Returns when the person leaves and gets back, or None if the visit doesn't fit."""
-    if not open_minutes(site, day) or not open_minutes(person, day):
-        return None
-    opens, closes = site.hours[day.weekday()]
-    arrives, goes_home = person.hours[day.weekday()]
-    leaves = max(back_at, arrives, opens - site.travel)
-    ends = leaves + site.travel + minutes
-    fits = ends <= closes and ends + site.travel <= goes_home
-    return (leaves, ends + site.travel) if fits else None
-
-
-def could_be_done(site, job, staff, day):
-    if not staff:
-        return job.minutes <= open_minutes(site, day)
-    return any(is_skilled(one, job) and time_visit(site, one, day, job.minutes) for one in staff)
-
-
-def last_deadline(site, job, staff=None):
-    """Returns the day before the job could first be done after the year, up to 90 days on."""
-    day = LAST
-    while (day - LAST).days < 90 and not could_be_done(site, job, staff, day + timedelta(1)):
-        day += timedelta(1)
-    return day
+from firm import FIRST, WEEKDAYS, clock
 
 
 def opening_cells(place):
@@ -90,3 +44,18 @@ def run(sites, *options, exit_code, staff=None):
     finished = subprocess.run(command, capture_output=True, text=True)
     assert finished.returncode == exit_code, finished.stderr
     return finished
+
+
+def csv_rows(export):
+    return list(csv.DictReader(io.StringIO(export)))
+
+
+def total_cost(report):
+    return Decimal(re.search(r"^All sites .* (\S+)$", report, re.MULTILINE)[1])
+
+
+def cost_on_time(sites, *options, staff=None):
+    """Returns what the plan costs, and fails if it misses any deadline."""
+    report = run(sites, *options, exit_code=0, staff=staff).stdout
+    assert "Nothing is overdue." in report
+    return total_cost(report)

@@ -1,18 +1,9 @@
 #!/usr/bin/env python3
 """Checks how good the built program's plans are, at sites too large to try every plan."""
 import random
-from decimal import Decimal
 
 from made_up import site_with_room
-from program import run
-
-
-def total_cost(sites):
-    """Fails if the plan misses any deadline."""
-    report = run(sites, exit_code=0).stdout
-    assert "Nothing is overdue." in report
-    return Decimal(report.splitlines()[-2].split()[-1])
-
+from program import cost_on_time
 
 # Each ceiling is 1% above what the search found when this was written, so that it may be tuned but
 # not weakened. Another seed moves a total by up to 0.7%, and a tenth of the rounds by up to 7%.
@@ -22,5 +13,6 @@ for seed, (name, job_counts, minutes_a_day, ceiling) in enumerate([
     ("a large site", [110], 480, 15_070),
 ]):
     rng = random.Random(seed)
-    cost = total_cost([site_with_room(rng, f"site {count}", count, minutes_a_day) for count in job_counts])
+    sites = [site_with_room(rng, f"site {count}", count, minutes_a_day) for count in job_counts]
+    cost = cost_on_time(sites)
     assert cost <= ceiling, f"a year at {name} costs {cost}, which is above {ceiling}"

@@ -3,14 +3,14 @@
 
 Each visit's times are worked out again, from just who does which jobs on which day.
 """
-import csv
-import io
 import random
 from collections import defaultdict, namedtuple
 from datetime import date, timedelta
 
 import audit
-from program import DAYS, FIRST, LAST, Person, clock, is_skilled, run, time_visit
+from firm import DAYS, FIRST, LAST, Person, clock
+from program import csv_rows, run
+from rules import is_skilled, time_visit
 
 Visit = namedtuple("Visit", "day starts site person leaves returns rows")  # Positions, not names.
 
@@ -100,7 +100,7 @@ def audit_with_staff(sites, staff, rate, margin=0):
     options = ["--rate", rate, *audit.margin_options(margin)]
     export = run(sites, *options, "--csv", exit_code=1, staff=staff)
     report = run(sites, *options, exit_code=1, staff=staff)
-    rows = list(csv.DictReader(io.StringIO(export.stdout)))
+    rows = csv_rows(export.stdout)
     audit.check_jobs(sites, rows, staff)
     visits = checked_visits(sites, staff, rows)
     undone = [row for row in rows if not row["date"]]
