@@ -1,7 +1,8 @@
-"""Makes up sites that are known to have room for all of their jobs, and firms with staff."""
+"""Makes up sites, jobs and people. Each function that draws them is given an `rng`."""
 from datetime import date, timedelta
+from decimal import Decimal
 
-from firm import DAYS, FIRST, Job, Person, Site
+from firm import DAYS, FIRST, LAST, Job, Person, Site
 from rules import last_deadline, open_minutes
 
 CHRISTMAS = (date(2027, 12, 24), date(2028, 1, 2))
@@ -107,3 +108,50 @@ def firm_with_room(rng, site_count, job_count):
             site.jobs.append(job)
             booked += 1
     return sites, staff
+
+
+def varied_job(rng, number):
+    every = rng.choice([7, 30, 30, 60, 90, 90, 180, 365, 730])
+    last_done = FIRST - timedelta(rng.randint(0, every + 5))
+    minutes = rng.choice([5, 30, 45, 60, 120, 240, 600])
+    skills = rng.sample(SKILLS, rng.randint(0, 2))
+    return Job(f"job {number}", last_done, every, rng.randint(0, every // 2), minutes, skills)
+
+
+def varied_site(rng, name, job_count):
+    """Returns a site with any hours and closure, which often has too little room."""
+    hours = {
+        weekday: (rng.choice([420, 540]), rng.choice([720, 1020]))
+        for weekday in rng.sample(range(7), rng.choice([1, 5, 5, 7]))
+    }
+    shuts = FIRST + timedelta(rng.randint(-10, 365))
+    closed = (shuts, shuts + timedelta(rng.randint(0, 40)))
+    trip_cost = rng.randint(0, 400) + Decimal(job_count) / 100
+    return Site(name, trip_cost, hours, closed, [varied_job(rng, n) for n in range(job_count)])
+
+
+def site_shut_at_year_end(rng, name):
+    shuts = LAST + timedelta(rng.randint(-20, 3))
+    closed = (shuts, shuts + timedelta(rng.choice([3, 20, 40, 90, 200])))
+    return varied_site(rng, name, rng.randint(1, 4))._replace(closed=closed)
+
+
+def extreme_site():
+    jobs = [
+        Job("all day, every day", FIRST, 1, 0, 1440, []),
+        Job("ancient", date(1, 1, 1), 1, 0, 1, []),
+        Job("long cycle", date(1, 1, 1), 740_200, 740_199, 1440, []),
+        Job("longest cycle", FIRST, 3_652_424, 3_652_423, 1440, []),
+        Job("endless", FIRST, 1, 0, 2**63 - 1, []),
+    ]
+    return Site("extreme", 10**9, dict.fromkeys(range(7), (0, 1440)), (LAST, LAST), jobs)
+
+
+def varied_person(rng, name):
+    hours = {
+        weekday: (rng.choice([420, 480, 600]), rng.choice([780, 1080]))
+        for weekday in rng.sample(range(7), rng.choice([3, 5, 7]))
+    }
+    leaves = FIRST + timedelta(rng.randint(-10, 365))
+    skills = [skill.upper() for skill in rng.sample(SKILLS, rng.randint(1, 3))]
+    return Person(name, skills, hours, (leaves, leaves + timedelta(rng.randint(0, 60))))
