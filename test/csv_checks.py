@@ -33,7 +33,8 @@ def check_job(site, job, rows, staff):
 
     undone = [(row["due"], row["status"]) for row in rows if not row["date"]]
     is_left_overdue = (last_deadline(site, job, staff) - previous).days >= job.every
-    assert undone == ([(str(previous + timedelta(job.every)), "overdue")] if is_left_overdue else [])
+    expected = [(str(previous + timedelta(job.every)), "overdue")] if is_left_overdue else []
+    assert undone == expected, (job, undone)
 
 
 def check_jobs(sites, rows, staff):
