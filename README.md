@@ -144,7 +144,7 @@ smaller of the two, so once `--margin` exceeds every job's `early_days`, raising
   And rows can be lost if stray quotes join the header and every other row, all to the same wrong
   width.
 - Large plans take a while. On four cores, 40 sites with 240 jobs and 4 people take under half a
-  minute. A few thousand jobs take about 10 seconds without `--staff`, and up to two minutes with
+  minute. A few thousand jobs take 10 to 30 seconds without `--staff`, and up to two minutes with
   it. A margin can make a run take about three times as long.
 
 ## What's proved and what's tested
